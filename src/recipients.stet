@@ -1,0 +1,42 @@
+// Groups the table's rows by the address that they're for.
+import ./sheet { Column, Row }
+
+// Rows belong to the same recipient if they have the same key. It needn't be a valid address.
+pub fn key_of(row: Row, address_column: Column) -> Text { row.cell(address_column).lower_ascii() }
+
+pub data Recipient { key: Text, rows: List<Row> }
+
+// Returns the recipients in the order in which they first appear.
+pub fn group(rows: [Row], address_column: Column) -> List<Recipient> {
+  // Each recipient has all of their own rows, in order, and nobody else's.
+  claim every recipient in result {
+    recipient.rows.size > 0
+      and recipient.rows == rows.filter(row => key_of(row, address_column) == recipient.key)
+  }
+
+  // Nobody gets two messages.
+  claim every i in 0..result.size {
+    every j in 0..i { result[j].key != result[i].key }
+  }
+
+  // No row is lost or repeated.
+  claim every number: Int {
+    result.sum(recipient => recipient.rows.count(row => row.number == number))
+      == rows.count(row => row.number == number)
+  }
+
+  groups = rows.group_by(row => key_of(row, address_column))
+  prove every number: Int {
+    groups.entry_list().sum(entry => entry.value.sum(row => Int(row.number == number)))
+      == rows.sum(row => Int(row.number == number))
+  } by {
+    sum_by_groups(
+      rows,
+      row => key_of(row, address_column),
+      groups,
+      row => Int(row.number == number),
+    )
+  }
+
+  groups.entry_list().map(entry => Recipient { key: entry.key, rows: entry.value })
+}

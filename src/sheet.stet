@@ -1,0 +1,68 @@
+// The input table: a CSV file whose first row names the columns.
+import csv
+import unicode
+
+// `number` is the one that a spreadsheet shows beside the row. The cells are trimmed.
+pub data Row { number: Int, cells: List<Text> }
+
+pub data Column { name: Text, index: Size }
+
+// A row has an empty cell for any column that it doesn't reach.
+pub fn Row.cell(self, column: Column) -> Str {
+  if column.index < @cells.size { @cells[column.index] } else { "" }
+}
+
+pub type Sheet { pub readonly column_names: List<Text>, pub readonly rows: List<Row> }
+  // No two rows have the same number, so a report can name a row by it.
+  claim every i in 0..@rows.size {
+    every j in 0..i { @rows[j].number < @rows[i].number }
+  }
+
+pub data SheetError { line: Int, message: Text }
+
+// A row with too few or too many cells fails the whole table. Its values may have slid into other
+// columns, so there's no telling whose message would be incomplete without it.
+pub fn Sheet.parse(text: Str) -> Sheet {
+  var reader = csv.reader(text, csv.guess_separator(text))
+  column_names = next_cells(edit reader)
+    else fail SheetError { line: 1, message: "the table is empty, but needs a row of column names" }
+
+  var rows = List<Row>()
+  loop {
+    invariant every i in 0..rows.size {
+      every j in 0..i { rows[j].number < rows[i].number }
+    }
+
+    cells = next_cells(edit reader) else break
+    if cells.size != column_names.size {
+      found = cells.size.with_noun("cell", "cells")
+      fail SheetError {
+        line: reader.line,
+        message: "this row has {found}, but the first row has {column_names.size}",
+      }
+    }
+
+    if rows.last() is some(previous) and previous.number >= reader.row_number {
+      panic("the CSV reader numbers its rows in rising order")
+    }
+
+    rows.push(Row { number: reader.row_number, cells })
+  }
+
+  Sheet { column_names, rows }
+}
+
+fn next_cells(edit reader: csv.Reader) -> List<Text>? {
+  has_row = reader.next() catch e {
+    fail SheetError { line: e.line, message: "{e.kind.message()}" }
+  }
+
+  if has_row { reader.row.map(cell => tidy(cell)) } else { none }
+}
+
+// Trims a cell and ends its lines with LF. One that shows nothing, such as a zero-width space that
+// was pasted from a web page, becomes empty, so that it counts as missing.
+fn tidy(cell: Str) -> Text {
+  if cell.chars.all(c => c.is_space() or unicode.is_default_ignorable(c)) { return "" }
+  unicode.trim(cell).replace("\r\n", "\n").replace("\r", "\n")
+}
