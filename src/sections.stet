@@ -1,0 +1,151 @@
+// The tags of a template, parsed into a tree: {{column}}, {{#if}}, {{#any}}, {{#each}} and
+// {{else}}.
+import unicode
+import ./sheet { Column }
+
+// Without `equals`, a condition tests that the cell isn't blank.
+pub data Condition { column: Column, equals: Text? }
+
+pub type Node =
+  | text(Text)
+  | value(Column)
+  | each_row(body: List<Node>)
+  | if_all(condition: Condition, then: List<Node>, otherwise: List<Node>)
+  | if_any(condition: Condition, then: List<Node>, otherwise: List<Node>)
+
+pub data TemplateError { line: Int, message: Text }
+
+// Parses one header's value, which is on the given line of the template.
+pub fn parse_header(text: Str, line: Int, column_names: [Text]) -> List<Node> {
+  build_tree(tokenize(text, line), column_names)
+}
+
+// Parses the lines of the body. A line that has only section tags leaves no blank line behind.
+pub fn parse_body(lines: [Str], first_line: Int, column_names: [Text]) -> List<Node> {
+  var tokens = List<Token>()
+  for index, text in lines {
+    line = first_line + index
+    found = tokenize(text, line)
+    tags = found.filter(token => token.kind is not :text or not token.text.is_blank())
+    if tags.size > 0 and tags.all(token => token.kind is :open | :otherwise | :close) {
+      tokens.extend(tags)
+    } else {
+      tokens.extend(found)
+      tokens.push(Token { kind: :text, text: "\n", line })
+    }
+  }
+
+  build_tree(tokens, column_names)
+}
+
+type TokenKind = text | value | open | otherwise | close
+
+// For a tag, `text` is what's between the braces, without any # or / at its start.
+data Token { kind: TokenKind, text: Text, line: Int }
+
+fn Token.error(self, message: Str) -> TemplateError { TemplateError { line: @line, message } }
+
+fn tokenize(text: Str, line: Int) -> List<Token> {
+  var tokens = List<Token>(), rest = text
+  loop {
+    (before, after) = rest.cut_text(`{{`)
+    if before != "" { tokens.push(Token { kind: :text, text: before, line }) }
+    inside = after else return tokens
+    if inside.strip_prefix(`{{`) is some(after_escape) {
+      tokens.push(Token { kind: :text, text: `{{`, line })
+      rest = after_escape
+      continue
+    }
+
+    (tag, some(after_tag)) = inside.cut_text(`}}`)
+      else fail TemplateError { line, message: `a {{ has no }} on its line` }
+    tokens.push(tag_token(unicode.trim(tag), line))
+    rest = after_tag
+  }
+}
+
+fn tag_token(tag: Str, line: Int) -> Token {
+  if tag.strip_prefix("#") is some(text) { return Token { kind: :open, text, line } }
+  if tag.strip_prefix("/") is some(text) { return Token { kind: :close, text, line } }
+  Token { kind: if tag == "else" { :otherwise } else { :value }, text: tag, line }
+}
+
+type Parser { tokens: [Token], column_names: [Text], next: Size = 0 }
+
+fn build_tree(tokens: [Token], column_names: [Text]) -> List<Node> {
+  var parser = Parser { tokens, column_names }
+  nodes = parser.nodes(is_in_each: false)
+  if tokens.get(parser.next) is some(token) { fail token.error("this tag is outside any section") }
+  nodes
+}
+
+// Parses up to the next {{else}} or closing tag that isn't in an inner section.
+fn Parser.nodes(edit self, is_in_each: Bool) -> List<Node> {
+  var nodes = List<Node>()
+  while @tokens.get(@next) is some(token) and token.kind is not :otherwise | :close {
+    @next += 1
+    nodes.push(match token.kind {
+      :open => @section(token, is_in_each)
+      :value => :value(@column(token.text, token))
+      else => :text(token.text)
+    })
+  }
+
+  nodes
+}
+
+fn Parser.section(edit self, opening: Token, is_in_each: Bool) -> Node {
+  (keyword, argument) = opening.text.cut(' ')
+  node: Node = match (keyword, argument) {
+    ("each", none) if is_in_each => fail opening.error("#each can't be inside another #each")
+    ("each", none) => :each_row(@nodes(is_in_each: true))
+    ("if" | "any", some(test)) => {
+      condition = @condition(test, opening)
+      then = @nodes(is_in_each)
+      otherwise: List<Node> = if @skip(:otherwise, "else") { @nodes(is_in_each) } else { [] }
+      if keyword == "if" {
+        :if_all(condition, then, otherwise)
+      } else {
+        :if_any(condition, then, otherwise)
+      }
+    }
+    else => fail opening.error("a section starts with #each, #if COLUMN or #any COLUMN")
+  }
+
+  if not @skip(:close, keyword) {
+    blamed = @tokens.get(@next) else opening
+    fail blamed.error("expected /{keyword}, to close the #{keyword} on line {opening.line}")
+  }
+
+  node
+}
+
+fn Parser.skip(edit self, kind: TokenKind, text: Str) -> Bool {
+  is_next = @tokens.get(@next) is some(token) and token.kind == kind and token.text == text
+  if is_next { @next += 1 }
+  is_next
+}
+
+fn Parser.condition(self, test: Str, token: Token) -> Condition {
+  (name, value) = test.cut('=')
+  column = @column(unicode.trim(name), token)
+  wanted = value else return Condition { column, equals: none }
+
+  // Other template languages have these, and here they'd silently match no cell.
+  equals = unicode.trim(wanted)
+  if equals.starts_with("=") or equals.starts_with("\"") or equals.starts_with("'") {
+    fail token.error("write a comparison with one = and no quotes, as in #if status = late")
+  }
+
+  Condition { column, equals }
+}
+
+fn Parser.column(self, name: Str, token: Token) -> Column {
+  index = @column_names.find_where(other => other == name)
+    else fail token.error("the table has no column named \"{name}\"")
+  if @column_names.count(other => other == name) > 1 {
+    fail token.error("the table has more than one column named \"{name}\"")
+  }
+
+  Column { name, index }
+}

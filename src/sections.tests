@@ -1,0 +1,63 @@
+const names: List<Text> = ["name", "order no", "twice", "twice"]
+const name = Column { name: "name", index: 0 }
+const order = Column { name: "order no", index: 1 }
+
+fn parse(text: Str) -> List<Node> { parse_body(text.lines(), 1, names) }
+
+test "values and text alternate" {
+  expect parse(`Hi {{ name }}!`) == [:text("Hi "), :value(name), :text("!"), :text("\n")]
+}
+
+test "four braces stand for two" {
+  expect parse_header(`{{{{name}}`, 1, names) == [:text(`{{`), :text(`name}}`)]
+}
+
+test "sections nest" {
+  text = `{{#each}}{{#if order no = 7}}a{{else}}b{{/if}}{{/each}}{{#any name}}c{{/any}}`
+  expect parse_header(text, 1, names) == [
+    :each_row([:if_all(Condition { column: order, equals: "7" }, [:text("a")], [:text("b")])]),
+    :if_any(Condition { column: name, equals: none }, [:text("c")], []),
+  ]
+}
+
+test "a line of section tags disappears, but a blank line stays" {
+  expect parse_body([` {{#each}} `, "", `{{/each}}`], 1, names) == [:each_row([:text("\n")])]
+}
+
+fn mistake(lines: [Str]) -> Text {
+  _ = parse_body(lines, 1, names) catch e { return "{e.line}: {e.message}" }
+  "no mistake"
+}
+
+test "each mistake is reported with its line" {
+  expect mistake(["", `{{nmae}}`]) == `2: the table has no column named "nmae"`
+  expect mistake([`{{#if nmae}}{{/if}}`]) == `1: the table has no column named "nmae"`
+  expect mistake([`{{twice}}`]) == `1: the table has more than one column named "twice"`
+  expect mistake([`{{name`, `}}`]) == `1: a {{ has no }} on its line`
+  expect mistake([`{{#each}}`, "a"]) == "1: expected /each, to close the #each on line 1"
+  expect mistake([`{{#if name}}`, `{{/each}}`]) == "2: expected /if, to close the #if on line 1"
+  expect mistake([`{{#each}}`, `{{else}}`]) == "2: expected /each, to close the #each on line 1"
+  expect mistake([`{{/if}}`]) == "1: this tag is outside any section"
+  expect mistake([`{{#each}}{{#if name}}{{#each}}`]) == "1: #each can't be inside another #each"
+  expect mistake([`{{#if}}`]) == "1: a section starts with #each, #if COLUMN or #any COLUMN"
+  expect mistake([each(`{{#if name == Ann}}`, `{{#if name = "Ann"}}`)])
+    == "1: write a comparison with one = and no quotes, as in #if status = late"
+}
+
+table Piece   | text: Str {
+  open_each   | `{{#each}}`
+  close_each  | `{{/each}}`
+  open_if     | `{{#if name}}`
+  otherwise   | `{{else}}`
+  close_if    | `{{/if}}`
+  value       | `{{name}}`
+  open_brace  | `{`
+  close_brace | `}`
+  accent      | "é"
+  line_break  | "\n"
+}
+
+test "any mix of tags is parsed or refused" (pieces: List<Piece>) {
+  text = pieces.map(piece => piece.text).join("")
+  _ = parse(text) catch e { expect 1 <= e.line <= text.lines().size }
+}
