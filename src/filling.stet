@@ -1,0 +1,112 @@
+// Fills a template's sections from one recipient's rows.
+//
+// Every tag looks at the rows that are in scope. Those are all of the recipient's rows, or just one
+// of them inside {{#each}}.
+import unicode
+import ./reasons { Reason }
+import ./sections { Condition, Node }
+import ./sheet { Column, Row }
+
+// Returns the text, which is incomplete if any reason was added.
+pub fn fill(nodes: [Node], rows: [Row], edit reasons: List<Reason>) -> Text {
+  claim reasons.size >= (old reasons).size
+  claim (reasons.size == (old reasons).size) == can_fill(nodes, rows)
+
+  var text = ""
+  for at, node in nodes {
+    invariant reasons.size >= (old reasons).size
+    invariant (reasons.size == (old reasons).size) == can_fill(nodes[..at], rows)
+
+    text.add(fill_node(node, rows, edit reasons))
+  }
+
+  text
+}
+
+// Whether each value that the text needs is there, and is the same in all the rows in scope.
+pub spec fn can_fill(nodes: [Node], rows: [Row]) -> Bool {
+  every node in nodes { can_fill_node(node, rows) }
+}
+
+spec fn can_fill_node(node: Node, rows: [Row]) -> Bool {
+  match node {
+    :text(_) => true
+    :value(column) => every row in rows {
+      row.cell(column) != "" and row.cell(column) == rows[0].cell(column)
+    }
+    :each_row(body) => every i in 0..rows.size { can_fill(body, rows[i..i + 1]) }
+    :if_all(condition, then, otherwise) => if every row in rows { meets(row, condition) } {
+      can_fill(then, rows)
+    } else {
+      (every row in rows { not meets(row, condition) }) and can_fill(otherwise, rows)
+    }
+    :if_any(condition, then, otherwise) => if any row in rows { meets(row, condition) } {
+      can_fill(then, rows)
+    } else {
+      can_fill(otherwise, rows)
+    }
+  }
+}
+
+fn fill_node(node: Node, rows: [Row], edit reasons: List<Reason>) -> Text {
+  claim reasons.size >= (old reasons).size
+  claim (reasons.size == (old reasons).size) == can_fill_node(node, rows)
+
+  match node {
+    :text(text) => text
+    :value(column) => fill_value(column, rows, edit reasons)
+    :each_row(body) => {
+      var text = ""
+      for at in 0..rows.size {
+        invariant reasons.size >= (old reasons).size
+        invariant (reasons.size == (old reasons).size)
+          == every i in 0..at { can_fill(body, rows[i..i + 1]) }
+
+        text.add(fill(body, rows[at..at + 1], edit reasons))
+      }
+
+      text
+    }
+    :if_all(condition, then, otherwise) => {
+      failing = rows.first_where(row => not meets(row, condition))
+        else return fill(then, rows, edit reasons)
+      passing = rows.first_where(row => meets(row, condition))
+        else return fill(otherwise, rows, edit reasons)
+      reasons.push(disagreement(passing, failing, condition.column))
+      ""
+    }
+    :if_any(condition, then, otherwise) => if rows.any(row => meets(row, condition)) {
+      fill(then, rows, edit reasons)
+    } else {
+      fill(otherwise, rows, edit reasons)
+    }
+  }
+}
+
+fn fill_value(column: Column, rows: [Row], edit reasons: List<Reason>) -> Text {
+  claim reasons.size >= (old reasons).size
+  claim (reasons.size == (old reasons).size) == every row in rows {
+    row.cell(column) != "" and row.cell(column) == rows[0].cell(column)
+  }
+
+  blank_rows = rows.filter(row => row.cell(column) == "")
+  reasons.append(blank_rows.map(row => Reason.missing_value(row.number, column.name)))
+
+  first = rows.first_where(row => row.cell(column) != "") else return ""
+  value = first.cell(column)
+  if rows.first_where(row => row.cell(column) != "" and row.cell(column) != value) is some(other) {
+    reasons.push(disagreement(first, other, column))
+  }
+
+  value
+}
+
+fn meets(row: Row, condition: Condition) -> Bool {
+  cell = row.cell(condition.column)
+  wanted = condition.equals else return cell != ""
+  unicode.name_key(cell) == unicode.name_key(wanted)
+}
+
+fn disagreement(a: Row, b: Row, column: Column) -> Reason {
+  :rows_disagree(min(a.number, b.number), max(a.number, b.number), column.name)
+}
