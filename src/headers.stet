@@ -1,0 +1,31 @@
+// The only kinds of text that can go into a mail header.
+import smtp
+
+// Text with no control characters. That covers everything that Python takes for a line break.
+pub type HeaderText = Text where is_one_line(it)
+
+fn is_one_line(text: Str) -> Bool {
+  text.bytes.all(byte => byte >= ' ')
+    and not text.chars.any(c => c is '\u{7f}'..='\u{9f}' | '\u{2028}' | '\u{2029}')
+}
+
+// One bare address, such as ann@example.com.
+pub type Address = Text where is_one_line(it), is_address(it)
+
+// The standard allows ann@example, but in a customer list that's a slip.
+fn is_address(text: Str) -> Bool {
+  (_, some(domain)) = text.cut('@') else return false
+  smtp.Address.parse(text) is not none and domain.has('.')
+}
+
+// `name` may be empty.
+pub data Mailbox { name: HeaderText, address: Address }
+
+// Reads `orders@example.com` or `Acme Orders <orders@example.com>`. The name may be in quotes.
+pub fn Mailbox.parse(text: Str) -> Mailbox? {
+  (written_name, some(rest)) = text.cut('<')
+    else return Mailbox { name: "", address: try Address.of(text) }
+  name = written_name.trim()
+  unquoted = name.strip_prefix("\"")?.strip_suffix("\"") else name
+  Mailbox { name: try HeaderText.of(unquoted), address: try Address.of(try rest.strip_suffix(">")) }
+}
