@@ -1,10 +1,23 @@
 // Why a recipient's message is held back. Rows are named by their numbers.
 
 pub type Reason =
+  | no_address
+  | invalid_address
   | missing_value(row: Int, column: Text)
   | rows_disagree(row: Int, other_row: Int, column: Text)
+  | unsafe_subject
   | email_package_failed(message: Text)
   | reread_differently(difference: Difference)
+
+// The failure of a step that holds a message back. Each reason is listed once.
+pub type Held { pub readonly reasons: List<Reason> }
+  claim @reasons.size > 0
+
+pub fn Held.because(reasons: [Reason]) -> Held {
+  proved require reasons.size > 0
+
+  Held { reasons: Set.of(reasons).keys() }
+}
 
 pub table Difference | description: Str {
   defects            | "it's malformed"
@@ -18,9 +31,12 @@ pub table Difference | description: Str {
 
 pub fn Reason.explanation(self) -> Text {
   match self {
+    :no_address => "there's no email address"
+    :invalid_address => "this isn't one plain email address"
     :missing_value(row, column) => "row {row} has no value for \"{column}\""
     :rows_disagree(row, other_row, column) =>
       "rows {row} and {other_row} disagree about \"{column}\""
+    :unsafe_subject => "a cell would put a line break or a control character in the subject"
     :email_package_failed(message) => "Python's email package failed: {message}"
     :reread_differently(difference) => "the draft failed its rereading: {difference.description}"
   }

@@ -1,0 +1,76 @@
+// A template file: header lines, a blank line and the body.
+import unicode
+import ./headers { HeaderText, Mailbox }
+import ./sections { Node, TemplateError }
+import ./sheet { Column }
+
+pub data Template { sender: Mailbox, address_column: Column, subject: List<Node>, body: List<Node> }
+
+// There's no Cc or Bcc, since a draft is for its recipient alone.
+table Field | label: Str {
+  sender    | "From"
+  to        | "To"
+  subject   | "Subject"
+}
+
+data HeaderLine { field: Field, value: Text, line: Int }
+
+pub fn Template.parse(source: Str, column_names: [Text]) -> Template {
+  text = source.trim_prefix("\u{feff}").replace("\r\n", "\n").replace("\r", "\n")
+  lines = text.lines()
+  blank_at = lines.find_where(line => line.is_blank()) else lines.size
+  var headers = List<HeaderLine>()
+  for index, line in lines[..blank_at] { headers.push(parse_header_line(line, index + 1)) }
+
+  subject = only(headers, :subject)
+  body_at = min(blank_at + 1, lines.size)
+  Template {
+    sender: parse_sender(only(headers, :sender)),
+    address_column: parse_address_column(only(headers, :to), column_names),
+    subject: sections.parse_header(subject.value, subject.line, column_names),
+    body: sections.parse_body(lines[body_at..], body_at + 1, column_names),
+  }
+}
+
+fn parse_header_line(text: Str, line: Int) -> HeaderLine {
+  (label, rest) = text.cut(':')
+  found = Field.all.first_where(field => field.label.equals_no_case_ascii(label))
+  (some(field), some(written)) = (found, rest) else {
+    labels = Field.all.map(known => "{known.label}:").join(" ")
+    fail TemplateError { line, message: "expected one of {labels} or a blank line before the body" }
+  }
+
+  value = HeaderText.of(unicode.trim(written))
+    else fail TemplateError { line, message: "a header can't have a tab or a control character" }
+  HeaderLine { field, value, line }
+}
+
+fn only(headers: [HeaderLine], field: Field) -> HeaderLine {
+  found = headers.filter(header => header.field == field)
+  if found.get(1) is some(second) {
+    fail TemplateError { line: second.line, message: "there can be only one {field.label}: line" }
+  }
+
+  found.first() else fail TemplateError { line: 1, message: "there's no {field.label}: line" }
+}
+
+fn parse_sender(header: HeaderLine) -> Mailbox {
+  if not header.value.contains(`{{`) and Mailbox.parse(header.value) is some(sender) {
+    return sender
+  }
+
+  fail TemplateError {
+    line: header.line,
+    message: "From: has to be one fixed address, as in Acme <orders@example.com>",
+  }
+}
+
+fn parse_address_column(header: HeaderLine, column_names: [Text]) -> Column {
+  [:value(column)] = sections.parse_header(header.value, header.line, column_names)
+    else fail TemplateError {
+      line: header.line,
+      message: `To: has to be one column, as in {{email}}`,
+    }
+
+  column
+}

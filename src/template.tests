@@ -1,0 +1,51 @@
+const names: List<Text> = ["name", "email"]
+
+const good: List<Text> = [
+  "From: Acme <shop@x.test>",
+  `to: {{email}}`,
+  "SUBJECT: Re: hi",
+  "",
+  "Hello",
+]
+
+test "a template has headers and a body, with any line endings" {
+  text = "{each("", "\u{feff}")}{good.join(each("\n", "\r\n", "\r"))}"
+  expect Template.parse(text, names) == Template {
+    sender: Mailbox { name: "Acme", address: "shop@x.test" },
+    address_column: Column { name: "email", index: 1 },
+    subject: [:text("Re: hi")],
+    body: [:text("Hello"), :text("\n")],
+  }
+}
+
+// Returns what's wrong with the good template once this line of it is replaced.
+fn mistake(line: Int, replacement: Str) -> Text {
+  var lines = copy good
+  lines[line - 1] = replacement
+  _ = Template.parse(lines.join("\n"), names) catch e { return "{e.line}: {e.message}" }
+  "no mistake"
+}
+
+test "only the known headers are allowed" {
+  expect mistake(4, each("Bcc: boss@x.test", "Dear Ann,", "Subject"))
+    == "4: expected one of From: To: Subject: or a blank line before the body"
+}
+
+test "each header is there once" {
+  expect mistake(3, "") == "1: there's no Subject: line"
+  expect mistake(4, `To: {{name}}` + "\n") == "4: there can be only one To: line"
+  expect Template.parse("", names) fails TemplateError { line: 1, .. }
+}
+
+test "the sender is fixed, and the addressee is a column" {
+  expect mistake(1, each("From: Acme", `From: {{email}}`, `From: {{name}} <shop@x.test>`))
+    == "1: From: has to be one fixed address, as in Acme <orders@example.com>"
+  expect mistake(2, each("To: ann@x.test", `To: {{email}}, boss@x.test`, "To:"))
+    == `2: To: has to be one column, as in {{email}}`
+}
+
+test "a mistake in a tag has its line in the file" {
+  expect mistake(3, `Subject: {{x}}`) == `3: the table has no column named "x"`
+  expect mistake(5, `{{x}}`) == `5: the table has no column named "x"`
+  expect mistake(3, "Subject: a\tb") == "3: a header can't have a tab or a control character"
+}
