@@ -1,0 +1,71 @@
+// What became of each recipient and each row, and the two lists that say so.
+import csv
+import ./reasons { Held }
+import ./sheet { Row }
+
+pub type Outcome = drafted(file_name: Text) | held(Held)
+
+// One recipient. `address` is as their first row spells it.
+pub data Entry { address: Text, rows: List<Row>, outcome: Outcome }
+
+// A held row has no draft.
+pub data RowLine { number: Int, address: Text, draft: Text? }
+
+pub data Report { entries: List<Entry>, row_lines: List<RowLine> }
+
+pub fn Report.of_entries(take entries: List<Entry>) -> Report {
+  claim every number: Int {
+    result.row_lines.count(line => line.number == number)
+      == (old entries).sum(entry => entry.rows.count(row => row.number == number))
+  }
+
+  var row_lines = List<RowLine>()
+  for entry in entries {
+    draft: Text? = if entry.outcome is :drafted(file_name) { file_name } else { none }
+    for row in entry.rows {
+      row_lines.push(RowLine { number: row.number, address: entry.address, draft })
+    }
+  }
+
+  row_lines.sort_by(line => line.number)
+  Report { entries, row_lines }
+}
+
+pub fn Report.held_count(self) -> Int { @entries.count(entry => entry.outcome is :held(_)) }
+
+pub fn Report.summary(self) -> Text {
+  drafts = (@entries.size - @held_count()).with_noun("draft", "drafts")
+  held = @held_count().with_noun("recipient", "recipients")
+  drafted_rows = @row_lines.count(line => line.draft is not none)
+  held_rows = @row_lines.size - drafted_rows
+  "{drafts} ({count_rows(drafted_rows)}), {held} held back ({count_rows(held_rows)})"
+}
+
+fn count_rows(count: Int) -> Text { count.with_noun("row", "rows") }
+
+pub fn Report.rows_csv(self) -> Text {
+  var writer = csv.Writer.for_people(',')
+  writer.write_row(["row", "recipient", "status", "draft"])
+  for line in @row_lines {
+    status = if line.draft is none { "held back" } else { "drafted" }
+    writer.write_row(["{line.number}", line.address, status, line.draft else ""])
+  }
+
+  for_spreadsheets(writer.take_text())
+}
+
+pub fn Report.held_back_csv(self) -> Text {
+  var writer = csv.Writer.for_people(',')
+  writer.write_row(["recipient", "rows", "reasons"])
+  for entry in @entries {
+    :held(held) = entry.outcome else continue
+    rows = entry.rows.map(row => "{row.number}").join(" ")
+    reasons = held.reasons.map(reason => reason.explanation()).join("; ")
+    writer.write_row([entry.address, rows, reasons])
+  }
+
+  for_spreadsheets(writer.take_text())
+}
+
+// Excel needs a byte-order mark to read the file as UTF-8.
+fn for_spreadsheets(text: Str) -> Text { "\u{feff}{text}" }

@@ -1,0 +1,29 @@
+fn entry(address: Str, numbers: [Int], take outcome: Outcome) -> Entry {
+  Entry { address, rows: numbers.map(number => Row { number, cells: [] }), outcome }
+}
+
+fn lines_of(text: Str) -> List<Text> { text.trim_prefix("\u{feff}").lines().map(line => "{line}") }
+
+test "rows are listed in the table's order, and held recipients with all their reasons" {
+  report = Report.of_entries([
+    entry("ann", [2, 5], :drafted("a.eml")),
+    entry("bob", [3, 4], :held(Held.because([:invalid_address, :unsafe_subject]))),
+  ])
+  expect report.summary() == "1 draft (2 rows), 1 recipient held back (2 rows)"
+  expect lines_of(report.rows_csv()) == [
+    "row,recipient,status,draft",
+    "2,ann,drafted,a.eml",
+    "3,bob,held back,",
+    "4,bob,held back,",
+    "5,ann,drafted,a.eml",
+  ]
+  expect lines_of(report.held_back_csv()) == [
+    "recipient,rows,reasons",
+    `"bob","3 4","this isn't one plain email address; a cell would put a line break or a control character in the subject"`,
+  ]
+}
+
+test "a cell can't run as a formula when a list is opened" {
+  report = Report.of_entries([entry("=1+1", [2], :held(Held.because([:invalid_address])))])
+  expect report.rows_csv().contains("'=1+1") and report.held_back_csv().contains("'=1+1")
+}
