@@ -4,19 +4,15 @@ import ./filling { can_fill, fill }
 import ./headers { Address, HeaderText }
 import ./reasons { Held, Reason }
 import ./sheet { Row }
-import ./template { Template }
+import ./template { FilePattern, Template }
 
-pub data Letter { to: Address, subject: HeaderText, body: Text }
+pub data Letter { to: Address, subject: HeaderText, body: Text, file_names: List<HeaderText> }
 
 pub fn compose(template: Template, rows: [Row]) -> Letter fails Held uses nothing {
   require rows.size > 0
 
   claim if succeeds { result.to == rows[0].cell(template.address_column) }
-
-  // One missing value holds back the whole letter.
-  claim if succeeds {
-    can_fill(template.subject, rows) and can_fill(template.body, rows)
-  }
+  claim if succeeds { has_every_value(template, rows) }
 
   // Rows with no usable address may be different people's, so nothing else is said about them.
   address = rows[0].cell(template.address_column)
@@ -26,10 +22,52 @@ pub fn compose(template: Template, rows: [Row]) -> Letter fails Held uses nothin
   var reasons = List<Reason>()
   subject_text = fill(template.subject, rows, edit reasons)
   var body = fill(template.body, rows, edit reasons)
+  own_files = name_files(template.own_files, rows, edit reasons)
+  shared_files = name_files(template.shared_files, rows, edit reasons)
   subject =
     HeaderText.of(unicode.trim(subject_text)) else fail Held.because(reasons + [:unsafe_subject])
   if not reasons.is_empty() { fail Held.because(reasons) }
 
   if not body.ends_with("\n") { body.add("\n") }
-  Letter { to, subject, body }
+  Letter { to, subject, body, file_names: Set.of(own_files + shared_files).keys() }
+}
+
+pub spec fn has_every_value(template: Template, rows: [Row]) -> Bool {
+  can_fill(template.subject, rows)
+    and can_fill(template.body, rows)
+    and can_name_files(template.own_files, rows)
+}
+
+spec fn can_name_files(patterns: [FilePattern], rows: [Row]) -> Bool {
+  every i in 0..rows.size {
+    every pattern in patterns { can_fill(pattern, rows[i..i + 1]) }
+  }
+}
+
+// Fills each pattern from each row by itself, and leaves out the names that come to nothing.
+pub fn name_files(
+  patterns: [FilePattern],
+  rows: [Row],
+  edit reasons: List<Reason>,
+) -> List<HeaderText> {
+  claim reasons.size >= (old reasons).size
+  claim if reasons.size == (old reasons).size { can_name_files(patterns, rows) }
+
+  var names = List<HeaderText>()
+  for at in 0..rows.size {
+    for pattern in patterns {
+      reason_count = reasons.size
+      text = fill(pattern, rows[at..at + 1], edit reasons)
+      name = unicode.trim(text)
+      if reasons.size > reason_count or name == "" { continue }
+
+      if HeaderText.of(name) is some(safe) {
+        names.push(safe)
+      } else {
+        reasons.push(:unsafe_file_name(rows[at].number))
+      }
+    }
+  }
+
+  names
 }

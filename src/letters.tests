@@ -1,20 +1,26 @@
 import ./sheet { Sheet }
 
 // Each row is an address, a name and an item.
-fn letter(body: Str, rows: [Str]) -> Letter {
+fn letter(body: Str, rows: [Str], more_headers: [Str] = []) -> Letter {
   input = Sheet.parse("email,name,item\n{rows.join("\n")}")
   head = ["From: shop@x.test", `To: {{email}}`, `Subject: For {{name}}`].join("\n")
-  compose(Template.parse("{head}\n\n{body}", input.column_names), input.rows)
+  compose(
+    Template.parse(
+      "{head}\n{more_headers.map(line => "{line}\n").join("")}\n{body}",
+      input.column_names,
+    ),
+    input.rows,
+  )
 }
 
-fn reasons_for(body: Str, rows: [Str]) -> List<Reason> {
-  _ = letter(body, rows) catch Held(held) { return held.reasons }
+fn reasons_for(body: Str, rows: [Str], more_headers: [Str] = []) -> List<Reason> {
+  _ = letter(body, rows, more_headers) catch Held(held) { return held.reasons }
   []
 }
 
 test "a letter goes to the address as its first row spells it" {
   expect letter(`{{#each}}{{item}};{{/each}}`, ["Ann@x.test,Ann,pen", "ann@x.test,Ann,ink"])
-    == Letter { to: "Ann@x.test", subject: "For Ann", body: "pen;ink;\n" }
+    == Letter { to: "Ann@x.test", subject: "For Ann", body: "pen;ink;\n", file_names: [] }
 }
 
 test "even an empty body ends its line" { expect letter("", ["a@x.test,Ann,"]).body == "\n" }
@@ -33,4 +39,20 @@ test "a line break in a cell is fine in the body, but not in a header" {
 
 test "rows with no address aren't compared with each other" {
   expect reasons_for("", [",Ann,pen", ",Bob,ink"]) == [:no_address]
+}
+
+test "each row names its files, and each file is listed once" {
+  lines = [
+    `Attach-Shared: {{#if item = ink}}safety.pdf{{/if}}`,
+    `Attach: {{name}}.pdf`,
+    `Attach: {{#if item}} {{item}}.pdf {{/if}}`,
+  ]
+  expect letter("", ["a@x.test,Ann,pen", "a@x.test,Ann,", "a@x.test,Ann,ink"], lines).file_names
+    == ["Ann.pdf", "pen.pdf", "ink.pdf", "safety.pdf"]
+}
+
+test "a file's name needs its values, and can't add a header" {
+  lines = [`Attach: {{item}}.pdf`]
+  expect reasons_for("", ["a@x.test,Ann,"], lines) == [:missing_value(2, "item")]
+  expect reasons_for("", ["a@x.test,Ann,\"a\nBcc: e@x.test\""], lines) == [:unsafe_file_name(2)]
 }

@@ -6,6 +6,7 @@ pub type Reason =
   | missing_value(row: Int, column: Text)
   | rows_disagree(row: Int, other_row: Int, column: Text)
   | unsafe_subject
+  | unsafe_file_name(row: Int)
   | email_package_failed(message: Text)
   | reread_differently(difference: Difference)
 
@@ -37,6 +38,8 @@ pub fn Reason.explanation(self) -> Text {
     :rows_disagree(row, other_row, column) =>
       "rows {row} and {other_row} disagree about \"{column}\""
     :unsafe_subject => "a cell would put a line break or a control character in the subject"
+    :unsafe_file_name(row) =>
+      "row {row} would put a line break or a control character in a file's name"
     :email_package_failed(message) => "Python's email package failed: {message}"
     :reread_differently(difference) => "the draft failed its rereading: {difference.description}"
   }

@@ -13,6 +13,17 @@ pub type Node =
   | if_all(condition: Condition, then: List<Node>, otherwise: List<Node>)
   | if_any(condition: Condition, then: List<Node>, otherwise: List<Node>)
 
+// Whether a cell's text can end up in the filled text, as opposed to just choosing a branch.
+pub fn has_value(nodes: [Node]) -> Bool {
+  nodes.any(node => match node {
+    :text(_) => false
+    :value(_) => true
+    :each_row(body) => has_value(body)
+    :if_all(_, then, otherwise) | :if_any(_, then, otherwise) =>
+      has_value(then) or has_value(otherwise)
+  })
+}
+
 pub data TemplateError { line: Int, message: Text }
 
 // Parses one header's value, which is on the given line of the template.

@@ -4,13 +4,25 @@ import ./headers { HeaderText, Mailbox }
 import ./sections { Node, TemplateError }
 import ./sheet { Column }
 
-pub data Template { sender: Mailbox, address_column: Column, subject: List<Node>, body: List<Node> }
+// Spells out a file's name from one row, or nothing if that row needs no file.
+pub type FilePattern = List<Node>
+
+pub data Template {
+  sender: Mailbox,
+  address_column: Column,
+  subject: List<Node>,
+  body: List<Node>,
+  own_files: List<FilePattern> = [],     // Each of these files belongs to one recipient.
+  shared_files: List<FilePattern> = [],  // These belong to nobody, such as the terms of sale.
+}
 
 // There's no Cc or Bcc, since a draft is for its recipient alone.
-table Field | label: Str {
-  sender    | "From"
-  to        | "To"
-  subject   | "Subject"
+table Field   | label: Str {
+  sender      | "From"
+  to          | "To"
+  subject     | "Subject"
+  own_file    | "Attach"
+  shared_file | "Attach-Shared"
 }
 
 data HeaderLine { field: Field, value: Text, line: Int }
@@ -29,6 +41,8 @@ pub fn Template.parse(source: Str, column_names: [Text]) -> Template {
     address_column: parse_address_column(only(headers, :to), column_names),
     subject: sections.parse_header(subject.value, subject.line, column_names),
     body: sections.parse_body(lines[body_at..], body_at + 1, column_names),
+    own_files: parse_file_patterns(headers, :own_file, column_names),
+    shared_files: parse_file_patterns(headers, :shared_file, column_names),
   }
 }
 
@@ -73,4 +87,30 @@ fn parse_address_column(header: HeaderLine, column_names: [Text]) -> Column {
     }
 
   column
+}
+
+fn parse_file_patterns(
+  headers: [HeaderLine],
+  field: Field,
+  column_names: [Text],
+) -> List<FilePattern> {
+  headers.filter(header => header.field == field).map(header => {
+    pattern = sections.parse_header(header.value, header.line, column_names)
+    if field is :own_file and not sections.has_value(pattern) {
+      fail TemplateError {
+        line: header.line,
+        message: "Attach: needs a column in the file's name. For a file that anyone may get, use Attach-Shared:",
+      }
+    }
+
+    // Otherwise a cell could pick out a private file, and share it.
+    if field is :shared_file and sections.has_value(pattern) {
+      fail TemplateError {
+        line: header.line,
+        message: "Attach-Shared: can't have a column in the file's name, but it can have conditions",
+      }
+    }
+
+    pattern
+  })
 }

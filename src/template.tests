@@ -28,7 +28,7 @@ fn mistake(line: Int, replacement: Str) -> Text {
 
 test "only the known headers are allowed" {
   expect mistake(4, each("Bcc: boss@x.test", "Dear Ann,", "Subject"))
-    == "4: expected one of From: To: Subject: or a blank line before the body"
+    == "4: expected one of From: To: Subject: Attach: Attach-Shared: or a blank line before the body"
 }
 
 test "each header is there once" {
@@ -48,4 +48,11 @@ test "a mistake in a tag has its line in the file" {
   expect mistake(3, `Subject: {{x}}`) == `3: the table has no column named "x"`
   expect mistake(5, `{{x}}`) == `5: the table has no column named "x"`
   expect mistake(3, "Subject: a\tb") == "3: a header can't have a tab or a control character"
+}
+
+test "a recipient's own file is named by a cell, and a shared one isn't" {
+  expect mistake(4, each("Attach: terms.pdf", `Attach: {{#if name}}terms.pdf{{/if}}`) + "\n")
+    .starts_with("4: Attach: needs a column")
+  expect mistake(4, `Attach-Shared: {{#each}}{{#if name}}a{{else}}{{name}}{{/if}}{{/each}}` + "\n")
+    .starts_with("4: Attach-Shared: can't have a column")
 }
