@@ -1,21 +1,30 @@
-// mailmerge TABLE TEMPLATE OUT
+// mailmerge TABLE TEMPLATE OUT [--attachments FOLDER]
 //
 // Reads the inputs, and saves the drafts and the two lists as one new folder.
 import cli
 import file_trees
 import io
 import system
-import ./merge
+import ./attachments { AttachmentFolder }
+import ./merge { Job }
 import ./report { Report }
 import ./sheet { Sheet }
 import ./template { Template }
 
 // Builds an unsent email draft for each recipient in TABLE, a CSV file, by filling in TEMPLATE.
 // The new folder OUT gets the drafts, held-back.csv and rows.csv.
-data Options { table_file: cli.File, template_file: cli.File, out: cli.File }
+data Options {
+  table_file: cli.File,
+  template_file: cli.File,
+  out: cli.File,
+  attachments: cli.File?,  // the folder with the files that the template attaches
+}
 
 Options is cli.Cli {
-  table_file as "TABLE", template_file as "TEMPLATE", out as "OUT"
+  table_file as "TABLE",
+  template_file as "TEMPLATE",
+  out as "OUT",
+  attachments as "--attachments FOLDER"
 }
 
 table Exit    | code: u8 {
@@ -34,7 +43,7 @@ fn read_text(path: Path) -> Text {
 }
 
 // The folder appears whole or not at all, so a run that's cut short leaves no drafts to be sent.
-fn save_results(out: Path, template: Template, input: Sheet) -> Report {
+fn save_results(out: Path, job: Job) -> Report {
   options = system.TreeOptions {
     max_total_bytes: Size.largest(),
     max_entries: Size.largest(),
@@ -44,9 +53,8 @@ fn save_results(out: Path, template: Template, input: Sheet) -> Report {
   var saved: Report? = none
   file_trees.save_tree_with(out, options, (edit tree) => {
     tree.add_folder("drafts")
-    report = merge.merge(template, input, (name, draft) => {
-      tree.add_file("drafts/{name}", add => add(draft.bytes))
-    })
+    report =
+      merge.merge(job, (name, draft) => { tree.add_file("drafts/{name}", add => add(draft.bytes)) })
 
     tree.add_file("held-back.csv", add => add(report.held_back_csv()))
     tree.add_file("rows.csv", add => add(report.rows_csv()))
@@ -56,7 +64,7 @@ fn save_results(out: Path, template: Template, input: Sheet) -> Report {
   saved else panic("a tree is only saved after it has been filled")
 }
 
-fn run(options: Options) -> Report {
+fn read_job(options: Options) -> Job {
   table_text = read_text(options.table_file.path())
   input = Sheet.parse(table_text) catch e {
     fail bad_input("{options.table_file.text()}: line {e.line}: {e.message}")
@@ -67,7 +75,28 @@ fn run(options: Options) -> Report {
     fail bad_input("{options.template_file.text()}: line {e.line}: {e.message}")
   }
 
-  save_results(options.out.path(), template, input) catch e {
+  folder_option = options.attachments else {
+    if template.has_attachments() {
+      fail bad_input("the template attaches files, so name their folder with --attachments")
+    }
+
+    return Job { template, input, folder: none }
+  }
+
+  if not template.has_attachments() {
+    fail bad_input("--attachments is given, but the template has no Attach: line")
+  }
+
+  folder = AttachmentFolder.open(folder_option.path(), options.table_file.path()) catch e {
+    fail bad_input(e.unquoted())
+  }
+
+  Job { template, input, folder }
+}
+
+fn run(options: Options) -> Report {
+  job = read_job(options)
+  save_results(options.out.path(), job) catch e {
     if e.code == "exists" {
       fail bad_input("{options.out.text()} already exists. Name a new or empty folder")
     }

@@ -1,6 +1,8 @@
 // These tests run the real main, and the real Python, on a simulated machine.
+import ./mime { Mime }
 import server/scenarios {
-  CommandResult, check_all_or_nothing, check_concurrent, read_file, run_command, write_file,
+  CommandResult, check_all_or_nothing, check_concurrent, read_file, read_file_bytes, run_command,
+  write_file,
 }
 
 const orders = """
@@ -100,5 +102,81 @@ test "two runs at once don't mix their drafts" with scenarios {
   with_tool(() => {
     write_file("others", orders.replace("bob", "eve").replace("pen", "cap"))
     check_concurrent("orders note out", "others note out", busy: ["busy"])
+  })
+}
+
+// Adds a template named "attach", and a file for each item in `orders`.
+fn with_attachments(scene: fn()) {
+  with_tool(() => {
+    write_file("attach", `Attach: {{item}}` + "\nAttach-Shared: terms\n{note}")
+    for name in ["pen", "ink", "pad", "terms"] { write_file("files/{name}", "about {name}") }
+    scene()
+  })
+}
+
+fn attached(path: Str) -> List<Text> {
+  parts = Mime.parse(read_file_bytes(path) else panic("there's no {path}")).parts
+  parts.filter_map(part => part.file_name.map(name => "{name}: {part.contents.utf8_lossy()}"))
+}
+
+test "each draft has its own files, and the shared ones" with scenarios {
+  with_attachments(() => {
+    expect run_command("orders attach out --attachments files").exit_code == 0
+    expect attached("out/drafts/0002-ann@x.test.eml")
+      == ["pen: about pen", "pad: about pad", "terms: about terms"]
+    expect attached("out/drafts/0003-bob@x.test.eml") == ["ink: about ink", "terms: about terms"]
+  })
+}
+
+// Returns the held recipients, after Ann's second row is changed to name this file.
+fn held_for_naming(name: Str) -> List<Text> {
+  write_file("files/orders", orders.replace("pad", name))
+  expect run_command("files/orders attach out --attachments files").exit_code == 1
+  expect read_file("out/drafts/0002-ann@x.test.eml") is none
+  listed("out/held-back.csv")
+}
+
+test "a file that two recipients name holds back both" with scenarios {
+  with_attachments(() => {
+    expect held_for_naming("ink") == [
+      "ann@x.test,2 4,ink is also named by row 3, which is someone else's",
+      "bob@x.test,3,ink is also named by row 4, which is someone else's",
+    ]
+  })
+}
+
+test "one recipient's file isn't shared with the others" with scenarios {
+  with_attachments(() => {
+    write_file("orders", orders.replace("ink", "terms"))
+    expect run_command("orders attach out --attachments files").exit_code == 1
+    expect listed("out/held-back.csv")
+      == ["ann@x.test,2 4,terms is also named by row 3, which is someone else's"]
+  })
+}
+
+test "a cell can only name a plain file in the folder" with scenarios {
+  (name, reason) = each(
+    ("cap", "isn't in the attachments folder"),
+    ("PAD", "isn't in the attachments folder"),
+    ("./ink", "isn't in the attachments folder"),
+    ("../orders", "isn't in the attachments folder"),
+    ("old/ink", "isn't in the attachments folder"),
+    ("old", "is a folder, a link or a special file"),
+    ("orders", "is the table itself"),
+  )
+  with_attachments(() => {
+    write_file("files/old/ink", "Bob's")
+    expect held_for_naming(name) == ["ann@x.test,2 4,{name} {reason}"]
+  })
+}
+
+test "Attach lines and --attachments need each other" with scenarios {
+  with_attachments(() => {
+    expect run_command("orders attach out")
+      == refusal("the template attaches files, so name their folder with --attachments")
+    expect run_command("orders note out --attachments files")
+      == refusal("--attachments is given, but the template has no Attach: line")
+    expect run_command("orders attach out --attachments nothing")
+      == refusal("nothing: no such file or folder")
   })
 }

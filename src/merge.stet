@@ -1,20 +1,28 @@
 // Takes each recipient in turn from their rows to a draft, or to the reasons for holding it back.
+import ./attachments { AttachmentFolder }
 import ./drafts { Draft }
 import ./letters
-import ./mime { Message }
+import ./mime { Attachment, Message }
+import ./owners { Owners }
 import ./reasons { Held }
-import ./recipients
+import ./recipients { Recipient }
 import ./report { Entry, Outcome, Report }
 import ./sheet { Row, Sheet }
 import ./template { Template }
 
+// `folder` is there if the template has attachments.
+pub data Job { template: Template, input: Sheet, folder: AttachmentFolder? }
+  where template.has_attachments() == (folder is not none)
+
 // Passes each draft to `save` as it's made, so that only one is in memory at a time.
-pub fn merge<E>(template: Template, input: Sheet, save: fn(Str, Draft) fails E) -> Report {
+pub fn merge<E>(job: Job, save: fn(Str, Draft) fails E) -> Report {
+  address_column = job.template.address_column
+  file_owners = Owners.of_rows(job.template, job.input.rows)
   var entries = List<Entry>()
-  for recipient in recipients.group(input.rows, template.address_column) {
+  for recipient in recipients.group(job.input.rows, address_column) {
     first = recipient.rows[0]
-    address = first.cell(template.address_column)
-    draft = make_draft(template, recipient.rows) catch held {
+    address = first.cell(address_column)
+    draft = make_draft(job, recipient, file_owners) catch held {
       entries.push(Entry { address, rows: recipient.rows, outcome: :held(held) })
       continue
     }
@@ -27,14 +35,20 @@ pub fn merge<E>(template: Template, input: Sheet, save: fn(Str, Draft) fails E) 
   Report.of_entries(entries)
 }
 
-fn make_draft(template: Template, rows: [Row]) -> Draft fails Held {
-  letter = letters.compose(template, rows)
+fn make_draft(job: Job, recipient: Recipient, file_owners: Owners) -> Draft fails Held {
+  letter = letters.compose(job.template, recipient.rows)
+  files: List<Attachment> = if job.folder is some(folder) {
+    folder.pick(letter.file_names, recipient.key, file_owners)
+  } else {
+    []
+  }
+
   message = Message {
-    sender: template.sender,
+    sender: job.template.sender,
     to: letter.to,
     subject: letter.subject,
     body: letter.body,
-    attachments: [],
+    attachments: files,
   }
 
   Draft.of_message(message) catch reason { fail Held.because([reason]) }

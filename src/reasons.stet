@@ -7,6 +7,11 @@ pub type Reason =
   | rows_disagree(row: Int, other_row: Int, column: Text)
   | unsafe_subject
   | unsafe_file_name(row: Int)
+  | contested_file(name: Text, rival_row: Int)
+  | missing_file(name: Text)
+  | not_a_plain_file(name: Text)
+  | file_is_the_table(name: Text)
+  | unreadable_file(message: Text)
   | email_package_failed(message: Text)
   | reread_differently(difference: Difference)
 
@@ -40,6 +45,11 @@ pub fn Reason.explanation(self) -> Text {
     :unsafe_subject => "a cell would put a line break or a control character in the subject"
     :unsafe_file_name(row) =>
       "row {row} would put a line break or a control character in a file's name"
+    :contested_file(name, row) => "\"{name}\" is also named by row {row}, which is someone else's"
+    :missing_file(name) => "\"{name}\" isn't in the attachments folder"
+    :not_a_plain_file(name) => "\"{name}\" is a folder, a link or a special file"
+    :file_is_the_table(name) => "\"{name}\" is the table itself"
+    :unreadable_file(message) => "couldn't read {message}"
     :email_package_failed(message) => "Python's email package failed: {message}"
     :reread_differently(difference) => "the draft failed its rereading: {difference.description}"
   }

@@ -16,6 +16,8 @@ pub data Template {
   shared_files: List<FilePattern> = [],  // These belong to nobody, such as the terms of sale.
 }
 
+pub fn Template.has_attachments(self) -> Bool { @own_files.size + @shared_files.size > 0 }
+
 // There's no Cc or Bcc, since a draft is for its recipient alone.
 table Field   | label: Str {
   sender      | "From"
