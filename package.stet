@@ -4,5 +4,9 @@ stet 55 sha384:26ddffcae810c9e652173bd82c143449b901fbec22662ef3d37be99e9c436ea6b
 limits src/main.stet
   may read $1, $2, $--attachments
   may edit $3
+  only src/main, src/attachments may use files.read
+  only src/main may use files except files.read
+  only src/drafts may use src/mime.Mime
+  only src/merge may use src/drafts.Draft.of_message
 
 foreign src/mime sandboxed

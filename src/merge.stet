@@ -1,13 +1,13 @@
 // Takes each recipient in turn from their rows to a draft, or to the reasons for holding it back.
 import ./attachments { AttachmentFolder }
 import ./drafts { Draft }
-import ./letters
+import ./letters { has_every_value }
 import ./mime { Attachment, Message }
-import ./owners { Owners }
+import ./owners { Owners, is_nobody_elses }
 import ./reasons { Held }
-import ./recipients { Recipient }
-import ./report { Entry, Outcome, Report }
-import ./sheet { Row, Sheet }
+import ./recipients { Recipient, key_of }
+import ./report { Entry, Report }
+import ./sheet { Sheet }
 import ./template { Template }
 
 // `folder` is there if the template has attachments.
@@ -16,10 +16,23 @@ pub data Job { template: Template, input: Sheet, folder: AttachmentFolder? }
 
 // Passes each draft to `save` as it's made, so that only one is in memory at a time.
 pub fn merge<E>(job: Job, save: fn(Str, Draft) fails E) -> Report {
+  // Each of the table's rows has exactly one line in the report, and there are no other lines.
+  claim if succeeds {
+    every number: Int {
+      result.row_lines.count(line => line.number == number) == Int(job.input.has_row(number))
+    }
+  }
+
   address_column = job.template.address_column
   file_owners = Owners.of_rows(job.template, job.input.rows)
   var entries = List<Entry>()
-  for recipient in recipients.group(job.input.rows, address_column) {
+  everyone = recipients.group(job.input.rows, address_column)
+  for at, recipient in everyone {
+    invariant every number: Int {
+      entries.sum(entry => entry.rows.count(row => row.number == number))
+        == everyone[..at].sum(done => done.rows.count(row => row.number == number))
+    }
+
     first = recipient.rows[0]
     address = first.cell(address_column)
     draft = make_draft(job, recipient, file_owners) catch held {
@@ -32,10 +45,43 @@ pub fn merge<E>(job: Job, save: fn(Str, Draft) fails E) -> Report {
     entries.push(Entry { address, rows: recipient.rows, outcome: :drafted(file_name) })
   }
 
+  prove every number: Int {
+    job.input.rows.count(row => row.number == number) == Int(job.input.has_row(number))
+  } by {
+    sheet.number_is_unique(job.input.rows, number)
+  }
+
   Report.of_entries(entries)
 }
 
 fn make_draft(job: Job, recipient: Recipient, file_owners: Owners) -> Draft fails Held {
+  proved require recipient.rows.size > 0
+    and recipient.rows
+      == job.input.rows.filter(row => key_of(row, job.template.address_column) == recipient.key)
+  proved require file_owners.rows == job.input.rows
+    and identical(file_owners.template, job.template)
+
+  // The message goes to this recipient, and its text was composed from their rows alone.
+  claim before Draft.of_message(message) {
+    message.to.lower_ascii() == recipient.key and any letters.compose(_, rows) returned letter {
+      rows == recipient.rows and message.subject == letter.subject and message.body == letter.body
+    }
+  }
+
+  // No value is missing.
+  claim before Draft.of_message(_) { has_every_value(job.template, recipient.rows) }
+
+  // No other recipient's row names any of its files.
+  claim before Draft.of_message(message) {
+    every file in message.attachments {
+      is_nobody_elses(file.name, recipient.key, job.template, job.input.rows)
+    }
+  }
+
+  claim if succeeds {
+    any Draft.of_message(_) returned made { made.bytes == result.bytes }
+  }
+
   letter = letters.compose(job.template, recipient.rows)
   files: List<Attachment> = if job.folder is some(folder) {
     folder.pick(letter.file_names, recipient.key, file_owners)

@@ -18,6 +18,18 @@ pub type Sheet { pub readonly column_names: List<Text>, pub readonly rows: List<
     every j in 0..i { @rows[j].number < @rows[i].number }
   }
 
+pub spec fn Sheet.has_row(self, number: Int) -> Bool {
+  any row in @rows { row.number == number }
+}
+
+pub proof fn number_is_unique(rows: [Row], number: Int) {
+  require every i in 0..rows.size {
+    every j in 0..i { rows[j].number < rows[i].number }
+  }
+
+  claim rows.count(row => row.number == number) == Int(any row in rows { row.number == number })
+}
+
 pub data SheetError { line: Int, message: Text }
 
 // A row with too few or too many cells fails the whole table. Its values may have slid into other
