@@ -1,6 +1,7 @@
 // The input table: a CSV file whose first row names the columns.
 import csv
 import unicode
+import ./headers { Address }
 
 // `number` is the one that a spreadsheet shows beside the row. The cells are trimmed.
 pub data Row { number: Int, cells: List<Text> }
@@ -35,7 +36,8 @@ pub data SheetError { line: Int, message: Text }
 // A row with too few or too many cells fails the whole table. Its values may have slid into other
 // columns, so there's no telling whose message would be incomplete without it.
 pub fn Sheet.parse(text: Str) -> Sheet {
-  var reader = csv.reader(text, csv.guess_separator(text))
+  separator = csv.guess_separator(text)
+  var reader = csv.reader(text, separator)
   column_names = next_cells(edit reader)
     else fail SheetError { line: 1, message: "the table is empty, but needs a row of column names" }
 
@@ -51,6 +53,13 @@ pub fn Sheet.parse(text: Str) -> Sheet {
       fail SheetError {
         line: reader.line,
         message: "this row has {found}, but the first row has {column_names.size}",
+      }
+    }
+
+    if hides_rows(reader.row, separator) {
+      fail SheetError {
+        line: reader.line,
+        message: "a cell in quotes seems to hold other rows of the table. Look for a stray quote",
       }
     }
 
@@ -70,6 +79,23 @@ fn next_cells(edit reader: csv.Reader) -> List<Text>? {
   }
 
   if has_row { reader.row.map(cell => tidy(cell)) } else { none }
+}
+
+// Two stray quotes in one column, such as ditto marks, are valid CSV. They join the rows between
+// them into one, which would put one customer's order in another's draft. The cell that they make
+// starts with the rest of one row, ends with the start of another, and has an address among those.
+fn hides_rows(cells: [Text], separator: csv.Separator) -> Bool {
+  for index, cell in cells {
+    if not cell.has('\n') { continue }
+
+    lines = cell.split('\n').map(line => line.split(separator).list())
+    fills_both_rows =
+      lines[0].size == cells.size - index and lines[lines.size - 1].size == index + 1
+    has_address = lines.any(line => line.any(piece => Address.of(unicode.trim(piece)) is not none))
+    if fills_both_rows and has_address { return true }
+  }
+
+  false
 }
 
 // Trims a cell and ends its lines with LF. One that shows nothing, such as a zero-width space that

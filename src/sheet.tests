@@ -31,6 +31,19 @@ test "a damaged table is refused, with its line" {
   expect Sheet.parse("a,b\n1,\"2\n3,4\n") fails SheetError { line: 2, .. }
 }
 
+test "stray quotes can't fold one recipient's row into another's" {
+  text = each(
+    "email,note,item\nann@x.test,\",pen\nbob@x.test,\",ink\n",
+    "item;email\r\n\"pipe;ann@x.test\r\nink;eve@x.test\r\nrod 5\";bob@x.test\r\n",
+  )
+  expect Sheet.parse(text) fails SheetError { line: 2, .. }
+}
+
+test "an ordinary cell of several lines can have commas and an address" {
+  note = each("1 High St, Leeds\nWest Yorkshire, UK", "Ask Jo, in sales, first:\njo@x.test")
+  expect Sheet.parse("email,note,item\nann@x.test,\"{note}\",pen\n").rows[0].cells[1] == note
+}
+
 test "every row that's written is read back" (pairs: List<(Text, Text)>) {
   var writer = csv.Writer.for_programs(',')
   writer.write_row(["a", "b"])
