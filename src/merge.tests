@@ -21,19 +21,31 @@ table Topic    | cell: Str {
   blank        | ""
 }
 
-table File | cell: Str {
-  no_file  | ""
-  first    | "1"
-  second   | "10"
-  third    | "100"
-  absent   | "2"
-}
+type Slip = topic(Topic) | no_item | no_file | absent_file | file_of_first_row
 
-data Order { email: Email, file: File, slip: Slip? }
-type Slip = topic(Topic) | no_item
+data Order { email: Email, slip: Slip? }
 
 fn Order.topic(self) -> Topic {
   if @slip is some(:topic(topic)) { topic } else { :orders }
+}
+
+// The file that this order names, as the table's row `i`.
+fn Order.file(self, i: Int) -> Text {
+  match @slip {
+    some(:no_file) => ""
+    some(:absent_file) => "absent"
+    some(:file_of_first_row) => "0"
+    else => "{i}"
+  }
+}
+
+// A sound table with a few slips in it has both drafts and held recipients, which a wholly random
+// one seldom does.
+fn orders_with(emails: [Email], slips: [(u8, Slip)]) -> List<Order> {
+  var orders =
+    ([Email.ann, Email.bob, Email.ann_again] + emails).map(email => Order { email, slip: none })
+  for (at, slip) in slips { orders[Int(at) % orders.size].slip = slip }
+  orders
 }
 
 const source = [
@@ -50,28 +62,29 @@ fn job_for(orders: [Order]) -> Job {
   writer.write_row(["email", "topic", "item", "file"])
   for i, order in orders {
     item = if order.slip is some(:no_item) { "" } else { "item {i}" }
-    writer.write_row([order.email.cell, order.topic().cell, item, order.file.cell])
+    writer.write_row([order.email.cell, order.topic().cell, item, order.file(i)])
   }
 
   io.make_folders("files")
-  for name in ["1", "10", "100"] { io.save("files/{name}.pdf", "contents of {name}") }
+  for name in 0..orders.size { io.save("files/{name}.pdf", "contents of {name}") }
   input = Sheet.parse(writer.take_text())
   template = Template.parse(source, input.column_names)
   Job { template, input, folder: AttachmentFolder.open("files", "orders.csv") }
 }
 
 fn should_be_drafted(person: Str, orders: [Order]) -> Bool {
-  own = orders.filter(order => order.email.person == person)
-  others = orders.filter(order => order.email.person != person)
-  own.all(order => {
-    is_file_fine = order.file is :no_file
-      or (order.file is not :absent and others.all(other => other.file != order.file))
-    order.email.is_valid
-      and is_file_fine
-      and order.slip is not some(:no_item)
-      and order.topic() is :orders | :encoded_word
-      and order.topic() == own[0].topic()
-  })
+  for i, order in orders {
+    if order.email.person != person { continue }
+    if not order.email.is_valid or order.slip is some(:no_item | :absent_file) { return false }
+    if order.topic() is :with_a_bcc | :blank { return false }
+    for j, other in orders {
+      is_own = other.email.person == person
+      if is_own and other.topic() != order.topic() { return false }
+      if not is_own and order.file(i) != "" and other.file(j) == order.file(i) { return false }
+    }
+  }
+
+  true
 }
 
 fn check_draft(bytes: [u8], person: Str, orders: [Order]) {
@@ -79,7 +92,7 @@ fn check_draft(bytes: [u8], person: Str, orders: [Order]) {
   for i, order in orders {
     if order.email.person != person { continue }
     body.add("item {i};")
-    if order.file is not :no_file { files.push_unique("contents of {order.file.cell}") }
+    if order.file(i) != "" { files.push_unique("contents of {order.file(i)}") }
   }
 
   parsed = Mime.parse(bytes)
@@ -89,8 +102,10 @@ fn check_draft(bytes: [u8], person: Str, orders: [Order]) {
   expect not bytes.contains("\nBcc")
 }
 
-test "a merge matches the model" (orders: List<Order>)
+test "a merge matches the model" (emails: List<Email>, slips: List<(u8, Slip)>)
     with Fs, Disk, FileInfo, FileControl = FakeDisk.new() {
+  set_time_limit(120s)
+  orders = orders_with(emails, slips)
   var saved = Map<Text, List<u8>>()
   report = merge(job_for(orders), (name, draft) => {
     expect not saved.has(name)
@@ -113,10 +128,7 @@ test "a merge matches the model" (orders: List<Order>)
 
 test "a draft that fails its rereading isn't saved"
     with Fs, Disk, FileInfo, FileControl = FakeDisk.new() {
-  orders = [
-    Order { email: :ann, file: :first, slip: none },
-    Order { email: :bob, file: :second, slip: none },
-  ]
+  orders = orders_with([], [])
   Mime.write.answer_next(copy "To: bob@x.test\r\n\r\nitem 0;".bytes)
   var saved = List<Text>()
   report = merge(job_for(orders), (name, _) => saved.push(name))
