@@ -1,0 +1,1 @@
+Invoice for order 1001

@@ -1,0 +1,1 @@
+Returns are free for 30 days.

@@ -1,0 +1,33 @@
+#!/bin/sh
+# Runs the built program, $PROGRAM, on the README's example, and then on what only a real disk has.
+set -eu
+cp -R "$(dirname "$0")/../example/." .
+
+# Merges into the folder $1, which should hold someone back and print the summary $2.
+merge() {
+  code=0
+  "$PROGRAM" orders.csv note.txt "$1" --attachments files > summary || code=$?
+  test "$code" = 1
+  echo "$2" | diff - summary
+}
+
+merge out '2 drafts (3 rows), 2 recipients held back (2 rows)'
+test "$(ls out/drafts | tr '\n' ' ')" = '0002-ann@example.com.eml 0003-bob@example.com.eml '
+grep -q '1003, Notebook: late' out/drafts/0002-ann@example.com.eml
+grep -q 'row 5 has no value for ""name""' out/held-back.csv
+
+# The same inputs give the same bytes, and an empty folder will do for the output.
+mkdir again
+merge again '2 drafts (3 rows), 2 recipients held back (2 rows)'
+diff -r out again
+
+# Dee's invoice is a link to Bob's.
+ln -s invoice-1002.txt files/invoice-1005.txt
+merge linked '2 drafts (3 rows), 2 recipients held back (2 rows)'
+grep -q 'dee@example.com.*a link' linked/held-back.csv
+
+# Reading a named pipe would wait forever.
+rm files/invoice-1005.txt
+mkfifo files/invoice-1005.txt
+merge piped '2 drafts (3 rows), 2 recipients held back (2 rows)'
+grep -q 'dee@example.com.*a special file' piped/held-back.csv
