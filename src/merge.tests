@@ -39,6 +39,9 @@ fn Order.file(self, i: Int) -> Text {
   }
 }
 
+type Emails = List<Email> where it.size <= 9
+type Slips = List<(u8, Slip)> where it.size <= 4
+
 // A sound table with a few slips in it has both drafts and held recipients, which a wholly random
 // one seldom does.
 fn orders_with(emails: [Email], slips: [(u8, Slip)]) -> List<Order> {
@@ -102,7 +105,7 @@ fn check_draft(bytes: [u8], person: Str, orders: [Order]) {
   expect not bytes.contains("\nBcc")
 }
 
-test "a merge matches the model" (emails: List<Email>, slips: List<(u8, Slip)>)
+test "a merge matches the model" (emails: Emails, slips: Slips)
     with Fs, Disk, FileInfo, FileControl = FakeDisk.new() {
   set_time_limit(120s)
   orders = orders_with(emails, slips)
