@@ -32,6 +32,11 @@ spec fn has_no_line_break(text: Str) -> Bool {
   every byte in text.bytes { byte != '\r' and byte != '\n' }
 }
 
+spec fn is_intended_header(name: Str) -> Bool {
+  name is "from" | "to" | "subject" | "mime-version" | "x-unsent"
+    or name is "content-type" | "content-transfer-encoding" | "content-disposition"
+}
+
 const message_headers: List<Text> = ["from", "to", "subject", "mime-version", "x-unsent"]
 const multipart_headers: List<Text> = ["content-type"]
 const text_headers: List<Text> = ["content-type", "content-transfer-encoding"]
@@ -41,11 +46,18 @@ const file_headers: List<Text> = [
 ]
 
 pub fn find_difference(message: Message, parsed: Parsed) -> Difference? {
-  // What passes goes to one address, with no copies, and has just the files that were meant.
+  // What passes goes to one address, with no copies, and has no header that wasn't meant.
   claim if result is none {
     parsed.addressees.size == 1 and parsed.addressees[0].address == message.to
   }
 
+  claim if result is none {
+    every part in parsed.parts {
+      every name in part.header_names { is_intended_header(name) }
+    }
+  }
+
+  // Each part after the text is one of the message's own files.
   claim if result is none {
     every part in parsed.parts[min(2, parsed.parts.size)..] {
       any file in message.attachments { part.contents == file.contents }
@@ -83,7 +95,9 @@ fn is_only(mailboxes: [ParsedMailbox], name: Str, address: Str) -> Bool {
 
 // Whether the part has each of these different names once, and no others.
 fn has_headers(part: Part, names: [Text]) -> Bool {
-  part.header_names.size == names.size and names.all(name => part.header_names.has(name))
+  part.header_names.size == names.size
+    and names.all(name => part.header_names.has(name))
+    and part.header_names.all(name => names.has(name))
 }
 
 fn is_body(part: Part, body: Str) -> Bool {
