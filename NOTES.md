@@ -16,3 +16,21 @@ SPEC.md is a short brief. These are the choices that its owner is most likely to
 5. No cell can add a mail header, or a second addressee.
 6. A draft is released only after it has been parsed again and found to say what was meant.
 7. The output folder appears whole or not at all, and never replaces or mixes with earlier drafts.
+
+## Other rules that a user would notice
+- The separator may be a comma, a semicolon, a tab or a bar, and is detected.
+- Cells and column names are trimmed, and a cell of only invisible characters is blank. A template's column names have to match in capitals too.
+- Rows have the numbers that a spreadsheet shows. An empty line isn't a row, but a line of empty cells is, and is held back for having no address.
+- The whole table is refused if a row has the wrong number of cells, or if stray quotes seem to have joined several rows, since nobody can tell whose rows those are.
+- An address has to be one bare ASCII address with a dot in its domain. The draft spells it as the recipient's first row does.
+- A row with a bad address is held back by itself. If it was meant for Ann, her draft is still released without it.
+- A row that a condition leaves out of the text still counts as covered by its recipient's draft.
+- A line break in a cell is kept in the body. In a subject or a file's name, it holds the message back, as does any other control character.
+- A template line that has only section tags leaves no blank line behind.
+- Drafts are plain text, with no Cc or Bcc. They have no Date or Message-ID, which the mail program adds, so the same inputs give the same bytes.
+- A draft is named by its first row's number and its address. Only the user who ran the command can read the output.
+- An attachment has to be a plain file directly in the folder, and never a link or the table itself. One that several of a recipient's rows name is attached once.
+- A file belongs to a row's recipient even if they're held back or have no address, and even if it's also on an Attach-Shared line. For this, names that differ only in capitals are one file.
+- Reasons come in stages: the address, then the values, then the files, then the rereading. A recipient is listed with all the reasons of the first stage that fails.
+- `--attachments` is required if the template attaches files, and refused if it doesn't.
+- A run that's killed leaves a hidden folder, .partial-tree-of-OUT, which the next run to the same place removes.
