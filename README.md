@@ -56,7 +56,7 @@ The table is what says whose a file is. If Ann's row has the order number of som
 ## What's proved
 - **Rows.** A message is addressed to its recipient, and its subject and text are composed from all of that recipient's rows and no others. Each address is in just one group of rows.
 - **Attachments.** No message has a file that another recipient's row names. Spelling out the names, comparing their spellings and reading the files are only tested.
-- **Missing values.** No message is written if its subject, its text or the name of one of its own files needs a blank cell, or a value on which its rows disagree. Deciding whether a row meets a condition is only tested.
+- **Missing values.** No message is written if its subject, its text or the name of one of its own files needs a blank cell, or a value on which its rows disagree. Deciding what counts as blank, and whether a row meets a condition, is only tested.
 - **Accounting.** The report has exactly one line for each row that was read, and no others. Every held recipient has a reason. What each line says, and writing it as CSV, are only tested.
 - **Headers.** No address, subject or file name reaches Python with a CR or an LF in it.
 

@@ -13,12 +13,7 @@ pub fn fill(nodes: [Node], rows: [Row], edit reasons: List<Reason>) -> Text {
   claim (reasons.size == (old reasons).size) == can_fill(nodes, rows)
 
   var text = ""
-  for at, node in nodes {
-    invariant reasons.size >= (old reasons).size
-    invariant (reasons.size == (old reasons).size) == can_fill(nodes[..at], rows)
-
-    text.add(fill_node(node, rows, edit reasons))
-  }
+  for node in nodes { text.add(fill_node(node, rows, edit reasons)) }
 
   text
 }
@@ -57,13 +52,7 @@ fn fill_node(node: Node, rows: [Row], edit reasons: List<Reason>) -> Text {
     :value(column) => fill_value(column, rows, edit reasons)
     :each_row(body) => {
       var text = ""
-      for at in 0..rows.size {
-        invariant reasons.size >= (old reasons).size
-        invariant (reasons.size == (old reasons).size)
-          == every i in 0..at { can_fill(body, rows[i..i + 1]) }
-
-        text.add(fill(body, rows[at..at + 1], edit reasons))
-      }
+      for at in 0..rows.size { text.add(fill(body, rows[at..at + 1], edit reasons)) }
 
       text
     }

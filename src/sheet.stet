@@ -43,10 +43,6 @@ pub fn Sheet.parse(text: Str) -> Sheet {
 
   var rows = List<Row>()
   loop {
-    invariant every i in 0..rows.size {
-      every j in 0..i { rows[j].number < rows[i].number }
-    }
-
     cells = next_cells(edit reader) else break
     if cells.size != column_names.size {
       found = cells.size.with_noun("cell", "cells")
