@@ -7,6 +7,7 @@ SPEC.md is a short brief. These are the choices that its owner is most likely to
 - **Which values are required?** Every one that would be put into the message. A template makes a value optional by putting a condition around it.
 - **Which attachments match?** Only those whose exact name the template spells out from a row. There are no wildcards, since `C1*` would also pick up the files of customer C10, and nothing could notice if C10 isn't in the table.
 - **Whose is a file that two recipients' rows name?** Nobody can tell, so both are held back.
+- **Was a quoted cell of several lines meant?** Nobody can tell that either. The table is refused if the cell could be joined rows, by the rule in README.md. Refusing every line break in a cell would leave no doubt, but would rule out postal addresses and long notes.
 
 ## Rules that must always hold
 1. No draft contains another recipient's row.
@@ -21,7 +22,7 @@ SPEC.md is a short brief. These are the choices that its owner is most likely to
 - The separator may be a comma, a semicolon, a tab or a bar, and is detected.
 - Cells and column names are trimmed, and a cell of only invisible characters is blank. A template's column names have to match in capitals too.
 - Rows have the numbers that a spreadsheet shows. An empty line isn't a row, but a line of empty cells is, and is held back for having no address.
-- The whole table is refused if a row has the wrong number of cells, or if stray quotes seem to have joined several rows, since nobody can tell whose rows those are.
+- The whole table is refused if a row has the wrong number of cells, or if stray quotes seem to have joined several rows, or a row and the column names, since nobody can tell whose rows those are.
 - An address has to be one bare ASCII address with a dot in its domain. The draft spells it as the recipient's first row does.
 - A row with a bad address is held back by itself. If it was meant for Ann, her draft is still released without it.
 - A row that a condition leaves out of the text still counts as covered by its recipient's draft.

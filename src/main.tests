@@ -84,6 +84,16 @@ test "bad input is refused, and nothing is saved" with scenarios {
   })
 }
 
+test "a table in which stray quotes have joined two rows is refused" with scenarios {
+  with_tool(() => {
+    write_file("orders", orders.replace("pen", `"Ruler, steel`).replace("ink", `Nails 6"`))
+    expect run_command("orders note out") == refusal(
+      "orders: line 2: a cell in quotes seems to hold other rows of the table. Look for a stray quote"
+    )
+    expect read_file("out/rows.csv") is none
+  })
+}
+
 test "earlier drafts are never replaced or added to" with scenarios {
   with_tool(() => {
     expect run_command("orders note out").exit_code == 0

@@ -1,7 +1,6 @@
 // The input table: a CSV file whose first row names the columns.
 import csv
 import unicode
-import ./headers { Address }
 
 // `number` is the one that a spreadsheet shows beside the row. The cells are trimmed.
 pub data Row { number: Int, cells: List<Text> }
@@ -38,24 +37,17 @@ pub data SheetError { line: Int, message: Text }
 pub fn Sheet.parse(text: Str) -> Sheet {
   separator = csv.guess_separator(text)
   var reader = csv.reader(text, separator)
-  column_names = next_cells(edit reader)
+  column_names = next_cells(edit reader, separator)
     else fail SheetError { line: 1, message: "the table is empty, but needs a row of column names" }
 
   var rows = List<Row>()
   loop {
-    cells = next_cells(edit reader) else break
+    cells = next_cells(edit reader, separator) else break
     if cells.size != column_names.size {
       found = cells.size.with_noun("cell", "cells")
       fail SheetError {
         line: reader.line,
         message: "this row has {found}, but the first row has {column_names.size}",
-      }
-    }
-
-    if hides_rows(reader.row, separator) {
-      fail SheetError {
-        line: reader.line,
-        message: "a cell in quotes seems to hold other rows of the table. Look for a stray quote",
       }
     }
 
@@ -69,30 +61,38 @@ pub fn Sheet.parse(text: Str) -> Sheet {
   Sheet { column_names, rows }
 }
 
-fn next_cells(edit reader: csv.Reader) -> List<Text>? {
+fn next_cells(edit reader: csv.Reader, separator: csv.Separator) -> List<Text>? {
   has_row = reader.next() catch e {
     fail SheetError { line: e.line, message: "{e.kind.message()}" }
   }
 
-  if has_row { reader.row.map(cell => tidy(cell)) } else { none }
+  if not has_row { return none }
+  if hides_rows(reader.row, separator) {
+    fail SheetError {
+      line: reader.line,
+      message: "a cell in quotes seems to hold other rows of the table. Look for a stray quote",
+    }
+  }
+
+  reader.row.map(cell => tidy(cell))
 }
 
 // Two stray quotes in one column, such as ditto marks, are valid CSV. They join the rows between
 // them into one, which would put one customer's order in another's draft. The cell that they make
 // starts with the rest of one row, ends with the start of another, and has an address among those.
+// Either row may have separators to spare, as in `Ruler, steel`, and the address may be mistyped.
 fn hides_rows(cells: [Text], separator: csv.Separator) -> Bool {
   for index, cell in cells {
-    if not cell.has('\n') { continue }
+    if cell.find_in(line_breaks) is none or not cell.has('@') { continue }
 
-    lines = cell.split('\n').map(line => line.split(separator).list())
-    fills_both_rows =
-      lines[0].size == cells.size - index and lines[lines.size - 1].size == index + 1
-    has_address = lines.any(line => line.any(piece => Address.of(unicode.trim(piece)) is not none))
-    if fills_both_rows and has_address { return true }
+    widths = cell.split_in(line_breaks).map(line => line.split(separator).count())
+    if widths[0] >= cells.size - index and widths[widths.size - 1] >= index + 1 { return true }
   }
 
   false
 }
+
+const line_breaks = ascii_set("\r\n")
 
 // Trims a cell and ends its lines with LF. One that shows nothing, such as a zero-width space that
 // was pasted from a web page, becomes empty, so that it counts as missing.

@@ -35,8 +35,43 @@ test "stray quotes can't fold one recipient's row into another's" {
   text = each(
     "email,note,item\nann@x.test,\",pen\nbob@x.test,\",ink\n",
     "item;email\r\n\"pipe;ann@x.test\r\nink;eve@x.test\r\nrod 5\";bob@x.test\r\n",
+    "email,item\nann@x.test,\"Ruler, steel\nbob@x.test,Nails 6\"\n",
+    "email,item\nann@x.test,\"Ruler\nbob@x.test,Nails, 6\"\n",
+    "email,item\nann@x.test,\"Ruler\nBob <bob@x>,Nails 6\"\n",
+    "email,item\nann@x.test,\"Ruler\rbob@x.test,Nails 6\"\n",
   )
   expect Sheet.parse(text) fails SheetError { line: 2, .. }
+}
+
+test "stray quotes can't fold a row into the column names" {
+  expect Sheet.parse("email,\"size\nann@x.test,6\"\nbob@x.test,7\n") fails SheetError {
+    line: 1,
+    ..,
+  }
+}
+
+// What a program that quotes nothing might write in a cell. A comma stands for the separator.
+const careless_cells: List<Text> = ["a", "a,b", `"`, `"a`, `"a,b`, `6"`, `a,6"`]
+
+test "however two careless rows are quoted, they aren't read as one" {
+  (separator, address_at, between) = (each(",", ";"), each(0..3), each("", "\n", "cy@x.test,a,a\n"))
+  pairs = careless_cells.flat_map(a => careless_cells.map(b => [a, b]))
+  for first in pairs {
+    for second in pairs {
+      heading = line_with("email", address_at, ["item", "note"])
+      ann = line_with("ann@x.test", address_at, first)
+      bob = line_with("bob@x.test", address_at, second)
+      text = "{heading}{ann}{between}{bob}"
+      input = Sheet.parse(text.replace(",", separator)) catch _ { continue }
+      expect input.rows.size == text.count("@")
+    }
+  }
+}
+
+fn line_with(address: Str, address_at: Int, others: [Text]) -> Text {
+  var cells = copy others
+  cells.insert(address_at, address)
+  "{cells.join(",")}\n"
 }
 
 test "an ordinary cell of several lines can have commas and an address" {
@@ -44,11 +79,40 @@ test "an ordinary cell of several lines can have commas and an address" {
   expect Sheet.parse("email,note,item\nann@x.test,\"{note}\",pen\n").rows[0].cells[1] == note
 }
 
-test "every row that's written is read back" (pairs: List<(Text, Text)>) {
+// README.md gives these as the limits of the rule.
+test "rows with no @ between the quotes, or with too few cells, are taken for one cell" {
+  text = each(
+    "email,item\nann@x.test,\"Ruler\n,Nails 6\"\n",
+    "email,name,item\nann@x.test,Ann,\"Ruler\nbob@x.test,Nails 6\"\n",
+  )
+  expect Sheet.parse(text).rows.size == 1
+}
+
+test "a cell that was meant is refused too, if it looks just like joined rows" {
+  expect Sheet.parse("a,b\n\"@,\n\",\n") fails SheetError { line: 2, .. }
+}
+
+// With two columns, the comma has to be on the left cell's first line, or on the right one's last.
+fn looks_joined(left: Str, right: Str) -> Bool {
+  (first_line, after) = left.replace("\r", "\n").cut('\n')
+  (_, last_line) = right.replace("\r", "\n").cut_last('\n')
+  (left.has('@') and after is not none and first_line.has(','))
+    or (right.has('@') and last_line is some(line) and line.has(','))
+}
+
+test "every row that's written is read back, unless it looks like joined rows" (
+  pairs: List<(Text, Text)>,
+) {
   var writer = csv.Writer.for_programs(',')
   writer.write_row(["a", "b"])
   for (a, b) in pairs { writer.write_row([a, b]) }
-  rows = Sheet.parse(writer.take_text()).rows
+  text = writer.take_text()
+  if pairs.any(((a, b)) => looks_joined(a, b)) {
+    expect Sheet.parse(text) fails SheetError { .. }
+    return
+  }
+
+  rows = Sheet.parse(text).rows
   expect rows.size == pairs.size
   for i, (a, b) in pairs {
     expect rows[i] == Row { number: i + 2, cells: [tidy(a), tidy(b)] }
