@@ -35,7 +35,7 @@ pub data SheetError { line: Int, message: Text }
 // A row with too few or too many cells fails the whole table. Its values may have slid into other
 // columns, so there's no telling whose message would be incomplete without it.
 pub fn Sheet.parse(text: Str) -> Sheet {
-  separator = csv.guess_separator(text)
+  separator = find_separator(text)
   var reader = csv.reader(text, separator)
   column_names = next_cells(edit reader, separator)
     else fail SheetError { line: 1, message: "the table is empty, but needs a row of column names" }
@@ -59,6 +59,20 @@ pub fn Sheet.parse(text: Str) -> Sheet {
   }
 
   Sheet { column_names, rows }
+}
+
+// The library's guess allows for a title above the column names, so the lines of a quoted cell can
+// pass for a table with another separator. Here the first row is always the column names.
+fn find_separator(text: Str) -> csv.Separator {
+  guess = csv.guess_separator(text)
+  candidates: List<csv.Separator> = [guess, ',', ';', '\t', '|']
+  candidates.first_where(separator => splits_first_row(text, separator)) else guess
+}
+
+fn splits_first_row(text: Str, separator: csv.Separator) -> Bool {
+  var reader = csv.reader(text, separator)
+  has_row = reader.next() catch _ { false }
+  has_row and reader.row.size > 1
 }
 
 fn next_cells(edit reader: csv.Reader, separator: csv.Separator) -> List<Text>? {

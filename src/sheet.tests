@@ -14,6 +14,12 @@ test "the separator is detected, and a byte-order mark is skipped" {
   expect sheet.rows == [Row { number: 2, cells: ["a@x.test", "Ann"] }]
 }
 
+test "other separators in a quoted cell don't change the table's" {
+  separator = each(",", ";", "|")
+  sheet = Sheet.parse("a{separator}b\n{separator}\"\t\n\t\n\ta\"\n")
+  expect sheet.rows == [Row { number: 2, cells: ["", "a"] }]
+}
+
 test "cells are trimmed, and one that shows nothing is empty" {
   sheet = Sheet.parse("a, b ,c\n\u{a0}Ann , \u{200b} ,\"x\ry\"\n")
   expect sheet.column_names == ["a", "b", "c"]
