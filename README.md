@@ -56,6 +56,8 @@ Outside `#each`, a value or an `#if` has to come out the same for all of the rec
 
 `To:` names the column by which rows are grouped. `Attach:` is filled in once for each row, and gives the exact name of a file that belongs to that row's recipient, or nothing. `Attach-Shared:` names a file that anyone may get, and can have conditions but no values. Both can be repeated. A message is held back if one of its files is missing, or is also named by another recipient's row.
 
+A row names every file that its `Attach:` lines could spell from its cells, whichever way their conditions go. So the invoice of an order that hasn't shipped is still its customer's, and isn't sent to anyone else. One line's conditions can go at most 256 ways, which is eight of them side by side.
+
 The table is what says whose a file is. If Ann's row has the order number of someone who isn't in the table, she gets that invoice.
 
 ## What's proved

@@ -90,6 +90,27 @@ fn fill_value(column: Column, rows: [Row], edit reasons: List<Reason>) -> Text {
   value
 }
 
+// Returns each text that one row could fill the nodes with, whichever way their conditions went.
+pub fn fill_every_way(nodes: [Node], row: Row) -> List<Text> {
+  var texts: List<Text> = [""]
+  for node in nodes {
+    endings = fill_node_every_way(node, row)
+    texts = texts.flat_map(start => endings.map(ending => start + ending))
+  }
+
+  texts
+}
+
+fn fill_node_every_way(node: Node, row: Row) -> List<Text> {
+  match node {
+    :text(text) => [text]
+    :value(column) => if row.cell(column) == "" { [] } else { [row.cell(column)] }
+    :each_row(body) => fill_every_way(body, row)
+    :if_all(_, then, otherwise) | :if_any(_, then, otherwise) =>
+      fill_every_way(then, row) + fill_every_way(otherwise, row)
+  }
+}
+
 fn meets(row: Row, condition: Condition) -> Bool {
   cell = row.cell(condition.column)
   wanted = condition.equals else return cell != ""

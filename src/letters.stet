@@ -45,7 +45,7 @@ spec fn can_name_files(patterns: [FilePattern], rows: [Row]) -> Bool {
 }
 
 // Fills each pattern from each row by itself, and leaves out the names that come to nothing.
-pub fn name_files(
+fn name_files(
   patterns: [FilePattern],
   rows: [Row],
   edit reasons: List<Reason>,

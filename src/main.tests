@@ -155,6 +155,21 @@ test "a file that two recipients name holds back both" with scenarios {
   })
 }
 
+test "a file isn't sent if it may belong to someone whose order hasn't shipped" with scenarios {
+  with_tool(() => {
+    write_file(
+      "orders",
+      "email,name,item,status\nann@x.test,Ann,7,shipped\nbob@x.test,Bob,7,late\n",
+    )
+    write_file("attach", `Attach: {{#if status = shipped}}invoice-{{item}}.txt{{/if}}` + "\n{note}")
+    write_file("files/invoice-7.txt", "Ann's or Bob's")
+    expect run_command("orders attach out --attachments files").exit_code == 1
+    expect listed("out/held-back.csv")
+      == ["ann@x.test,2,invoice-7.txt is also named by row 3, which is someone else's"]
+    expect attached("out/drafts/0003-bob@x.test.eml").is_empty()
+  })
+}
+
 test "one recipient's file isn't shared with the others" with scenarios {
   with_attachments(() => {
     write_file("orders", orders.replace("ink", "terms"))

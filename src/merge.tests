@@ -21,7 +21,14 @@ table Topic    | cell: Str {
   blank        | ""
 }
 
-type Slip = topic(Topic) | no_item | no_file | absent_file | file_of_first_row
+type Slip =
+  | topic(Topic)
+  | no_item
+  | no_file
+  | absent_file
+  | file_of_first_row
+  | late
+  | late_with_file_of_first_row
 
 data Order { email: Email, slip: Slip? }
 
@@ -34,10 +41,15 @@ fn Order.file(self, i: Int) -> Text {
   match @slip {
     some(:no_file) => ""
     some(:absent_file) => "absent"
-    some(:file_of_first_row) => "0"
+    some(:file_of_first_row | :late_with_file_of_first_row) => "0"
     else => "{i}"
   }
 }
+
+// A late order's file isn't sent, but it's still that customer's.
+fn Order.is_late(self) -> Bool { @slip is some(:late | :late_with_file_of_first_row) }
+
+fn Order.sends_file(self, i: Int) -> Bool { @file(i) != "" and not @is_late() }
 
 type Emails = List<Email> where it.size <= 9
 type Slips = List<(u8, Slip)> where it.size <= 4
@@ -55,17 +67,18 @@ const source = [
   "From: shop@x.test",
   `To: {{email}}`,
   `Subject: {{topic}}`,
-  `Attach: {{#if file}}{{file}}.pdf{{/if}}`,
+  `Attach: {{#if status = shipped}}{{#if file}}{{file}}.pdf{{/if}}{{/if}}`,
   "",
   `{{#each}}{{item}};{{/each}}`,
 ].join("\n")
 
 fn job_for(orders: [Order]) -> Job {
   var writer = csv.Writer.for_programs(',')
-  writer.write_row(["email", "topic", "item", "file"])
+  writer.write_row(["email", "topic", "item", "file", "status"])
   for i, order in orders {
     item = if order.slip is some(:no_item) { "" } else { "item {i}" }
-    writer.write_row([order.email.cell, order.topic().cell, item, order.file(i)])
+    status = if order.is_late() { "late" } else { "shipped" }
+    writer.write_row([order.email.cell, order.topic().cell, item, order.file(i), status])
   }
 
   io.make_folders("files")
@@ -83,7 +96,7 @@ fn should_be_drafted(person: Str, orders: [Order]) -> Bool {
     for j, other in orders {
       is_own = other.email.person == person
       if is_own and other.topic() != order.topic() { return false }
-      if not is_own and order.file(i) != "" and other.file(j) == order.file(i) { return false }
+      if not is_own and order.sends_file(i) and other.file(j) == order.file(i) { return false }
     }
   }
 
@@ -95,7 +108,7 @@ fn check_draft(bytes: [u8], person: Str, orders: [Order]) {
   for i, order in orders {
     if order.email.person != person { continue }
     body.add("item {i};")
-    if order.file(i) != "" { files.push_unique("contents of {order.file(i)}") }
+    if order.sends_file(i) { files.push_unique("contents of {order.file(i)}") }
   }
 
   parsed = Mime.parse(bytes)

@@ -1,8 +1,8 @@
 // Whose each file is. A file belongs to the recipient of any row that names it on an Attach line,
-// even if that recipient is held back or has no address.
+// even if that recipient is held back or has no address. The line's conditions only say when a file
+// is sent, and not whose it is, so they're ignored here.
 import unicode
-import ./letters
-import ./reasons { Reason }
+import ./filling { fill_every_way }
 import ./recipients { key_of }
 import ./sheet { Row }
 import ./template { Template }
@@ -11,9 +11,8 @@ import ./template { Template }
 fn file_key(name: Str) -> Text { unicode.name_key(name) }
 
 fn keys_of_own_files(template: Template, row: Row) -> List<Text> {
-  // The reasons are reported when the row's letter is composed.
-  var reasons = List<Reason>()
-  letters.name_files(template.own_files, [row], edit reasons).map(name => file_key(name))
+  names = template.own_files.flat_map(pattern => fill_every_way(pattern, row))
+  names.map(name => file_key(unicode.trim(name)))
 }
 
 // The first recipient to name a file, and the first row of anyone else's that names it too.

@@ -24,6 +24,21 @@ pub fn has_value(nodes: [Node]) -> Bool {
   })
 }
 
+// The number of ways in which the conditions can go. It's a float since each one can double it.
+pub fn count_ways(nodes: [Node]) -> F64 {
+  var ways = 1.0
+  for node in nodes {
+    ways *= match node {
+      :text(_) | :value(_) => 1.0
+      :each_row(body) => count_ways(body)
+      :if_all(_, then, otherwise) | :if_any(_, then, otherwise) =>
+        count_ways(then) + count_ways(otherwise)
+    }
+  }
+
+  ways
+}
+
 pub data TemplateError { line: Int, message: Text }
 
 // Parses one header's value, which is on the given line of the template.

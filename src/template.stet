@@ -7,6 +7,9 @@ import ./sheet { Column }
 // Spells out a file's name from one row, or nothing if that row needs no file.
 pub type FilePattern = List<Node>
 
+// To find whose each file is, every row is spelled out in every way that an Attach line allows.
+const max_ways_per_line = 256.0
+
 pub data Template {
   sender: Mailbox,
   address_column: Column,
@@ -102,6 +105,13 @@ fn parse_file_patterns(
       fail TemplateError {
         line: header.line,
         message: "Attach: needs a column in the file's name. For a file that anyone may get, use Attach-Shared:",
+      }
+    }
+
+    if field is :own_file and sections.count_ways(pattern) > max_ways_per_line {
+      fail TemplateError {
+        line: header.line,
+        message: "Attach: has too many conditions side by side. Nest them, or use several Attach: lines",
       }
     }
 

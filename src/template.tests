@@ -56,3 +56,13 @@ test "a recipient's own file is named by a cell, and a shared one isn't" {
   expect mistake(4, `Attach-Shared: {{#each}}{{#if name}}a{{else}}{{name}}{{/if}}{{/each}}` + "\n")
     .starts_with("4: Attach-Shared: can't have a column")
 }
+
+test "an Attach line can go at most 256 ways" {
+  condition = `{{#if name}}{{name}}{{/if}}`
+  expect mistake(4, "Attach: {condition.repeat(8)}\n") == "no mistake"
+  expect mistake(4, "Attach: {condition.repeat(each(9, 2000))}\n")
+    .starts_with("4: Attach: has too many conditions")
+
+  chain = `{{#if name = a}}{{name}}{{else}}`.repeat(20) + `{{/if}}`.repeat(20)
+  expect mistake(4, "Attach: {chain}\n") == "no mistake"
+}
