@@ -6,11 +6,20 @@ import ./reasons { Difference, Reason }
 pub type Draft { pub readonly bytes: List<u8> }
 
 pub fn Draft.of_message(message: Message) -> Draft fails Reason {
-  // The very bytes that are released were parsed, and nothing differed.
+  // The very bytes that are released were parsed, and found to say what was meant.
   claim if succeeds {
-    any Mime.parse(bytes) returned parsed {
-      bytes == result.bytes and find_difference(message, parsed) is none
-    }
+    any Mime.parse(bytes) returned parsed { bytes == result.bytes and says(parsed, message) }
+  }
+
+  // It's only refused if Python failed, or what it wrote says something else.
+  claim if fails {
+    Mime.write failed _
+      or Mime.parse failed _
+      or any Mime.parse(_) returned parsed { not says(parsed, message) }
+  }
+
+  claim before Mime.parse(bytes) {
+    any Mime.write(written) returned made { written == message and made == bytes }
   }
 
   // No line break reaches the writer in anything that becomes a header.
@@ -37,6 +46,54 @@ spec fn is_intended_header(name: Str) -> Bool {
     or name is "content-type" | "content-transfer-encoding" | "content-disposition"
 }
 
+// Whether a parsed draft has all of the message, and nothing else.
+spec fn says(parsed: Parsed, message: Message) -> Bool {
+  parsed.defects.size == 0
+    and parsed.senders.size == 1
+    and parsed.senders[0].name == message.sender.name
+    and parsed.senders[0].address == message.sender.address
+    and parsed.addressees.size == 1
+    and parsed.addressees[0].name == ""
+    and parsed.addressees[0].address == message.to
+    and parsed.subject == message.subject
+    and has_parts(parsed.parts, message)
+}
+
+spec fn has_parts(parts: [Part], message: Message) -> Bool {
+  if message.attachments.size == 0 {
+    return parts.size == 1 and has_text(parts[0], message.body) and has_just(parts[0], [
+      "from", "to", "subject", "mime-version", "x-unsent", "content-type",
+      "content-transfer-encoding",
+    ])
+  }
+
+  parts.size == 2 + message.attachments.size
+    and parts[0].media_type == "multipart/mixed"
+    and has_just(parts[0], ["from", "to", "subject", "mime-version", "x-unsent", "content-type"])
+    and has_text(parts[1], message.body)
+    and has_just(parts[1], ["content-type", "content-transfer-encoding"])
+    and every i, file in message.attachments { has_file(parts[2 + i], file) }
+}
+
+spec fn has_text(part: Part, body: Str) -> Bool {
+  part.contents == body.replace("\n", "\r\n")
+    and part.media_type == "text/plain"
+    and part.charset == "utf-8"
+    and part.file_name is none
+}
+
+spec fn has_file(part: Part, file: Attachment) -> Bool {
+  part.file_name is some(name)
+    and name == file.name
+    and part.contents == file.contents
+    and has_just(part, ["content-type", "content-transfer-encoding", "content-disposition"])
+}
+
+spec fn has_just(part: Part, headers: [Text]) -> Bool {
+  part.header_names.size == headers.size
+    and every name: Text { part.header_names.has(name) == headers.has(name) }
+}
+
 const message_headers: List<Text> = ["from", "to", "subject", "mime-version", "x-unsent"]
 const multipart_headers: List<Text> = ["content-type"]
 const text_headers: List<Text> = ["content-type", "content-transfer-encoding"]
@@ -46,6 +103,8 @@ const file_headers: List<Text> = [
 ]
 
 pub fn find_difference(message: Message, parsed: Parsed) -> Difference? {
+  claim (result is none) == says(parsed, message)
+
   // What passes goes to one address, with no copies, and has no header that wasn't meant.
   claim if result is none {
     parsed.addressees.size == 1 and parsed.addressees[0].address == message.to

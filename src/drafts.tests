@@ -48,6 +48,15 @@ test "a slip in the attachments is caught" {
   expect caught(invoice, "quoted-printable", "quoted-printable\r\nX-Note: Bob's order") == :headers
 }
 
+test "a draft that lacks an attachment, or has one too many, is caught" {
+  (pdf, other) = (invoice.attachments[0], Attachment { name: "2.pdf", contents: [4] })
+  lists: List<List<Attachment>> = [[], [pdf], [other], [pdf, other], [other, pdf], [pdf, pdf]]
+  (meant, written) = (each(lists), each(lists))
+  parsed = Mime.parse(Mime.write(Message { ..note, attachments: written }))
+  expected: Difference? = if meant == written { none } else { :attachments }
+  expect find_difference(Message { ..note, attachments: meant }, parsed) == expected
+}
+
 // Text that mail formats treat specially.
 table Piece    | text: Str {
   word         | "word"
