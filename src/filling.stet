@@ -11,6 +11,7 @@ import ./sheet { Column, Row }
 pub fn fill(nodes: [Node], rows: [Row], edit reasons: List<Reason>) -> Text {
   claim reasons.size >= (old reasons).size
   claim (reasons.size == (old reasons).size) == can_fill(nodes, rows)
+  claim if can_fill(nodes, rows) { result == wording(nodes, rows) }
 
   var text = ""
   for node in nodes { text.add(fill_node(node, rows, edit reasons)) }
@@ -43,9 +44,40 @@ spec fn can_fill_node(node: Node, rows: [Row]) -> Bool {
   }
 }
 
+// The text that the nodes stand for, where they can be filled. It has only the template's own words
+// and cells of these rows.
+pub spec fn wording(nodes: [Node], rows: [Row]) -> [u8] {
+  last = nodes.last() else return ""
+  wording(nodes[..nodes.size - 1], rows) + node_wording(last, rows)
+}
+
+spec fn repeated_wording(body: [Node], rows: [Row]) -> [u8] {
+  if rows.size == 0 { return "" }
+  repeated_wording(body, rows[..rows.size - 1]) + wording(body, rows[rows.size - 1..])
+}
+
+spec fn node_wording(node: Node, rows: [Row]) -> [u8] {
+  match node {
+    :text(text) => text
+    :value(column) => if rows.size == 0 { "" } else { rows[0].cell(column) }
+    :each_row(body) => repeated_wording(body, rows)
+    :if_all(condition, then, otherwise) => if every row in rows { meets(row, condition) } {
+      wording(then, rows)
+    } else {
+      wording(otherwise, rows)
+    }
+    :if_any(condition, then, otherwise) => if any row in rows { meets(row, condition) } {
+      wording(then, rows)
+    } else {
+      wording(otherwise, rows)
+    }
+  }
+}
+
 fn fill_node(node: Node, rows: [Row], edit reasons: List<Reason>) -> Text {
   claim reasons.size >= (old reasons).size
   claim (reasons.size == (old reasons).size) == can_fill_node(node, rows)
+  claim if can_fill_node(node, rows) { result == node_wording(node, rows) }
 
   match node {
     :text(text) => text
@@ -76,6 +108,10 @@ fn fill_value(column: Column, rows: [Row], edit reasons: List<Reason>) -> Text {
   claim reasons.size >= (old reasons).size
   claim (reasons.size == (old reasons).size) == every row in rows {
     row.cell(column) != "" and row.cell(column) == rows[0].cell(column)
+  }
+
+  claim if reasons.size == (old reasons).size {
+    result == if rows.size == 0 { "" } else { rows[0].cell(column) }
   }
 
   blank_rows = rows.filter(row => row.cell(column) == "")

@@ -1,8 +1,9 @@
 // Composes one recipient's letter. It's given their rows and nobody else's, and can reach no files.
 import unicode
-import ./filling { can_fill, fill }
+import ./filling { can_fill, fill, wording }
 import ./headers { Address, HeaderText }
 import ./reasons { Held, Reason }
+import ./sections { Node }
 import ./sheet { Row }
 import ./template { FilePattern, Template }
 
@@ -13,6 +14,7 @@ pub fn compose(template: Template, rows: [Row]) -> Letter fails Held uses nothin
 
   claim if succeeds { result.to == rows[0].cell(template.address_column) }
   claim if succeeds { has_every_value(template, rows) }
+  claim if succeeds { has_wording(result.subject, result.body, template, rows) }
 
   // Rows with no usable address may be different people's, so nothing else is said about them.
   address = rows[0].cell(template.address_column)
@@ -30,6 +32,20 @@ pub fn compose(template: Template, rows: [Row]) -> Letter fails Held uses nothin
 
   if not body.ends_with("\n") { body.add("\n") }
   Letter { to, subject, body, file_names: Set.of(own_files + shared_files).keys() }
+}
+
+// Whether these are the template's subject and text, filled from these rows.
+pub spec fn has_wording(subject: Str, body: Str, template: Template, rows: [Row]) -> Bool {
+  filled = wording(template.body, rows)
+  spells(template.subject, rows, subject)
+    and body == if filled.last() == '\n' { filled } else { filled + "\n" }
+}
+
+// Whether the nodes come to this header text, once they're filled from these rows and trimmed.
+spec fn spells(nodes: [Node], rows: [Row], trimmed: Str) -> Bool {
+  any text: Text {
+    text == wording(nodes, rows) and unicode.trim(text) == trimmed
+  }
 }
 
 pub spec fn has_every_value(template: Template, rows: [Row]) -> Bool {

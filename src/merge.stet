@@ -1,7 +1,7 @@
 // Takes each recipient in turn from their rows to a draft, or to the reasons for holding it back.
 import ./attachments { AttachmentFolder }
 import ./drafts { Draft }
-import ./letters { has_every_value }
+import ./letters { has_every_value, has_wording }
 import ./mime { Attachment, Message }
 import ./owners { Owners, is_nobody_elses }
 import ./reasons { Held }
@@ -61,11 +61,11 @@ fn make_draft(job: Job, recipient: Recipient, file_owners: Owners) -> Draft fail
   proved require file_owners.rows == job.input.rows
     and identical(file_owners.template, job.template)
 
-  // The message goes to this recipient, and its text was composed from their rows alone.
+  // The message goes to this recipient, and its text is the template filled from their rows alone.
   claim before Draft.of_message(message) {
-    message.to.lower_ascii() == recipient.key and any letters.compose(_, rows) returned letter {
-      rows == recipient.rows and message.subject == letter.subject and message.body == letter.body
-    }
+    message.to.lower_ascii() == recipient.key
+      and message.sender == job.template.sender
+      and has_wording(message.subject, message.body, job.template, recipient.rows)
   }
 
   // No value is missing.
