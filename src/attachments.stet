@@ -24,6 +24,10 @@ pub fn AttachmentFolder.pick(
 ) -> List<Attachment> fails Held {
   claim if succeeds { result.map(file => file.name) == names }
   claim if succeeds {
+    every file in result { was_read(file) }
+  }
+
+  claim if succeeds {
     every file in result {
       is_nobody_elses(file.name, recipient, file_owners.template, file_owners.rows)
     }
@@ -46,6 +50,12 @@ pub fn AttachmentFolder.pick(
 
   if not reasons.is_empty() { fail Held.because(reasons) }
   files
+}
+
+pub spec fn was_read(file: Attachment) -> Bool {
+  any io.Folder.read(_, name, _) returned contents {
+    name == file.name and contents == file.contents
+  }
 }
 
 fn AttachmentFolder.read(self, name: Str) -> List<u8> fails Reason {

@@ -15,6 +15,7 @@ pub fn compose(template: Template, rows: [Row]) -> Letter fails Held uses nothin
   claim if succeeds { result.to == rows[0].cell(template.address_column) }
   claim if succeeds { has_every_value(template, rows) }
   claim if succeeds { has_wording(result.subject, result.body, template, rows) }
+  claim if succeeds { are_files_of(result.file_names, template, rows) }
 
   // Rows with no usable address may be different people's, so nothing else is said about them.
   address = rows[0].cell(template.address_column)
@@ -52,6 +53,28 @@ pub spec fn has_every_value(template: Template, rows: [Row]) -> Bool {
   can_fill(template.subject, rows)
     and can_fill(template.body, rows)
     and can_name_files(template.own_files, rows)
+    and can_name_files(template.shared_files, rows)
+}
+
+// Whether the list has each file that the template attaches for these rows once, and no other.
+pub spec fn are_files_of(names: [HeaderText], template: Template, rows: [Row]) -> Bool {
+  names.all_distinct(name => name)
+    and (every name in names { is_attached(name, template, rows) })
+    and every name: Text {
+      if is_attached(name, template, rows) {
+        any listed in names { listed == name }
+      }
+    }
+}
+
+pub spec fn is_attached(name: Str, template: Template, rows: [Row]) -> Bool {
+  is_named(name, template.own_files, rows) or is_named(name, template.shared_files, rows)
+}
+
+spec fn is_named(name: Str, patterns: [FilePattern], rows: [Row]) -> Bool {
+  name != "" and any i in 0..rows.size {
+    any pattern in patterns { spells(pattern, rows[i..i + 1], name) }
+  }
 }
 
 spec fn can_name_files(patterns: [FilePattern], rows: [Row]) -> Bool {
@@ -68,6 +91,14 @@ fn name_files(
 ) -> List<HeaderText> {
   claim reasons.size >= (old reasons).size
   claim if reasons.size == (old reasons).size { can_name_files(patterns, rows) }
+  claim every name in result { is_named(name, patterns, rows) }
+  claim if reasons.size == (old reasons).size {
+    every name: Text {
+      if is_named(name, patterns, rows) {
+        any listed in result { listed == name }
+      }
+    }
+  }
 
   var names = List<HeaderText>()
   for at in 0..rows.size {

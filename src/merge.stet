@@ -1,7 +1,7 @@
 // Takes each recipient in turn from their rows to a draft, or to the reasons for holding it back.
-import ./attachments { AttachmentFolder }
+import ./attachments { AttachmentFolder, was_read }
 import ./drafts { Draft }
-import ./letters { has_every_value, has_wording }
+import ./letters { are_files_of, has_every_value, has_wording }
 import ./mime { Attachment, Message }
 import ./owners { Owners, is_nobody_elses }
 import ./reasons { Held }
@@ -70,6 +70,16 @@ fn make_draft(job: Job, recipient: Recipient, file_owners: Owners) -> Draft fail
 
   // No value is missing.
   claim before Draft.of_message(_) { has_every_value(job.template, recipient.rows) }
+
+  // It has every file that the template attaches for their rows, and no other.
+  claim before Draft.of_message(message) {
+    are_files_of(message.attachments.map(file => file.name), job.template, recipient.rows)
+  }
+
+  // Each of those has the bytes that were read from the file with its name.
+  claim before Draft.of_message(message) {
+    every file in message.attachments { was_read(file) }
+  }
 
   // No other recipient's row names any of its files.
   claim before Draft.of_message(message) {
