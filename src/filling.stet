@@ -2,6 +2,8 @@
 //
 // Every tag looks at the rows that are in scope. Those are all of the recipient's rows, or just one
 // of them inside {{#each}}.
+part proofs/filling
+
 import unicode
 import ./reasons { Reason }
 import ./sections { Condition, Node }
@@ -128,16 +130,71 @@ fn fill_value(column: Column, rows: [Row], edit reasons: List<Reason>) -> Text {
 
 // Returns each text that one row could fill the nodes with, whichever way their conditions went.
 pub fn fill_every_way(nodes: [Node], row: Row) -> List<Text> {
+  claim every text: List<u8> {
+    could_say(nodes, row, text) == any found in result { found == text }
+  }
+
   var texts: List<Text> = [""]
-  for node in nodes {
-    endings = fill_node_every_way(node, row)
-    texts = texts.flat_map(start => endings.map(ending => start + ending))
+  for at, node in nodes {
+    invariant every text: List<u8> {
+      could_say(nodes[..at], row, text) == any found in texts { found == text }
+    }
+
+    prove nodes[..at + 1][..at] == nodes[..at] and nodes[..at + 1].last() == node
+    texts = join_every_way(texts, fill_node_every_way(node, row))
   }
 
   texts
 }
 
+fn join_every_way(starts: [Text], endings: [Text]) -> List<Text> {
+  claim every text: List<u8> {
+    (any found in result { found == text }) == is_join(text, starts, endings)
+  }
+
+  var texts = List<Text>()
+  for start in starts {
+    for ending in endings {
+      joined = start + ending
+      prove joined.bytes[..start.size] == start and joined.bytes[start.size..] == ending
+      prove is_join(joined, starts, endings)
+      texts.push(joined)
+    }
+  }
+
+  texts
+}
+
+spec fn is_join(text: [u8], starts: [Text], endings: [Text]) -> Bool {
+  any cut in 0..=text.size {
+    (any start in starts { start == text[..cut] })
+      and any ending in endings { ending == text[cut..] }
+  }
+}
+
+// Whether some choice of branches gives this text. It never looks at a condition.
+pub spec fn could_say(nodes: [Node], row: Row, text: [u8]) -> Bool {
+  last = nodes.last() else return text.size == 0
+  any cut in 0..=text.size {
+    could_say(nodes[..nodes.size - 1], row, text[..cut]) and node_could_say(last, row, text[cut..])
+  }
+}
+
+spec fn node_could_say(node: Node, row: Row, text: [u8]) -> Bool {
+  match node {
+    :text(words) => text == words
+    :value(column) => text.size > 0 and text == row.cell(column)
+    :each_row(body) => could_say(body, row, text)
+    :if_all(_, then, otherwise) | :if_any(_, then, otherwise) =>
+      could_say(then, row, text) or could_say(otherwise, row, text)
+  }
+}
+
 fn fill_node_every_way(node: Node, row: Row) -> List<Text> {
+  claim every text: List<u8> {
+    node_could_say(node, row, text) == any found in result { found == text }
+  }
+
   match node {
     :text(text) => [text]
     :value(column) => if row.cell(column) == "" { [] } else { [row.cell(column)] }

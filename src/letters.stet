@@ -71,13 +71,13 @@ pub spec fn is_attached(name: Str, template: Template, rows: [Row]) -> Bool {
   is_named(name, template.own_files, rows) or is_named(name, template.shared_files, rows)
 }
 
-spec fn is_named(name: Str, patterns: [FilePattern], rows: [Row]) -> Bool {
+pub spec fn is_named(name: Str, patterns: [FilePattern], rows: [Row]) -> Bool {
   name != "" and any i in 0..rows.size {
     any pattern in patterns { spells(pattern, rows[i..i + 1], name) }
   }
 }
 
-spec fn can_name_files(patterns: [FilePattern], rows: [Row]) -> Bool {
+pub spec fn can_name_files(patterns: [FilePattern], rows: [Row]) -> Bool {
   every i in 0..rows.size {
     every pattern in patterns { can_fill(pattern, rows[i..i + 1]) }
   }

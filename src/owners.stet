@@ -2,7 +2,8 @@
 // even if that recipient is held back or has no address. The line's conditions only say when a file
 // is sent, and not whose it is, so they're ignored here.
 import unicode
-import ./filling { fill_every_way }
+import ./filling { could_say, fill_every_way }
+import ./letters { can_name_files, is_named }
 import ./recipients { key_of }
 import ./sheet { Row }
 import ./template { Template }
@@ -11,6 +12,8 @@ import ./template { Template }
 fn file_key(name: Str) -> Text { unicode.name_key(name) }
 
 fn keys_of_own_files(template: Template, row: Row) -> List<Text> {
+  claim every key: Text { result.has(key) == could_name(template, row, key) }
+
   names = template.own_files.flat_map(pattern => fill_every_way(pattern, row))
   names.map(name => file_key(unicode.trim(name)))
 }
@@ -23,23 +26,49 @@ pub type Owners {
   pub readonly rows: [Row],
   by_file: Map<Text, Claimants>,
 }
-  claim every row in @rows {
-    every key in keys_of_own_files(@template, row) {
-      is_recorded(@by_file, key, key_of(row, @template.address_column))
+  claim every row in @rows { is_row_recorded(@by_file, @template, row) }
+  claim every key, found in @by_file { is_true(found, key, @template, @rows) }
+
+spec fn is_row_recorded(by_file: Map<Text, Claimants>, template: Template, row: Row) -> Bool {
+  every key: Text {
+    if could_name(template, row, key) {
+      is_recorded(by_file, key, key_of(row, template.address_column))
     }
   }
+}
 
 spec fn is_recorded(by_file: Map<Text, Claimants>, key: Text, recipient: Text) -> Bool {
   by_file.get(key) is some(found) and (found.recipient == recipient or found.rival_row is not none)
+}
+
+// Whether the rows that are given as evidence really do name the file.
+spec fn is_true(found: Claimants, key: Text, template: Template, rows: [Row]) -> Bool {
+  (any row in rows {
+    row.number == found.row
+      and could_name(template, row, key)
+      and key_of(row, template.address_column) == found.recipient
+  })
+    and if found.rival_row is some(number) {
+      is_rival(number, key, found.recipient, template, rows)
+    }
 }
 
 pub fn Owners.of_rows(template: Template, rows: [Row]) -> Owners {
   claim identical(result.template, template) and result.rows == rows
 
   var by_file = Map<Text, Claimants>()
-  for row in rows {
+  for at, row in rows {
+    invariant every done in rows[..at] { is_row_recorded(by_file, template, done) }
+    invariant every key, found in by_file { is_true(found, key, template, rows) }
+
     recipient = key_of(row, template.address_column)
-    for key in keys_of_own_files(template, row) {
+    keys = keys_of_own_files(template, row)
+    for key_at, key in keys {
+      invariant every done in rows[..at] { is_row_recorded(by_file, template, done) }
+      invariant every done in keys[..key_at] { is_recorded(by_file, done, recipient) }
+      invariant every other, found in by_file { is_true(found, other, template, rows) }
+
+      prove keys.has(key) and could_name(template, row, key)
       edit found =
         by_file.get_or_insert(key, Claimants { recipient, row: row.number, rival_row: none })
       if found.recipient != recipient and found.rival_row is none { found.rival_row = row.number }
@@ -52,6 +81,9 @@ pub fn Owners.of_rows(template: Template, rows: [Row]) -> Owners {
 // Returns the number of a row that names this file and is someone else's, if there is one.
 pub fn Owners.find_rival(self, name: Str, recipient: Str) -> Int? {
   claim if result is none { is_nobody_elses(name, recipient, @template, @rows) }
+  claim if result is some(number) {
+    is_rival(number, unicode.name_key(name), recipient, @template, @rows)
+  }
 
   found = try @by_file.get(file_key(name))
   if found.recipient == recipient { found.rival_row } else { found.row }
@@ -59,8 +91,51 @@ pub fn Owners.find_rival(self, name: Str, recipient: Str) -> Int? {
 
 pub spec fn is_nobody_elses(name: Str, recipient: Str, template: Template, rows: [Row]) -> Bool {
   every row in rows {
-    if keys_of_own_files(template, row).has(file_key(name)) {
+    if could_name(template, row, unicode.name_key(name)) {
       key_of(row, template.address_column) == recipient
+    }
+  }
+}
+
+// The harm: a file that the template attaches for someone else's row never passes as nobody else's.
+pub proof fn is_never_sent_to_both(
+  name: Text,
+  recipient: Text,
+  template: Template,
+  rows: [Row],
+  at: Int,
+) {
+  require 0 <= at < rows.size and key_of(rows[at], template.address_column) != recipient
+  require can_name_files(template.own_files, rows[at..at + 1])
+  require is_named(name, template.own_files, rows[at..at + 1])
+  claim not is_nobody_elses(name, recipient, template, rows)
+
+  row = rows[at..at + 1]
+  prove every pattern in template.own_files {
+    could_say(pattern, rows[at], filling.wording(pattern, row))
+  } by {
+    prove row[0..1] == row
+    filling.could_say_its_wording(pattern, row)
+  }
+
+  prove could_name(template, rows[at], unicode.name_key(name))
+}
+
+spec fn is_rival(number: Int, key: Text, recipient: Str, template: Template, rows: [Row]) -> Bool {
+  any row in rows {
+    row.number == number
+      and could_name(template, row, key)
+      and key_of(row, template.address_column) != recipient
+  }
+}
+
+// Whether an Attach line could spell a name with this key from the row, whatever its conditions.
+spec fn could_name(template: Template, row: Row, key: Text) -> Bool {
+  opaque
+
+  any pattern in template.own_files {
+    any text: Text {
+      could_say(pattern, row, text) and unicode.name_key(unicode.trim(text)) == key
     }
   }
 }
