@@ -23,6 +23,12 @@ pub fn merge<E>(job: Job, save: fn(Str, Draft) fails E) -> Report {
     }
   }
 
+  // No two drafts are saved under one name, even on a disk that ignores capitals.
+  claim before save_draft(name, _, _) {
+    row_in(name) is not none
+      and every save_draft(earlier, _, _) returned _ { row_in(earlier) != row_in(name) }
+  }
+
   address_column = job.template.address_column
   file_owners = Owners.of_rows(job.template, job.input.rows)
   var entries = List<Entry>()
@@ -33,7 +39,12 @@ pub fn merge<E>(job: Job, save: fn(Str, Draft) fails E) -> Report {
         == everyone[..at].sum(done => done.rows.count(row => row.number == number))
     }
 
+    invariant every save_draft(name, _, _) returned _ {
+      any done in everyone[..at] { row_in(name) == done.rows[0].number }
+    }
+
     first = recipient.rows[0]
+    prove every done in everyone[..at] { done.rows[0].number != first.number }
     address = first.cell(address_column)
     draft = make_draft(job, recipient, file_owners) catch held {
       entries.push(Entry { address, rows: recipient.rows, outcome: :held(held) })
@@ -41,7 +52,7 @@ pub fn merge<E>(job: Job, save: fn(Str, Draft) fails E) -> Report {
     }
 
     file_name = draft_file_name(first.number, address)
-    save(file_name, draft)
+    save_draft(file_name, draft, save)
     entries.push(Entry { address, rows: recipient.rows, outcome: :drafted(file_name) })
   }
 
@@ -53,6 +64,9 @@ pub fn merge<E>(job: Job, save: fn(Str, Draft) fails E) -> Report {
 
   Report.of_entries(entries)
 }
+
+// Claims can name this function's calls, which they can't do for a closure's.
+fn save_draft<E>(name: Str, draft: Draft, save: fn(Str, Draft) fails E) { save(name, draft) }
 
 fn make_draft(job: Job, recipient: Recipient, file_owners: Owners) -> Draft fails Held {
   proved require recipient.rows.size > 0
@@ -112,14 +126,20 @@ fn make_draft(job: Job, recipient: Recipient, file_owners: Owners) -> Draft fail
 
 // The row's number makes the name unique. The address is only there to help a reader, so it's cut
 // down to what any disk allows.
-fn draft_file_name(first_row: Int, address: Str) -> Text {
-  var name = "{first_row.zero_pad(4)}-"
+fn draft_file_name(first_row: Size, address: Str) -> Text {
+  claim row_in(result) == first_row
+
+  var name = ""
   for c in address.first_bytes(100).chars {
     is_safe = c is 'a'..='z' | 'A'..='Z' | '0'..='9' | '@' | '.' | '-' | '+'
     name.push_char(if is_safe { c } else { '_' })
   }
 
-  "{name}.eml"
+  proof number_reads_back(first_row, 4)
+  "{first_row.zero_pad(4)}-{name}.eml"
 }
+
+// The number that a draft's name starts with.
+spec fn row_in(name: [u8]) -> Int? { name[..name.find_or_end('-')].parse_digits(10) }
 
 expect draft_file_name(7, "o'neil/x@x.test") == "0007-o_neil_x@x.test.eml"

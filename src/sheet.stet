@@ -3,7 +3,7 @@ import csv
 import unicode
 
 // `number` is the one that a spreadsheet shows beside the row. The cells are trimmed.
-pub data Row { number: Int, cells: List<Text> }
+pub data Row { number: Size, cells: List<Text> }
 
 pub data Column { name: Text, index: Size }
 
