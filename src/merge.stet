@@ -23,6 +23,36 @@ pub fn merge<E>(job: Job, save: fn(Str, Draft) fails E) -> Report {
     }
   }
 
+  // Each line is true of its row. It names a draft that was made for the row's recipient and saved,
+  // or else that recipient was held back.
+  claim if succeeds {
+    every line in result.row_lines {
+      any row in job.input.rows {
+        key = key_of(row, job.template.address_column)
+        row.number == line.number
+          and line.address.lower_ascii() == key
+          and if line.draft is some(name) { was_saved_for(key, name) } else { was_held(key) }
+      }
+    }
+  }
+
+  // So is each entry, from which the held recipients are listed, and it has all of their rows.
+  claim if succeeds {
+    every entry in result.entries { is_true(entry, job) }
+  }
+
+  // Nothing is saved that the report doesn't list.
+  claim if succeeds {
+    every save_draft(name, _, _) returned _ {
+      any entry in result.entries { entry.outcome is :drafted(listed) and listed == name }
+    }
+  }
+
+  // Nobody gets two drafts, or is both drafted and held back.
+  claim before make_draft(_, recipient, _) {
+    not was_held(recipient.key) and not was_drafted(recipient.key)
+  }
+
   // No two drafts are saved under one name, even on a disk that ignores capitals.
   claim before save_draft(name, _, _) {
     row_in(name) is not none
@@ -41,6 +71,15 @@ pub fn merge<E>(job: Job, save: fn(Str, Draft) fails E) -> Report {
 
     invariant every save_draft(name, _, _) returned _ {
       any done in everyone[..at] { row_in(name) == done.rows[0].number }
+    }
+
+    invariant every entry in entries { is_true(entry, job) }
+    invariant every save_draft(name, _, _) returned _ {
+      any entry in entries { entry.outcome is :drafted(listed) and listed == name }
+    }
+
+    invariant every later in everyone[at..] {
+      not was_held(later.key) and not was_drafted(later.key)
     }
 
     first = recipient.rows[0]
@@ -63,6 +102,34 @@ pub fn merge<E>(job: Job, save: fn(Str, Draft) fails E) -> Report {
   }
 
   Report.of_entries(entries)
+}
+
+spec fn is_true(entry: Entry, job: Job) -> Bool {
+  key = entry.address.lower_ascii()
+  entry.rows.size > 0
+    and entry.rows == job.input.rows.filter(row => key_of(row, job.template.address_column) == key)
+    and match entry.outcome {
+      :drafted(name) => was_saved_for(key, name)
+      :held(held) => any make_draft(_, recipient, _) failed found {
+        recipient.key == key and found.reasons == held.reasons
+      }
+    }
+}
+
+spec fn was_saved_for(key: Text, name: Text) -> Bool {
+  any make_draft(_, recipient, _) returned made {
+    recipient.key == key and any save_draft(saved_as, draft, _) returned _ {
+      saved_as == name and draft.bytes == made.bytes
+    }
+  }
+}
+
+spec fn was_drafted(key: Text) -> Bool {
+  any make_draft(_, recipient, _) returned _ { recipient.key == key }
+}
+
+spec fn was_held(key: Text) -> Bool {
+  any make_draft(_, recipient, _) failed _ { recipient.key == key }
 }
 
 // Claims can name this function's calls, which they can't do for a closure's.

@@ -11,9 +11,23 @@ pub data Entry { address: Text, rows: List<Row>, outcome: Outcome }
 // A held row has no draft.
 pub data RowLine { number: Int, address: Text, draft: Text? }
 
-pub data Report { entries: List<Entry>, row_lines: List<RowLine> }
+pub type Report { pub readonly entries: List<Entry>, pub readonly row_lines: List<RowLine> }
+  // The two lists agree: each line says what became of a recipient who has that row.
+  claim every line in @row_lines {
+    any entry in @entries { is_line_of(line, entry) }
+  }
+
+pub spec fn is_line_of(line: RowLine, entry: Entry) -> Bool {
+  line.address == entry.address
+    and (any row in entry.rows { row.number == line.number })
+    and match entry.outcome {
+      :drafted(file_name) => line.draft is some(name) and name == file_name
+      :held(_) => line.draft is none
+    }
+}
 
 pub fn Report.of_entries(take entries: List<Entry>) -> Report {
+  claim result.entries == old entries
   claim every number: Int {
     result.row_lines.count(line => line.number == number)
       == (old entries).sum(entry => entry.rows.count(row => row.number == number))
