@@ -6,10 +6,21 @@ import file_trees
 import io
 import system
 import ./attachments { AttachmentFolder }
+import ./drafts
 import ./merge { Job }
 import ./report { Report }
 import ./sheet { Sheet }
 import ./template { Template }
+
+// The only thing that's written is one new folder, which never takes the place of earlier drafts.
+claim never uses files except [
+  files.read,
+  file_trees.save_tree_with,
+  file_trees.TreeWriter.add_folder,
+  add_file,
+]
+
+claim before file_trees.save_tree_with(_, options, _) { not options.replace_target }
 
 // Builds an unsent email draft for each recipient in TABLE, a CSV file, by filling in TEMPLATE.
 // The new folder OUT gets the drafts, held-back.csv and rows.csv.
@@ -44,6 +55,17 @@ fn read_text(path: Path) -> Text {
 
 // The folder appears whole or not at all, so a run that's cut short leaves no drafts to be sent.
 fn save_results(out: Path, job: Job) -> Report {
+  claim if succeeds {
+    was_added("held-back.csv", result.held_back_csv()) and was_added("rows.csv", result.rows_csv())
+  }
+
+  // Apart from the two lists, the folder only gets drafts that passed their rereading.
+  claim before add_file(_, path, bytes) {
+    path == "held-back.csv"
+      or path == "rows.csv"
+      or any drafts.Draft.of_message(_) returned draft { bytes == draft.bytes }
+  }
+
   options = system.TreeOptions {
     max_total_bytes: Size.largest(),
     max_entries: Size.largest(),
@@ -53,15 +75,28 @@ fn save_results(out: Path, job: Job) -> Report {
   var saved: Report? = none
   file_trees.save_tree_with(out, options, (edit tree) => {
     tree.add_folder("drafts")
-    report =
-      merge.merge(job, (name, draft) => { tree.add_file("drafts/{name}", add => add(draft.bytes)) })
+    report = merge.merge(job, (name, draft) => {
+      claim if succeeds { was_added("drafts/{name}", draft.bytes) }
 
-    tree.add_file("held-back.csv", add => add(report.held_back_csv()))
-    tree.add_file("rows.csv", add => add(report.rows_csv()))
+      add_file(edit tree, "drafts/{name}", draft.bytes)
+    })
+
+    add_file(edit tree, "held-back.csv", report.held_back_csv())
+    add_file(edit tree, "rows.csv", report.rows_csv())
     saved = report
   })
 
   saved else panic("a tree is only saved after it has been filled")
+}
+
+spec fn was_added(path: Str, bytes: [u8]) -> Bool {
+  any add_file(_, added_as, added) returned _ { added_as == path and added == bytes }
+}
+
+fn add_file(edit tree: file_trees.TreeWriter, path: Str, bytes: [u8]) {
+  claim if succeeds { file_trees.TreeWriter.add_file(name: path) returned _ }
+
+  tree.add_file(path, add => add(bytes))
 }
 
 fn read_job(options: Options) -> Job {
@@ -106,6 +141,11 @@ fn run(options: Options) -> Report {
 }
 
 fn main() -> u8 {
+  // After a merge, the exit code says whether anyone was held back.
+  claim every run(_) returned report {
+    result == if any entry in report.entries { entry.outcome is :held(_) } { 1 } else { 0 }
+  }
+
   options = cli.read<Options>("mailmerge") catch e { return cli.report(e) }
   report = run(options) catch failure {
     return io.report(failure.exit.code, "mailmerge: {system.unquoted_line(failure.message)}")
