@@ -10,6 +10,12 @@ import ./reasons { Held, Reason }
 pub type AttachmentFolder { folder: io.Folder, names: Set<Text>, table_stat: io.Stat? }
 
 pub fn AttachmentFolder.open(path: Path, table_path: Path) -> AttachmentFolder {
+  claim if succeeds {
+    any io.Folder.list_names(_, _) returned listed {
+      every name: Text { result.names.has(name) == listed.has(name) }
+    }
+  }
+
   folder = io.Folder.open_to_read(path)
   names = Set.of(folder.list_names())
   AttachmentFolder { folder, names, table_stat: io.stat(table_path) }
@@ -33,8 +39,17 @@ pub fn AttachmentFolder.pick(
     }
   }
 
+  claim if fails {
+    any name in names {
+      not is_nobody_elses(name, recipient, file_owners.template, file_owners.rows)
+        or was_unavailable(name)
+    }
+  }
+
   var files = List<Attachment>(), reasons = List<Reason>()
   for name in names {
+    invariant every file in files { was_read(file) }
+
     if file_owners.find_rival(name, recipient) is some(row) {
       reasons.push(:contested_file(name, row))
       continue
@@ -58,7 +73,31 @@ pub spec fn was_read(file: Attachment) -> Bool {
   }
 }
 
+pub spec fn was_unavailable(name: Str) -> Bool {
+  any AttachmentFolder.read(_, asked) failed _ { asked == name }
+}
+
 fn AttachmentFolder.read(self, name: Str) -> List<u8> fails Reason {
+  claim if succeeds {
+    any io.Folder.read(_, path, _) returned contents { path == name and contents == result }
+  }
+
+  // A file is only refused if it isn't listed, the disk fails, or it isn't one that may be sent.
+  claim if fails {
+    not @names.has(name)
+      or io.Folder.stat failed _
+      or io.Folder.read failed _
+      or any io.Folder.stat(_, asked) returned found {
+        asked == name and not is_sendable(found, @table_stat)
+      }
+  }
+
+  claim before io.Folder.read(_, path, _) {
+    path == name and @names.has(name) and any io.Folder.stat(_, asked) returned found {
+      asked == name and is_sendable(found, @table_stat)
+    }
+  }
+
   if not @names.has(name) { fail Reason.missing_file(name) }
 
   {
@@ -74,4 +113,10 @@ fn AttachmentFolder.read(self, name: Str) -> List<u8> fails Reason {
   } catch io.Error(e) {
     fail Reason.unreadable_file(e.unquoted())
   }
+}
+
+spec fn is_sendable(found: io.Stat?, table_stat: io.Stat?) -> Bool {
+  found is some(stat)
+    and stat.kind is :file
+    and not (table_stat is some(input) and input.is_same_file(stat))
 }

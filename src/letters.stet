@@ -16,6 +16,7 @@ pub fn compose(template: Template, rows: [Row]) -> Letter fails Held uses nothin
   claim if succeeds { has_every_value(template, rows) }
   claim if succeeds { has_wording(result.subject, result.body, template, rows) }
   claim if succeeds { are_files_of(result.file_names, template, rows) }
+  claim if fails { has_flaw(template, rows) }
 
   // Rows with no usable address may be different people's, so nothing else is said about them.
   address = rows[0].cell(template.address_column)
@@ -33,6 +34,18 @@ pub fn compose(template: Template, rows: [Row]) -> Letter fails Held uses nothin
 
   if not body.ends_with("\n") { body.add("\n") }
   Letter { to, subject, body, file_names: Set.of(own_files + shared_files).keys() }
+}
+
+// All that can be wrong with a recipient's own rows.
+pub spec fn has_flaw(template: Template, rows: [Row]) -> Bool {
+  (rows.first() is some(first) and Address.of(first.cell(template.address_column)) is none)
+    or not has_every_value(template, rows)
+    or (any subject: Text {
+      spells(template.subject, rows, subject) and HeaderText.of(subject) is none
+    })
+    or any name: Text {
+      is_attached(name, template, rows) and HeaderText.of(name) is none
+    }
 }
 
 // Whether these are the template's subject and text, filled from these rows.
@@ -91,6 +104,12 @@ fn name_files(
 ) -> List<HeaderText> {
   claim reasons.size >= (old reasons).size
   claim if reasons.size == (old reasons).size { can_name_files(patterns, rows) }
+  claim if reasons.size > (old reasons).size {
+    not can_name_files(patterns, rows) or any name: Text {
+      is_named(name, patterns, rows) and HeaderText.of(name) is none
+    }
+  }
+
   claim every name in result { is_named(name, patterns, rows) }
   claim if reasons.size == (old reasons).size {
     every name: Text {

@@ -1,7 +1,7 @@
 // Takes each recipient in turn from their rows to a draft, or to the reasons for holding it back.
-import ./attachments { AttachmentFolder, was_read }
+import ./attachments { AttachmentFolder, was_read, was_unavailable }
 import ./drafts { Draft }
-import ./letters { are_files_of, has_every_value, has_wording }
+import ./letters { are_files_of, has_every_value, has_flaw, has_wording, is_attached }
 import ./mime { Attachment, Message }
 import ./owners { Owners, is_nobody_elses }
 import ./reasons { Held }
@@ -171,6 +171,17 @@ fn make_draft(job: Job, recipient: Recipient, file_owners: Owners) -> Draft fail
 
   claim if succeeds {
     any Draft.of_message(_) returned made { made.bytes == result.bytes }
+  }
+
+  // Nobody is held back without cause.
+  claim if fails {
+    has_flaw(job.template, recipient.rows)
+      or (any name: Text {
+        is_attached(name, job.template, recipient.rows)
+          and (was_unavailable(name)
+            or not is_nobody_elses(name, recipient.key, job.template, job.input.rows))
+      })
+      or Draft.of_message failed _
   }
 
   letter = letters.compose(job.template, recipient.rows)

@@ -85,6 +85,8 @@ pub fn Owners.find_rival(self, name: Str, recipient: Str) -> Int? {
     is_rival(number, unicode.name_key(name), recipient, @template, @rows)
   }
 
+  claim if result is not none { not is_nobody_elses(name, recipient, @template, @rows) }
+
   found = try @by_file.get(file_key(name))
   if found.recipient == recipient { found.rival_row } else { found.row }
 }
