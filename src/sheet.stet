@@ -35,13 +35,32 @@ pub data SheetError { line: Int, message: Text }
 // A row with too few or too many cells fails the whole table. Its values may have slid into other
 // columns, so there's no telling whose message would be incomplete without it.
 pub fn Sheet.parse(text: Str) -> Sheet {
+  // Each CSV record after the first is one row, in order. None is lost, made up or mixed with
+  // another.
+  claim if succeeds {
+    records = csv.table_of(csv.without_bom(text, true), find_separator(text))
+    result.rows.size == records.size - 1
+      and is_tidied(result.column_names, records[0])
+      and every i, row in result.rows { is_tidied(row.cells, records[i + 1]) }
+  }
+
+  claim if succeeds {
+    every row in result.rows { row.cells.size == result.column_names.size }
+  }
+
   separator = find_separator(text)
+  spec all_records = csv.table_of(csv.without_bom(text, true), separator)
   var reader = csv.reader(text, separator)
   column_names = next_cells(edit reader, separator)
     else fail SheetError { line: 1, message: "the table is empty, but needs a row of column names" }
 
   var rows = List<Row>()
   loop {
+    invariant reader.separator_byte() == separator and not reader.is_exact()
+    invariant rows.size < all_records.size
+      and csv.table_of(reader.remaining(), separator) == all_records[rows.size + 1..]
+    invariant every i, row in rows { is_tidied(row.cells, all_records[i + 1]) }
+
     cells = next_cells(edit reader, separator) else break
     if cells.size != column_names.size {
       found = cells.size.with_noun("cell", "cells")
@@ -61,6 +80,12 @@ pub fn Sheet.parse(text: Str) -> Sheet {
   Sheet { column_names, rows }
 }
 
+spec fn is_tidied(cells: [Text], record: [List<u8>]) -> Bool {
+  cells.size == record.size and every i, cell in cells {
+    any written: Text { written == record[i] and cell == tidy(written) }
+  }
+}
+
 // The library's guess allows for a title above the column names, so the lines of a quoted cell can
 // pass for a table with another separator. Here the first row is always the column names.
 fn find_separator(text: Str) -> csv.Separator {
@@ -76,6 +101,19 @@ fn splits_first_row(text: Str, separator: csv.Separator) -> Bool {
 }
 
 fn next_cells(edit reader: csv.Reader, separator: csv.Separator) -> List<Text>? {
+  proved require reader.separator_byte() == separator and not reader.is_exact()
+  claim reader.separator_byte() == separator and not reader.is_exact()
+  claim if succeeds {
+    records = csv.table_of((old reader).remaining(), separator)
+    if result is some(cells) {
+      records.size > 0
+        and is_tidied(cells, records[0])
+        and csv.table_of(reader.remaining(), separator) == records[1..]
+    } else {
+      records.size == 0
+    }
+  }
+
   has_row = reader.next() catch e {
     fail SheetError { line: e.line, message: "{e.kind.message()}" }
   }
