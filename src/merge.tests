@@ -118,6 +118,27 @@ fn check_draft(bytes: [u8], person: Str, orders: [Order]) {
   expect not bytes.contains("\nBcc")
 }
 
+// The proofs stop at the report, so this reads the two lists as they're written.
+fn check_lists(report: Report, orders: [Order]) {
+  var rows = List<List<Text>>(), held = Map<Text, List<Text>>()
+  for i, order in orders {
+    first = orders.find_where(other => other.email.person == order.email.person) else i
+    address = orders[first].email.cell.trim()
+    if should_be_drafted(order.email.person, orders) {
+      rows.push(["{i + 2}", address, "drafted", "{(first + 2).zero_pad(4)}-{address}.eml"])
+    } else {
+      rows.push(["{i + 2}", address, "held back", ""])
+      held.get_or_insert(address, []).push("{i + 2}")
+    }
+  }
+
+  expect csv.rows(report.rows_csv(), ',')[1..] == rows
+  listed = csv.rows(report.held_back_csv(), ',')[1..]
+  expect listed.map(line => (line[0], line[1]))
+    == held.map((address, numbers) => (address, numbers.join(" ")))
+  expect listed.all(line => line[2] != "")
+}
+
 test "a merge matches the model" (emails: Emails, slips: Slips)
     with Fs, Disk, FileInfo, FileControl = FakeDisk.new() {
   set_time_limit(120s)
@@ -140,6 +161,7 @@ test "a merge matches the model" (emails: Emails, slips: Slips)
   }
 
   expect saved.size == drafted.size
+  check_lists(report, orders)
 }
 
 test "a draft that fails its rereading isn't saved"
