@@ -110,6 +110,7 @@ test "a sender's name can be long, accented or punctuated" {
 }
 
 test "a failure in Python is a reason to hold the message" {
-  Mime.parse.answer_next(glue.LibraryError { message: "no memory" })
+  failure = glue.LibraryError { message: "no memory" }
+  if each(true, false) { Mime.write.answer_next(failure) } else { Mime.parse.answer_next(failure) }
   expect Draft.of_message(note) fails :email_package_failed("no memory")
 }

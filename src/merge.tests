@@ -173,3 +173,15 @@ test "a draft that fails its rereading isn't saved"
   expect saved == ["0003-bob@x.test.eml"]
   expect report.held_back_csv().contains("the draft failed its rereading")
 }
+
+test "a file that goes missing or can't be read holds back just its recipient"
+    with Fs, Disk, FileInfo, FileControl = FakeDisk.new() {
+  job = job_for(orders_with([], []))
+  is_removed = each(true, false)
+  if is_removed { io.remove("files/2.pdf") } else { Fs.denied.push("files/2.pdf") }
+  var saved = List<Text>()
+  report = merge(job, (name, _) => saved.push(name))
+  expect saved == ["0003-bob@x.test.eml"]
+  reason = if is_removed { "isn't in the attachments folder" } else { "couldn't read" }
+  expect report.held_back_csv().contains(reason)
+}
