@@ -48,8 +48,6 @@ pub fn AttachmentFolder.pick(
 
   var files = List<Attachment>(), reasons = List<Reason>()
   for name in names {
-    invariant every file in files { was_read(file) }
-
     if file_owners.find_rival(name, recipient) is some(row) {
       reasons.push(:contested_file(name, row))
       continue

@@ -2,8 +2,6 @@
 //
 // Every tag looks at the rows that are in scope. Those are all of the recipient's rows, or just one
 // of them inside {{#each}}.
-part proofs/filling
-
 import unicode
 import ./reasons { Reason }
 import ./sections { Condition, Node }
@@ -136,11 +134,11 @@ pub fn fill_every_way(nodes: [Node], row: Row) -> List<Text> {
 
   var texts: List<Text> = [""]
   for at, node in nodes {
+    // The texts are all that the nodes so far could say.
     invariant every text: List<u8> {
       could_say(nodes[..at], row, text) == any found in texts { found == text }
     }
 
-    prove nodes[..at + 1][..at] == nodes[..at] and nodes[..at + 1].last() == node
     texts = join_every_way(texts, fill_node_every_way(node, row))
   }
 
@@ -157,7 +155,6 @@ fn join_every_way(starts: [Text], endings: [Text]) -> List<Text> {
     for ending in endings {
       joined = start + ending
       prove joined.bytes[..start.size] == start and joined.bytes[start.size..] == ending
-      prove is_join(joined, starts, endings)
       texts.push(joined)
     }
   }
@@ -188,6 +185,14 @@ spec fn node_could_say(node: Node, row: Row, text: [u8]) -> Bool {
     :if_all(_, then, otherwise) | :if_any(_, then, otherwise) =>
       could_say(then, row, text) or could_say(otherwise, row, text)
   }
+}
+
+// What a row really says is among the things that it could.
+pub proof fn could_say_its_wording(nodes: [Node], rows: [Row]) {
+  require rows.size == 1, can_fill(nodes, rows)
+  claim could_say(nodes, rows[0], wording(nodes, rows))
+
+  if nodes.last() is some(last) { could_say_its_wording(nodes[..nodes.size - 1], rows) }
 }
 
 fn fill_node_every_way(node: Node, row: Row) -> List<Text> {

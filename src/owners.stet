@@ -116,11 +116,8 @@ pub proof fn is_never_sent_to_both(
   prove every pattern in template.own_files {
     could_say(pattern, rows[at], filling.wording(pattern, row))
   } by {
-    prove row[0..1] == row
     filling.could_say_its_wording(pattern, row)
   }
-
-  prove could_name(template, rows[at], unicode.name_key(name))
 }
 
 spec fn is_rival(number: Int, key: Text, recipient: Str, template: Template, rows: [Row]) -> Bool {

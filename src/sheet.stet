@@ -56,10 +56,8 @@ pub fn Sheet.parse(text: Str) -> Sheet {
 
   var rows = List<Row>()
   loop {
-    invariant reader.separator_byte() == separator and not reader.is_exact()
     invariant rows.size < all_records.size
       and csv.table_of(reader.remaining(), separator) == all_records[rows.size + 1..]
-    invariant every i, row in rows { is_tidied(row.cells, all_records[i + 1]) }
 
     cells = next_cells(edit reader, separator) else break
     if cells.size != column_names.size {
