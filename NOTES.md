@@ -19,7 +19,7 @@ SPEC.md is a short brief. These are the choices that its owner is most likely to
 7. The output folder appears whole or not at all, and never replaces or mixes with earlier drafts.
 
 ## Other rules that a user would notice
-- The separator may be a comma, a semicolon, a tab or a bar, and is detected.
+- The separator may be a comma, a semicolon, a tab or a bar, and is detected. One that splits the first row is preferred.
 - Cells and column names are trimmed, and a cell of only invisible characters is blank. A template's column names have to match in capitals too.
 - Rows have the numbers that a spreadsheet shows. An empty line isn't a row, but a line of empty cells is, and is held back for having no address.
 - The whole table is refused if a row has the wrong number of cells, or if stray quotes seem to have joined several rows, or a row and the column names, since nobody can tell whose rows those are.
@@ -31,6 +31,7 @@ SPEC.md is a short brief. These are the choices that its owner is most likely to
 - Drafts are plain text, with no Cc or Bcc. They have no Date or Message-ID, which the mail program adds, so the same inputs give the same bytes.
 - A draft is named by its first row's number and its address. Only the user who ran the command can read the output.
 - An attachment has to be a plain file directly in the folder, and never a link or the table itself. One that several of a recipient's rows name is attached once.
+- A file whose whole name is in quotes or in angle brackets fails its rereading, since the parser drops them, and holds the message back.
 - A file belongs to a row's recipient even if they're held back or have no address, and even if it's also on an Attach-Shared line. For this, names that differ only in capitals are one file.
 - Reasons come in stages: the address, then the values, then the files, then the rereading. A recipient is listed with all the reasons of the first stage that fails.
 - `--attachments` is required if the template attaches files, and refused if it doesn't.

@@ -61,16 +61,23 @@ A row names every file that its `Attach:` lines could spell from its cells, whic
 The table is what says whose a file is. If Ann's row has the order number of someone who isn't in the table, she gets that invoice.
 
 ## What's proved
-- **Rows.** A message is addressed to its recipient, and its subject and text are composed from all of that recipient's rows and no others. Each address is in just one group of rows.
-- **Attachments.** No message has a file that another recipient's row names. Spelling out the names, comparing their spellings and reading the files are only tested.
-- **Missing values.** No message is written if its subject, its text or the name of one of its own files needs a blank cell, or a value on which its rows disagree. Deciding what counts as blank, and whether a row meets a condition, is only tested.
-- **Accounting.** The report has exactly one line for each row that was read, and no others. Every held recipient has a reason. What each line says, and writing it as CSV, are only tested.
+The proofs are about the template as it was parsed, and don't show that a run finishes without a panic.
+
+- **Reading.** If a table is accepted, each CSV record after the first becomes one row, in order, with its own cells. That stops at what CSV calls a record: noticing rows that stray quotes have joined is only tested, and has the limits above. Choosing the separator and trimming the cells are only tested too.
+- **Rows.** A message is addressed to its recipient, and its subject and text are the template's, word for word, filled from all of that recipient's rows and no others. Whether a row meets a condition is only tested.
+- **Attachments.** A message has each file that the template attaches for its rows, once, and no other. Each has the bytes that were read under its name. None has a name that another recipient's row could spell, whichever way the conditions go. A file is only read after it was found to be a plain file, and not the table. Which spellings count as one name is only tested.
+- **Missing values.** No message is written if its subject, its text or the name of one of its files needs a blank cell, or a value on which its rows disagree. What counts as blank is only tested.
+- **Accounting.** The report has exactly one line for each row, and no others. The line has the row's recipient, and either names a draft that was made for that recipient and saved, or says truly that they were held back. Nobody is both, or gets two drafts. Every saved draft is in the report, and no two have the same name. A held recipient is listed with all of their rows, and at least one reason. After a merge, the exit code is 1 if anyone was held back, and otherwise 0. Whether each reason is the right one, and writing the report as CSV, are only tested.
+- **Nobody is held back without cause.** The only causes are a bad address, a missing or conflicting value, a control character in a subject or a file's name, a file that's contested, missing, unreadable or not allowed, a failure in Python, and a draft that reads back differently. Which addresses and characters are bad is only tested, and so is that Python writes a sound message correctly.
 - **Headers.** No address, subject or file name reaches Python with a CR or an LF in it.
+- **Saving.** Files are only written as part of the new folder, which is never allowed to replace a full one. It's given the two lists, each draft under its name, and nothing else that hasn't passed its rereading. That stops at the library that writes the folder.
 
 ## What's checked on every run
-Nothing is proved about the Python. Each draft's bytes are parsed again, and compared with the intended sender, addressee, subject, list of headers, text and attachments. It's proved that no draft skips this check, and that one can't pass if the parser finds a second addressee or a header such as Cc or Bcc. The rest of the comparison is tested on deliberately damaged drafts.
+Nothing is proved about the Python. Each draft's bytes are parsed again, and compared with the intended message. It's proved that no draft skips this check, and that one passes exactly when the parser finds no defect, and finds the intended sender, addressee, subject, text, list of headers, and attachments' names and bytes. An attachment's media type isn't compared. That the parser reports what's really in the bytes is tested on deliberately damaged drafts.
+
+It's also checked on every run that the rows' numbers rise, so that each one names a single row.
 
 ## What's only tested
-Reading the table and the template, the wording of the filled text, that sound messages do get released, and saving each draft under its name. Whole merges are compared with a model on generated tables. Simulated kills, power cuts, disk failures and simultaneous runs test that the output folder appears whole or not at all. A script audits a large run without the email package.
+Besides the limits above: parsing the template, that sound tables and templates are accepted, and that the command reads the files and the folder that it was given. Whole merges and their two lists are compared with a model on generated tables. Stray quotes are tried in many combinations on small tables. Simulated kills, power cuts, disk failures and simultaneous runs test that the output folder appears whole or not at all. A script audits a large run without the email package.
 
-A table of 302,000 rows and 20,000 recipients, each with an attachment, took 67 seconds and 200 MB.
+A table of 302,000 rows and 20,000 recipients, each with an attachment, takes one to two minutes and 200 MB.
