@@ -70,7 +70,7 @@ The proofs are about the template as it was parsed, and don't show that a run fi
 - **Accounting.** The report has exactly one line for each row, and no others. The line has the row's recipient, and either names a draft that was made for that recipient and saved, or says truly that they were held back. Nobody is both, or gets two drafts. Every saved draft is in the report, and no two have the same name. A held recipient is listed with all of their rows, and at least one reason. After a merge, the exit code is 1 if anyone was held back, and otherwise 0. Whether each reason is the right one, and writing the report as CSV, are only tested.
 - **Nobody is held back without cause.** The only causes are a bad address, a missing or conflicting value, a control character in a subject or a file's name, a file that's contested, missing, unreadable or not allowed, a failure in Python, and a draft that reads back differently. Which addresses and characters are bad is only tested, and so is that Python writes a sound message correctly.
 - **Headers.** No address, subject or file name reaches Python with a CR or an LF in it.
-- **Saving.** Files are only written as part of the new folder, which is never allowed to replace a full one. It's given the two lists, each draft under its name, and nothing else that hasn't passed its rereading. That stops at the library that writes the folder.
+- **Saving.** Files are only written as part of the new folder, which is never allowed to replace a full one. It's given the two lists, each draft under its name, and nothing else that hasn't passed its rereading. Passing those bytes on, through `save_draft` and `add_file` to the library that writes the folder, is only tested.
 
 ## What's checked on every run
 Nothing is proved about the Python. Each draft's bytes are parsed again, and compared with the intended message. It's proved that no draft skips this check, and that one passes exactly when the parser finds no defect, and finds the intended sender, addressee, subject, text, list of headers, and attachments' names and bytes. An attachment's media type isn't compared. That the parser reports what's really in the bytes is tested on deliberately damaged drafts.

@@ -46,6 +46,13 @@ pub fn AttachmentFolder.pick(
     }
   }
 
+  // Nothing is read unless it's in the listing, and was found to be a file that may be sent.
+  claim before io.Folder.read(_, path, _) {
+    @names.has(path) and any io.Folder.stat(_, asked) returned found {
+      asked == path and is_sendable(found, @table_stat)
+    }
+  }
+
   var files = List<Attachment>(), reasons = List<Reason>()
   for name in names {
     if file_owners.find_rival(name, recipient) is some(row) {
@@ -88,12 +95,6 @@ fn AttachmentFolder.read(self, name: Str) -> List<u8> fails Reason {
       or any io.Folder.stat(_, asked) returned found {
         asked == name and not is_sendable(found, @table_stat)
       }
-  }
-
-  claim before io.Folder.read(_, path, _) {
-    path == name and @names.has(name) and any io.Folder.stat(_, asked) returned found {
-      asked == name and is_sendable(found, @table_stat)
-    }
   }
 
   if not @names.has(name) { fail Reason.missing_file(name) }
