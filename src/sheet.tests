@@ -49,6 +49,14 @@ test "stray quotes can't fold one recipient's row into another's" {
   expect Sheet.parse(text) fails SheetError { line: 2, .. }
 }
 
+test "stray quotes can't fold in a row if the first or the last row is short of cells" {
+  text = each(
+    "email,item,note\nann@x.test,\"Ruler\nbob@x.test,Nails 6\",fragile\n",
+    "email,name,item\nann@x.test,Ann,\"Ruler\nbob@x.test,Bob,ink\ncy@x.test,Nails 6\"\n",
+  )
+  expect Sheet.parse(text) fails SheetError { line: 2, .. }
+}
+
 test "stray quotes can't fold a row into the column names" {
   expect Sheet.parse("email,\"size\nann@x.test,6\"\nbob@x.test,7\n") fails SheetError {
     line: 1,
