@@ -69,9 +69,14 @@ const careless_cells: List<Text> = ["a", "a,b", `"`, `"a`, `"a,b`, `6"`, `a,6"`]
 
 test "however two careless rows are quoted, they aren't read as one" {
   (separator, address_at, between) = (each(",", ";"), each(0..3), each("", "\n", "cy@x.test,a,a\n"))
-  pairs = careless_cells.flat_map(a => careless_cells.map(b => [a, b]))
-  for first in pairs {
-    for second in pairs {
+  var rows = List<List<Text>>()
+  for a in careless_cells {
+    rows.push([a])  // This one is short of a cell.
+    for b in careless_cells { rows.push([a, b]) }
+  }
+
+  for first in rows {
+    for second in rows {
       heading = line_with("email", address_at, ["item", "note"])
       ann = line_with("ann@x.test", address_at, first)
       bob = line_with("bob@x.test", address_at, second)
@@ -84,7 +89,7 @@ test "however two careless rows are quoted, they aren't read as one" {
 
 fn line_with(address: Str, address_at: Int, others: [Text]) -> Text {
   var cells = copy others
-  cells.insert(address_at, address)
+  cells.insert(min(address_at, others.size), address)
   "{cells.join(",")}\n"
 }
 
