@@ -16,9 +16,12 @@ The table is a UTF-8 CSV file whose first row names the columns. The output fold
 The exit code is 0 if everyone got a draft, and 1 if someone was held back. With 2 (a mistake in the command, the table or the template) nothing is saved, and 3 means that saving failed.
 
 ### Stray quotes
-Two stray quotes on different lines are valid CSV, and join the rows between them into one cell. So the table is refused if a cell of several lines has an @ in it, its first line has enough separators to finish its row, and its last line has enough to start one.
+Two stray quotes on different lines are valid CSV, and join the rows between them into one cell. So the table is refused if a cell of several lines has an @ in it, and either of these is true:
 
-That's a guess, and it can be wrong either way. Joined rows go unnoticed if there's no @ between the quotes, or if the first or the last of them is short of cells, and then one row's text can end up in another's draft. A cell that was really meant can be refused too. Reword it, or save the table with another separator.
+- One of its lines would be several cells, and one of those is just an address, as in `bob@example.com,Nails`.
+- Its first line has enough separators to finish its row, and its last line has enough to start one.
+
+That's a guess, and it can be wrong either way. Joined rows go unnoticed if there's no @ between the quotes, or if they're short of cells and none has a bare address beside another cell. Then one row's text can end up in another's draft. A cell that was really meant can be refused too. Reword it, or save the table with another separator.
 
 ## Templates
 This is example/note.txt:

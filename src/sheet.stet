@@ -1,5 +1,6 @@
 // The input table: a CSV file whose first row names the columns.
 import csv
+import smtp
 import unicode
 
 // `number` is the one that a spreadsheet shows beside the row. The cells are trimmed.
@@ -135,11 +136,21 @@ fn hides_rows(cells: [Text], separator: csv.Separator) -> Bool {
   for index, cell in cells {
     if cell.find_in(line_breaks) is none or not cell.has('@') { continue }
 
-    widths = cell.split_in(line_breaks).map(line => line.split(separator).count())
+    lines = cell.split_in(line_breaks).list()
+    if lines.any(line => looks_like_row(line, separator)) { return true }
+
+    widths = lines.map(line => line.split(separator).count())
     if widths[0] >= cells.size - index and widths[widths.size - 1] >= index + 1 { return true }
   }
 
   false
+}
+
+// Whether the line would be several cells, and one of them just an address. That gives a row away
+// even if it's short of cells.
+fn looks_like_row(line: Str, separator: csv.Separator) -> Bool {
+  line.has(separator)
+    and line.split(separator).any(cell => smtp.Address.parse_international(cell.trim()) is not none)
 }
 
 const line_breaks = ascii_set("\r\n")

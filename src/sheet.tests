@@ -52,6 +52,7 @@ test "stray quotes can't fold one recipient's row into another's" {
 test "stray quotes can't fold in a row if the first or the last row is short of cells" {
   text = each(
     "email,item,note\nann@x.test,\"Ruler\nbob@x.test,Nails 6\",fragile\n",
+    "email,name,item\nann@x.test,Ann,\"Ruler\nbob@x.test,Nails 6\"\n",
     "email,name,item\nann@x.test,Ann,\"Ruler\nbob@x.test,Bob,ink\ncy@x.test,Nails 6\"\n",
   )
   expect Sheet.parse(text) fails SheetError { line: 2, .. }
@@ -94,15 +95,20 @@ fn line_with(address: Str, address_at: Int, others: [Text]) -> Text {
 }
 
 test "an ordinary cell of several lines can have commas and an address" {
-  note = each("1 High St, Leeds\nWest Yorkshire, UK", "Ask Jo, in sales, first:\njo@x.test")
+  note = each(
+    "1 High St, Leeds\nWest Yorkshire, UK",
+    "Ask Jo, in sales, first:\njo@x.test",
+    "Thanks.\nIf it's late, write to jo@x.test, please.\nAnn",
+    "Thanks.\n@Jo, it's for you\nAnn",
+  )
   expect Sheet.parse("email,note,item\nann@x.test,\"{note}\",pen\n").rows[0].cells[1] == note
 }
 
 // README.md gives these as the limits of the rule.
-test "rows with no @ between the quotes, or with too few cells, are taken for one cell" {
+test "joined rows pass for one cell if they have no @, or are short and have no bare address" {
   text = each(
     "email,item\nann@x.test,\"Ruler\n,Nails 6\"\n",
-    "email,name,item\nann@x.test,Ann,\"Ruler\nbob@x.test,Nails 6\"\n",
+    "email,name,item\nann@x.test,Ann,\"Ruler\nBob <bob@x.test>,Nails 6\"\n",
   )
   expect Sheet.parse(text).rows.size == 1
 }
@@ -111,12 +117,23 @@ test "a cell that was meant is refused too, if it looks just like joined rows" {
   expect Sheet.parse("a,b\n\"@,\n\",\n") fails SheetError { line: 2, .. }
 }
 
-// With two columns, the comma has to be on the left cell's first line, or on the right one's last.
+// With two columns, the comma has to be on the left cell's first line, or on the right one's last,
+// or else beside an address.
 fn looks_joined(left: Str, right: Str) -> Bool {
   (first_line, after) = left.replace("\r", "\n").cut('\n')
   (_, last_line) = right.replace("\r", "\n").cut_last('\n')
   (left.has('@') and after is not none and first_line.has(','))
     or (right.has('@') and last_line is some(line) and line.has(','))
+    or has_address_beside_comma(left)
+    or has_address_beside_comma(right)
+}
+
+fn has_address_beside_comma(cell: Str) -> Bool {
+  lines = cell.replace("\r", "\n").split('\n').map(line => "{line}")
+  lines.size > 1 and lines.any(line => {
+    parts = line.split(',').list()
+    parts.size > 1 and parts.any(part => smtp.Address.parse_international(part.trim()) is not none)
+  })
 }
 
 test "every row that's written is read back, unless it looks like joined rows" (
