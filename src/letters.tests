@@ -56,3 +56,11 @@ test "a file's name needs its values, and can't add a header" {
   expect reasons_for("", ["a@x.test,Ann,"], lines) == [:missing_value(2, "item")]
   expect reasons_for("", ["a@x.test,Ann,\"a\nBcc: e@x.test\""], lines) == [:unsafe_file_name(2)]
 }
+
+test "#any looks at all of the recipient's rows, even where one row is being filled in" {
+  rows = ["a@x.test,Ann,pen", "a@x.test,Ann,ink"]
+  choice = `{{#any item = ink}}hazard{{else}}harmless{{/any}}`
+  expect letter("", rows, ["Attach-Shared: {choice}.pdf"]).file_names == ["hazard.pdf"]
+  expect letter("", rows, [`Attach: {{name}}-` + choice]).file_names == ["Ann-hazard"]
+  expect letter(`{{#each}}` + choice + `;{{/each}}`, rows).body == "hazard;hazard;\n"
+}
