@@ -1,7 +1,7 @@
 // Fills a template's sections from one recipient's rows.
 //
-// Every tag looks at the rows that are in scope. Those are all of the recipient's rows, or just one
-// of them inside {{#each}}.
+// A value or an {{#if}} looks at `rows`, which are those in scope: all of the recipient's, or just
+// one of them inside {{#each}} or a file's name. An {{#any}} always looks at `all_rows`.
 import unicode
 import ./reasons { Reason }
 import ./sections { Condition, Node }
@@ -10,8 +10,8 @@ import ./sheet { Column, Row }
 // Returns the text, which is incomplete if any reason was added.
 pub fn fill(nodes: [Node], rows: [Row], edit reasons: List<Reason>) -> Text {
   claim reasons.size >= (old reasons).size
-  claim (reasons.size == (old reasons).size) == can_fill(nodes, rows)
-  claim if can_fill(nodes, rows) { result == wording(nodes, rows) }
+  claim (reasons.size == (old reasons).size) == can_fill(nodes, rows, rows)
+  claim if can_fill(nodes, rows, rows) { result == wording(nodes, rows, rows) }
 
   var text = ""
   for node in nodes { text.add(fill_node(node, rows, edit reasons)) }
@@ -20,64 +20,65 @@ pub fn fill(nodes: [Node], rows: [Row], edit reasons: List<Reason>) -> Text {
 }
 
 // Whether each value that the text needs is there, and is the same in all the rows in scope.
-pub spec fn can_fill(nodes: [Node], rows: [Row]) -> Bool {
-  every node in nodes { can_fill_node(node, rows) }
+pub spec fn can_fill(nodes: [Node], rows: [Row], all_rows: [Row]) -> Bool {
+  every node in nodes { can_fill_node(node, rows, all_rows) }
 }
 
-spec fn can_fill_node(node: Node, rows: [Row]) -> Bool {
+spec fn can_fill_node(node: Node, rows: [Row], all_rows: [Row]) -> Bool {
   match node {
     :text(_) => true
     :value(column) => every row in rows {
       row.cell(column) != "" and row.cell(column) == rows[0].cell(column)
     }
-    :each_row(body) => every i in 0..rows.size { can_fill(body, rows[i..i + 1]) }
+    :each_row(body) => every i in 0..rows.size { can_fill(body, rows[i..i + 1], all_rows) }
     :if_all(condition, then, otherwise) => if every row in rows { meets(row, condition) } {
-      can_fill(then, rows)
+      can_fill(then, rows, all_rows)
     } else {
-      (every row in rows { not meets(row, condition) }) and can_fill(otherwise, rows)
+      (every row in rows { not meets(row, condition) }) and can_fill(otherwise, rows, all_rows)
     }
-    :if_any(condition, then, otherwise) => if any row in rows { meets(row, condition) } {
-      can_fill(then, rows)
+    :if_any(condition, then, otherwise) => if any row in all_rows { meets(row, condition) } {
+      can_fill(then, rows, all_rows)
     } else {
-      can_fill(otherwise, rows)
+      can_fill(otherwise, rows, all_rows)
     }
   }
 }
 
 // The text that the nodes stand for, where they can be filled. It has only the template's own words
 // and cells of these rows.
-pub spec fn wording(nodes: [Node], rows: [Row]) -> [u8] {
+pub spec fn wording(nodes: [Node], rows: [Row], all_rows: [Row]) -> [u8] {
   last = nodes.last() else return ""
-  wording(nodes[..nodes.size - 1], rows) + node_wording(last, rows)
+  wording(nodes[..nodes.size - 1], rows, all_rows) + node_wording(last, rows, all_rows)
 }
 
-spec fn repeated_wording(body: [Node], rows: [Row]) -> [u8] {
+spec fn repeated_wording(body: [Node], rows: [Row], all_rows: [Row]) -> [u8] {
   if rows.size == 0 { return "" }
-  repeated_wording(body, rows[..rows.size - 1]) + wording(body, rows[rows.size - 1..])
+  repeated_wording(body, rows[..rows.size - 1], all_rows)
+    + wording(body, rows[rows.size - 1..], all_rows)
 }
 
-spec fn node_wording(node: Node, rows: [Row]) -> [u8] {
+spec fn node_wording(node: Node, rows: [Row], all_rows: [Row]) -> [u8] {
   match node {
     :text(text) => text
     :value(column) => if rows.size == 0 { "" } else { rows[0].cell(column) }
-    :each_row(body) => repeated_wording(body, rows)
+    :each_row(body) => repeated_wording(body, rows, all_rows)
     :if_all(condition, then, otherwise) => if every row in rows { meets(row, condition) } {
-      wording(then, rows)
+      wording(then, rows, all_rows)
     } else {
-      wording(otherwise, rows)
+      wording(otherwise, rows, all_rows)
     }
-    :if_any(condition, then, otherwise) => if any row in rows { meets(row, condition) } {
-      wording(then, rows)
+    :if_any(condition, then, otherwise) => if any row in all_rows { meets(row, condition) } {
+      wording(then, rows, all_rows)
     } else {
-      wording(otherwise, rows)
+      wording(otherwise, rows, all_rows)
     }
   }
 }
 
 fn fill_node(node: Node, rows: [Row], edit reasons: List<Reason>) -> Text {
   claim reasons.size >= (old reasons).size
-  claim (reasons.size == (old reasons).size) == can_fill_node(node, rows)
-  claim if can_fill_node(node, rows) { result == node_wording(node, rows) }
+  claim (reasons.size == (old reasons).size) == can_fill_node(node, rows, rows)
+  claim if can_fill_node(node, rows, rows) { result == node_wording(node, rows, rows) }
 
   match node {
     :text(text) => text
@@ -188,11 +189,13 @@ spec fn node_could_say(node: Node, row: Row, text: [u8]) -> Bool {
 }
 
 // What a row really says is among the things that it could.
-pub proof fn could_say_its_wording(nodes: [Node], rows: [Row]) {
-  require rows.size == 1, can_fill(nodes, rows)
-  claim could_say(nodes, rows[0], wording(nodes, rows))
+pub proof fn could_say_its_wording(nodes: [Node], rows: [Row], all_rows: [Row]) {
+  require rows.size == 1, can_fill(nodes, rows, all_rows)
+  claim could_say(nodes, rows[0], wording(nodes, rows, all_rows))
 
-  if nodes.last() is some(last) { could_say_its_wording(nodes[..nodes.size - 1], rows) }
+  if nodes.last() is some(last) {
+    could_say_its_wording(nodes[..nodes.size - 1], rows, all_rows)
+  }
 }
 
 fn fill_node_every_way(node: Node, row: Row) -> List<Text> {

@@ -41,7 +41,7 @@ pub spec fn has_flaw(template: Template, rows: [Row]) -> Bool {
   (rows.first() is some(first) and Address.of(first.cell(template.address_column)) is none)
     or not has_every_value(template, rows)
     or (any subject: Text {
-      spells(template.subject, rows, subject) and HeaderText.of(subject) is none
+      spells(template.subject, rows, rows, subject) and HeaderText.of(subject) is none
     })
     or any name: Text {
       is_attached(name, template, rows) and HeaderText.of(name) is none
@@ -50,21 +50,21 @@ pub spec fn has_flaw(template: Template, rows: [Row]) -> Bool {
 
 // Whether these are the template's subject and text, filled from these rows.
 pub spec fn has_wording(subject: Str, body: Str, template: Template, rows: [Row]) -> Bool {
-  filled = wording(template.body, rows)
-  spells(template.subject, rows, subject)
+  filled = wording(template.body, rows, rows)
+  spells(template.subject, rows, rows, subject)
     and body == if filled.last() == '\n' { filled } else { filled + "\n" }
 }
 
 // Whether the nodes come to this header text, once they're filled from these rows and trimmed.
-spec fn spells(nodes: [Node], rows: [Row], trimmed: Str) -> Bool {
+spec fn spells(nodes: [Node], rows: [Row], all_rows: [Row], trimmed: Str) -> Bool {
   any text: Text {
-    text == wording(nodes, rows) and unicode.trim(text) == trimmed
+    text == wording(nodes, rows, all_rows) and unicode.trim(text) == trimmed
   }
 }
 
 pub spec fn has_every_value(template: Template, rows: [Row]) -> Bool {
-  can_fill(template.subject, rows)
-    and can_fill(template.body, rows)
+  can_fill(template.subject, rows, rows)
+    and can_fill(template.body, rows, rows)
     and can_name_files(template.own_files, rows)
     and can_name_files(template.shared_files, rows)
 }
@@ -86,13 +86,13 @@ pub spec fn is_attached(name: Str, template: Template, rows: [Row]) -> Bool {
 
 pub spec fn is_named(name: Str, patterns: [FilePattern], rows: [Row]) -> Bool {
   name != "" and any i in 0..rows.size {
-    any pattern in patterns { spells(pattern, rows[i..i + 1], name) }
+    any pattern in patterns { spells(pattern, rows[i..i + 1], rows, name) }
   }
 }
 
 pub spec fn can_name_files(patterns: [FilePattern], rows: [Row]) -> Bool {
   every i in 0..rows.size {
-    every pattern in patterns { can_fill(pattern, rows[i..i + 1]) }
+    every pattern in patterns { can_fill(pattern, rows[i..i + 1], rows) }
   }
 }
 

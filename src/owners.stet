@@ -99,24 +99,29 @@ pub spec fn is_nobody_elses(name: Str, recipient: Str, template: Template, rows:
   }
 }
 
-// The harm: a file that the template attaches for someone else's row never passes as nobody else's.
+// The harm: a file that the template attaches for someone else's rows never passes as nobody
+// else's.
 pub proof fn is_never_sent_to_both(
   name: Text,
   recipient: Text,
   template: Template,
   rows: [Row],
-  at: Int,
+  others: [Row],
 ) {
-  require 0 <= at < rows.size and key_of(rows[at], template.address_column) != recipient
-  require can_name_files(template.own_files, rows[at..at + 1])
-  require is_named(name, template.own_files, rows[at..at + 1])
+  require every row in others {
+    rows.has(row) and key_of(row, template.address_column) != recipient
+  }
+
+  require can_name_files(template.own_files, others)
+  require is_named(name, template.own_files, others)
   claim not is_nobody_elses(name, recipient, template, rows)
 
-  row = rows[at..at + 1]
-  prove every pattern in template.own_files {
-    could_say(pattern, rows[at], filling.wording(pattern, row))
+  prove every at in 0..others.size {
+    every pattern in template.own_files {
+      could_say(pattern, others[at], filling.wording(pattern, others[at..at + 1], others))
+    }
   } by {
-    filling.could_say_its_wording(pattern, row)
+    filling.could_say_its_wording(pattern, others[at..at + 1], others)
   }
 }
 
