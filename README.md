@@ -52,7 +52,7 @@ This is example/note.txt:
 | `{{#each}}…{{/each}}` | A section that's repeated for each of the recipient's rows. |
 | `{{#if note}}…{{else}}…{{/if}}` | A test that a cell isn't blank, so even "no" and 0 pass. `{{else}}` is optional. |
 | `{{#if status = late}}…{{/if}}` | A comparison, which ignores capitals. |
-| `{{#any status = late}}…{{/any}}` | Either kind of test, passed by at least one of the recipient's rows. |
+| `{{#any status = late}}…{{/any}}` | Either kind of test, passed by at least one of the recipient's rows, even inside `#each` or a file's name. |
 | `{{{{` | Two opening braces. |
 
 Outside `#each`, a value or an `#if` has to come out the same for all of the recipient's rows, or the message is held back.

@@ -7,14 +7,41 @@ import ./reasons { Reason }
 import ./sections { Condition, Node }
 import ./sheet { Column, Row }
 
+// All of one recipient's rows. An {{#any}} may be asked once for each of them, so its answer is
+// kept.
+pub type AllRows { pub readonly rows: [Row], answers: Map<Condition, Bool> }
+  claim every condition, answer in @answers { answer == is_met_by_any(@rows, condition) }
+
+pub fn AllRows.new(rows: [Row]) -> AllRows {
+  claim result.rows == rows
+
+  AllRows { rows, answers: Map() }
+}
+
+fn AllRows.any_meets(edit self, condition: Condition) -> Bool {
+  claim @rows == old @rows
+  claim result == is_met_by_any(@rows, condition)
+
+  if @answers.get(condition) is some(known) { return known }
+  answer = is_met_by_any(@rows, condition)
+  @answers[condition] = answer
+  answer
+}
+
 // Returns the text, which is incomplete if any reason was added.
-pub fn fill(nodes: [Node], rows: [Row], edit reasons: List<Reason>) -> Text {
+pub fn fill(
+  nodes: [Node],
+  rows: [Row],
+  edit all_rows: AllRows,
+  edit reasons: List<Reason>,
+) -> Text {
+  claim all_rows.rows == (old all_rows).rows
   claim reasons.size >= (old reasons).size
-  claim (reasons.size == (old reasons).size) == can_fill(nodes, rows, rows)
-  claim if can_fill(nodes, rows, rows) { result == wording(nodes, rows, rows) }
+  claim (reasons.size == (old reasons).size) == can_fill(nodes, rows, all_rows.rows)
+  claim if can_fill(nodes, rows, all_rows.rows) { result == wording(nodes, rows, all_rows.rows) }
 
   var text = ""
-  for node in nodes { text.add(fill_node(node, rows, edit reasons)) }
+  for node in nodes { text.add(fill_node(node, rows, edit all_rows, edit reasons)) }
 
   text
 }
@@ -36,7 +63,7 @@ spec fn can_fill_node(node: Node, rows: [Row], all_rows: [Row]) -> Bool {
     } else {
       (every row in rows { not meets(row, condition) }) and can_fill(otherwise, rows, all_rows)
     }
-    :if_any(condition, then, otherwise) => if any row in all_rows { meets(row, condition) } {
+    :if_any(condition, then, otherwise) => if is_met_by_any(all_rows, condition) {
       can_fill(then, rows, all_rows)
     } else {
       can_fill(otherwise, rows, all_rows)
@@ -67,7 +94,7 @@ spec fn node_wording(node: Node, rows: [Row], all_rows: [Row]) -> [u8] {
     } else {
       wording(otherwise, rows, all_rows)
     }
-    :if_any(condition, then, otherwise) => if any row in all_rows { meets(row, condition) } {
+    :if_any(condition, then, otherwise) => if is_met_by_any(all_rows, condition) {
       wording(then, rows, all_rows)
     } else {
       wording(otherwise, rows, all_rows)
@@ -75,32 +102,37 @@ spec fn node_wording(node: Node, rows: [Row], all_rows: [Row]) -> [u8] {
   }
 }
 
-fn fill_node(node: Node, rows: [Row], edit reasons: List<Reason>) -> Text {
+fn fill_node(node: Node, rows: [Row], edit all_rows: AllRows, edit reasons: List<Reason>) -> Text {
+  claim all_rows.rows == (old all_rows).rows
   claim reasons.size >= (old reasons).size
-  claim (reasons.size == (old reasons).size) == can_fill_node(node, rows, rows)
-  claim if can_fill_node(node, rows, rows) { result == node_wording(node, rows, rows) }
+  claim (reasons.size == (old reasons).size) == can_fill_node(node, rows, all_rows.rows)
+  claim if can_fill_node(node, rows, all_rows.rows) {
+    result == node_wording(node, rows, all_rows.rows)
+  }
 
   match node {
     :text(text) => text
     :value(column) => fill_value(column, rows, edit reasons)
     :each_row(body) => {
       var text = ""
-      for at in 0..rows.size { text.add(fill(body, rows[at..at + 1], edit reasons)) }
+      for at in 0..rows.size {
+        text.add(fill(body, rows[at..at + 1], edit all_rows, edit reasons))
+      }
 
       text
     }
     :if_all(condition, then, otherwise) => {
       failing = rows.first_where(row => not meets(row, condition))
-        else return fill(then, rows, edit reasons)
+        else return fill(then, rows, edit all_rows, edit reasons)
       passing = rows.first_where(row => meets(row, condition))
-        else return fill(otherwise, rows, edit reasons)
+        else return fill(otherwise, rows, edit all_rows, edit reasons)
       reasons.push(disagreement(passing, failing, condition.column))
       ""
     }
-    :if_any(condition, then, otherwise) => if rows.any(row => meets(row, condition)) {
-      fill(then, rows, edit reasons)
+    :if_any(condition, then, otherwise) => if all_rows.any_meets(condition) {
+      fill(then, rows, edit all_rows, edit reasons)
     } else {
-      fill(otherwise, rows, edit reasons)
+      fill(otherwise, rows, edit all_rows, edit reasons)
     }
   }
 }
@@ -210,6 +242,12 @@ fn fill_node_every_way(node: Node, row: Row) -> List<Text> {
     :if_all(_, then, otherwise) | :if_any(_, then, otherwise) =>
       fill_every_way(then, row) + fill_every_way(otherwise, row)
   }
+}
+
+fn is_met_by_any(rows: [Row], condition: Condition) -> Bool {
+  claim result == any row in rows { meets(row, condition) }
+
+  rows.any(row => meets(row, condition))
 }
 
 fn meets(row: Row, condition: Condition) -> Bool {

@@ -4,8 +4,9 @@ import ./sheet { Sheet }
 // Returns the filled text, or else the reasons in brackets. Each row is a name, an item and a note.
 fn filled(template: Str, rows: [Str]) -> Text {
   input = Sheet.parse("name,item,note\n{rows.join("\n")}")
-  var reasons = List<Reason>()
-  text = fill(sections.parse_header(template, 1, input.column_names), input.rows, edit reasons)
+  var all_rows = AllRows(input.rows), reasons = List<Reason>()
+  nodes = sections.parse_header(template, 1, input.column_names)
+  text = fill(nodes, input.rows, edit all_rows, edit reasons)
   if reasons.is_empty() { text } else { reasons.map(reason => "[{reason.explanation()}]").join("") }
 }
 

@@ -1,6 +1,6 @@
 // Composes one recipient's letter. It's given their rows and nobody else's, and can reach no files.
 import unicode
-import ./filling { can_fill, fill, wording }
+import ./filling { AllRows, can_fill, fill, wording }
 import ./headers { Address, HeaderText }
 import ./reasons { Held, Reason }
 import ./sections { Node }
@@ -23,9 +23,9 @@ pub fn compose(template: Template, rows: [Row]) -> Letter fails Held uses nothin
   if address == "" { fail Held.because([:no_address]) }
   to = Address.of(address) else fail Held.because([:invalid_address])
 
-  var reasons = List<Reason>()
-  subject_text = fill(template.subject, rows, edit reasons)
-  var body = fill(template.body, rows, edit reasons)
+  var all_rows = AllRows(rows), reasons = List<Reason>()
+  subject_text = fill(template.subject, rows, edit all_rows, edit reasons)
+  var body = fill(template.body, rows, edit all_rows, edit reasons)
   own_files = name_files(template.own_files, rows, edit reasons)
   shared_files = name_files(template.shared_files, rows, edit reasons)
   subject =
@@ -119,11 +119,22 @@ fn name_files(
     }
   }
 
-  var names = List<HeaderText>()
+  var all_rows = AllRows(rows), names = List<HeaderText>()
   for at in 0..rows.size {
-    for pattern in patterns {
+    invariant reasons.size >= (old reasons).size
+    invariant if reasons.size == (old reasons).size {
+      every i in 0..at { lists_files(names, patterns, rows[i..i + 1], rows) }
+    }
+
+    for done, pattern in patterns {
+      invariant reasons.size >= (old reasons).size
+      invariant if reasons.size == (old reasons).size {
+        lists_files(names, patterns[..done], rows[at..at + 1], rows)
+          and every i in 0..at { lists_files(names, patterns, rows[i..i + 1], rows) }
+      }
+
       reason_count = reasons.size
-      text = fill(pattern, rows[at..at + 1], edit reasons)
+      text = fill(pattern, rows[at..at + 1], edit all_rows, edit reasons)
       name = unicode.trim(text)
       if reasons.size > reason_count or name == "" { continue }
 
@@ -136,4 +147,20 @@ fn name_files(
   }
 
   names
+}
+
+// Whether the list has each name that the patterns spell from this one row.
+spec fn lists_files(
+  names: [HeaderText],
+  patterns: [FilePattern],
+  row: [Row],
+  all_rows: [Row],
+) -> Bool {
+  every pattern in patterns {
+    every name: Text {
+      if name != "" and spells(pattern, row, all_rows, name) {
+        any listed in names { listed == name }
+      }
+    }
+  }
 }

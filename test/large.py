@@ -17,6 +17,7 @@ CUSTOMERS = int(sys.argv[1]) if len(sys.argv) > 1 else 2_000
 HEADERS = ["Content-Type", "MIME-Version", "From", "To", "Subject", "X-Unsent"]
 
 # Customer 1 has very many orders and a large statement. Every tenth has an order with no item.
+# No item is recalled, so the #any is slow if it goes through all of the orders for each of them.
 rng = random.Random(1)
 orders = [(customer, f"item {customer}/{n}") for customer in range(CUSTOMERS) for n in range(5)]
 orders += [(1, f"item 1/extra {n}") for n in range(10 * CUSTOMERS)]
@@ -32,7 +33,7 @@ with open("orders.csv", "w", newline="") as table:
     csv.writer(table).writerows([("email", "id", "item"), *rows])
 Path("note.txt").write_text(
     "From: shop@x.test\nTo: {{email}}\nSubject: Customer {{id}}\nAttach: {{id}}.pdf\n\n"
-    "{{#each}}\n{{item}}\n{{/each}}\n"
+    "{{#each}}\n{{item}}{{#any item = recalled}}!{{/any}}\n{{/each}}\n"
 )
 
 command = [os.environ["PROGRAM"], "orders.csv", "note.txt", "out", "--attachments", "files"]
