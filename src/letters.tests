@@ -64,3 +64,7 @@ test "#any looks at all of the recipient's rows, even where one row is being fil
   expect letter("", rows, [`Attach: {{name}}-` + choice]).file_names == ["Ann-hazard"]
   expect letter(`{{#each}}` + choice + `;{{/each}}`, rows).body == "hazard;hazard;\n"
 }
+
+test "a cell that has only a control character is a missing value" {
+  expect reasons_for(`{{item}}`, ["a@x.test,Ann,\u{0}"]) == [:missing_value(2, "item")]
+}
