@@ -20,7 +20,7 @@ SPEC.md is a short brief. These are the choices that its owner is most likely to
 
 ## Other rules that a user would notice
 - The separator may be a comma, a semicolon, a tab or a bar, and is detected. One that splits the first row is preferred.
-- Cells and column names are trimmed, and a cell of only invisible characters is blank. A template's column names have to match in capitals too.
+- Cells and column names are trimmed, and a cell of only spaces, control characters or other invisible characters is blank. A template's column names have to match in capitals too.
 - Rows have the numbers that a spreadsheet shows. An empty line isn't a row, but a line of empty cells is, and is held back for having no address.
 - The whole table is refused if a row has the wrong number of cells, or if stray quotes seem to have joined several rows, or a row and the column names, since nobody can tell whose rows those are.
 - An address has to be one bare ASCII address with a dot in its domain. The draft spells it as the recipient's first row does.

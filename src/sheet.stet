@@ -158,6 +158,10 @@ const line_breaks = ascii_set("\r\n")
 // Trims a cell and ends its lines with LF. One that shows nothing, such as a zero-width space that
 // was pasted from a web page, becomes empty, so that it counts as missing.
 fn tidy(cell: Str) -> Text {
-  if cell.chars.all(c => c.is_space() or unicode.is_default_ignorable(c)) { return "" }
+  if cell.chars.all(c => is_invisible(c)) { return "" }
   unicode.trim(cell).replace("\r\n", "\n").replace("\r", "\n")
+}
+
+fn is_invisible(c: Char) -> Bool {
+  c.is_space() or unicode.is_default_ignorable(c) or unicode.category(c) is :control | :format
 }
