@@ -44,6 +44,11 @@ test "each mistake is reported with its line" {
     == "1: write a comparison with one = and no quotes, as in #if status = late"
 }
 
+test "a comparison with curly quotes or another tag is refused, since it would match no cell" {
+  expect mistake([each(`{{#if name = “Ann”}}{{/if}}`, `{{#if name = {{order no}}}}{{/if}}`)])
+    .starts_with("1: write a comparison with one =")
+}
+
 table Piece   | text: Str {
   open_each   | `{{#each}}`
   close_each  | `{{/each}}`
