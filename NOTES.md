@@ -27,6 +27,7 @@ SPEC.md is a short brief. These are the choices that its owner is most likely to
 - A row with a bad address is held back by itself. If it was meant for Ann, her draft is still released without it.
 - A row that a condition leaves out of the text still counts as covered by its recipient's draft.
 - A line break in a cell is kept in the body. In a subject or a file's name, it holds the message back, as does any other control character.
+- A comparison is with fixed text. It's refused if that starts with = or any kind of quote, or has a tag in it.
 - A template line that has only section tags leaves no blank line behind.
 - Drafts are plain text, with no Cc or Bcc. They have no Date or Message-ID, which the mail program adds, so the same inputs give the same bytes.
 - A draft is named by its first row's number and its address. Only the user who ran the command can read the output.

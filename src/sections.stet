@@ -159,11 +159,20 @@ fn Parser.condition(self, test: Str, token: Token) -> Condition {
 
   // Other template languages have these, and here they'd silently match no cell.
   equals = unicode.trim(wanted)
-  if equals.starts_with("=") or equals.starts_with("\"") or equals.starts_with("'") {
-    fail token.error("write a comparison with one = and no quotes, as in #if status = late")
+  if equals.starts_with("=") or starts_with_quote(equals) or equals.contains(`{{`) {
+    fail token.error("write a comparison with one = and no quotes or tags, as in #if status = late")
   }
 
   Condition { column, equals }
+}
+
+// The first and last code point of each range.
+const quote_ranges: List<Int> =
+  unicode.property_ranges("Quotation_Mark") else panic("Unicode has it")
+
+fn starts_with_quote(text: Str) -> Bool {
+  (first, _) = text.decode_char(0) else return false
+  quote_ranges.chunks(2).any(range => range[0] <= Int(first) <= range[1])
 }
 
 fn Parser.column(self, name: Str, token: Token) -> Column {

@@ -41,11 +41,12 @@ test "each mistake is reported with its line" {
   expect mistake([`{{#each}}{{#if name}}{{#each}}`]) == "1: #each can't be inside another #each"
   expect mistake([`{{#if}}`]) == "1: a section starts with #each, #if COLUMN or #any COLUMN"
   expect mistake([each(`{{#if name == Ann}}`, `{{#if name = "Ann"}}`)])
-    == "1: write a comparison with one = and no quotes, as in #if status = late"
+    == "1: write a comparison with one = and no quotes or tags, as in #if status = late"
 }
 
 test "a comparison with curly quotes or another tag is refused, since it would match no cell" {
-  expect mistake([each(`{{#if name = “Ann”}}{{/if}}`, `{{#if name = {{order no}}}}{{/if}}`)])
+  wanted = each("“Ann”", "‘Ann’", "„Ann“", "«Ann»", "'Ann'", `{{order no}}`)
+  expect mistake([`{{#if name = ` + wanted + `}}{{/if}}`])
     .starts_with("1: write a comparison with one =")
 }
 
