@@ -94,6 +94,30 @@ test "a table in which stray quotes have joined two rows is refused" with scenar
   })
 }
 
+test "a sender's name with spaces to spare holds nobody back" with scenarios {
+  with_tool(() => {
+    write_file("note", note.replace("shop@x.test", "Acme  Orders <shop@x.test>"))
+    expect run_command("orders note out").exit_code == 0
+    expect read_file("out/drafts/0002-ann@x.test.eml")?.contains("From: Acme Orders <shop") == true
+  })
+}
+
+test "a sender's name that's already encoded is a mistake in the template" with scenarios {
+  with_tool(() => {
+    write_file("note", note.replace("shop@x.test", "=?utf-8?q?M=FCller?= <shop@x.test>"))
+    expect run_command("orders note out")
+      == refusal("note: line 1: From: has to be one fixed address, as in Acme <orders@example.com>")
+  })
+}
+
+test "an address with a stray dot is held back as a bad address" with scenarios {
+  with_tool(() => {
+    write_file("orders", orders.replace("bob@", "bob.@"))
+    expect run_command("orders note out").exit_code == 1
+    expect listed("out/held-back.csv") == ["bob.@x.test,3,this isn't one plain email address"]
+  })
+}
+
 test "earlier drafts are never replaced or added to" with scenarios {
   with_tool(() => {
     expect run_command("orders note out").exit_code == 0
