@@ -1,5 +1,5 @@
 import glue
-import ./headers { HeaderText, Mailbox }
+import ./headers { Address, HeaderText, Mailbox }
 
 const note = Message {
   sender: Mailbox { name: "Acme", address: "shop@x.test" },
@@ -107,6 +107,43 @@ test "a sender's name can be long, accented or punctuated" {
     ..note,
     sender: Mailbox { ..note.sender, name: header_text(name) },
   })
+}
+
+// Every text of up to three of these pieces.
+fn short_texts(pieces: [Text]) -> List<Text> {
+  choices = pieces + [""]
+  Set.of(choices.flat_map(a => choices.flat_map(b => choices.map(c => a + b + c)))).keys()
+}
+
+const name_pieces: List<Text> = [
+  "a",
+  "ü",
+  " ",
+  "\u{a0}",
+  `"`,
+  `\`,
+  "(",
+  ",",
+  ".",
+  "=?utf-8?q?=FF?=",
+]
+
+test "every sender that's accepted passes its rereading" {
+  set_time_limit(120s)
+  quote = each("", `"`)
+  for name in short_texts(name_pieces) {
+    sender = Mailbox.parse("{quote}{name}{quote} <shop@x.test>") else continue
+    _ = Draft.of_message(Message { ..note, sender })
+  }
+}
+
+test "every address that's accepted passes its rereading" {
+  set_time_limit(120s)
+  domain = each("x.test", "x..test", "x.test.", "[1.2.3.4]")
+  for local_part in short_texts(["a", ".", "'", "=", "?", "/", `"`]) {
+    to = Address.of("{local_part}@{domain}") else continue
+    _ = Draft.of_message(Message { ..note, to })
+  }
 }
 
 test "a failure in Python is a reason to hold the message" {
