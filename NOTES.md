@@ -23,7 +23,8 @@ SPEC.md is a short brief. These are the choices that its owner is most likely to
 - Cells and column names are trimmed, and a cell of only spaces, control characters or other invisible characters is blank. A template's column names have to match in capitals too.
 - Rows have the numbers that a spreadsheet shows. An empty line isn't a row, but a line of empty cells is, and is held back for having no address.
 - The whole table is refused if a row has the wrong number of cells, or if stray quotes seem to have joined several rows, or a row and the column names, since nobody can tell whose rows those are.
-- An address has to be one bare ASCII address with a dot in its domain. The draft spells it as the recipient's first row does.
+- An address has to be one bare ASCII address with a dot in its domain. The part before the @ can't start or end with a dot, or have two in a row. The draft spells it as the recipient's first row does.
+- The sender's name is written as it should be shown, so one with =? in it is refused. Spare spaces in it are dropped.
 - A row with a bad address is held back by itself. If it was meant for Ann, her draft is still released without it.
 - A row that a condition leaves out of the text still counts as covered by its recipient's draft.
 - A line break in a cell is kept in the body. In a subject or a file's name, it holds the message back, as does any other control character.

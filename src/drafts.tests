@@ -133,7 +133,7 @@ test "every sender that's accepted passes its rereading" {
   quote = each("", `"`)
   for name in short_texts(name_pieces) {
     sender = Mailbox.parse("{quote}{name}{quote} <shop@x.test>") else continue
-    _ = Draft.of_message(Message { ..note, sender })
+    expect Draft.of_message(Message { ..note, sender }).bytes.contains("shop@x.test")
   }
 }
 
@@ -142,7 +142,7 @@ test "every address that's accepted passes its rereading" {
   domain = each("x.test", "x..test", "x.test.", "[1.2.3.4]")
   for local_part in short_texts(["a", ".", "'", "=", "?", "/", `"`]) {
     to = Address.of("{local_part}@{domain}") else continue
-    _ = Draft.of_message(Message { ..note, to })
+    expect Draft.of_message(Message { ..note, to }).bytes.contains("To: {to}\r\n")
   }
 }
 

@@ -1,5 +1,6 @@
 // The only kinds of text that can go into a mail header.
 import smtp
+import unicode
 
 // Text with no control characters. That covers everything that Python takes for a line break.
 pub type HeaderText = Text where is_one_line(it)
@@ -12,10 +13,11 @@ fn is_one_line(text: Str) -> Bool {
 // One bare address, such as ann@example.com.
 pub type Address = Text where is_one_line(it), is_address(it)
 
-// The standard allows ann@example, but in a customer list that's a slip.
+// The standard allows ann@example, and ann.@example.com if it's in quotes, but in a customer list
+// those are slips.
 fn is_address(text: Str) -> Bool {
   (_, some(domain)) = text.cut('@') else return false
-  smtp.Address.parse(text) is not none and domain.has('.')
+  smtp.Address.parse(text) is some(address) and address.smtp_text() == text and domain.has('.')
 }
 
 // `name` may be empty.
@@ -26,6 +28,14 @@ pub fn Mailbox.parse(text: Str) -> Mailbox? {
   (written_name, some(rest)) = text.cut('<')
     else return Mailbox { name: "", address: try Address.of(text) }
   name = written_name.trim()
-  unquoted = name.strip_prefix("\"")?.strip_suffix("\"") else name
-  Mailbox { name: try HeaderText.of(unquoted), address: try Address.of(try rest.strip_suffix(">")) }
+  unquoted = try HeaderText.of(name.strip_prefix("\"")?.strip_suffix("\"") else name)
+
+  // A mail program decodes what follows =?, and may drop a space of any kind that follows a plain
+  // one.
+  if unquoted.contains("=?") { return none }
+  words = unquoted.words().map(word => unicode.trim(word)).filter(word => word != "")
+  Mailbox {
+    name: try HeaderText.of(words.join(" ")),
+    address: try Address.of(try rest.strip_suffix(">")),
+  }
 }

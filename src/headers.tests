@@ -17,6 +17,8 @@ test "an address is exactly one mailbox" {
     "@x.test",
     "ann@x",
     "ann@x..test",
+    "ann.@x.test",
+    "ann..lee@x.test",
     "ann @x.test",
     "änn@x.test",
     "ann@x.test,eve@x.test",
@@ -33,5 +35,6 @@ test "a sender may have a name" {
   expect Mailbox.parse("shop@x.test") == Mailbox { name: "", address: "shop@x.test" }
   expect Mailbox.parse(each("Acme, Inc. <shop@x.test>", `"Acme, Inc." <shop@x.test>`))
     == Mailbox { name: "Acme, Inc.", address: "shop@x.test" }
+  expect Mailbox.parse("山田\u{3000}商店 \u{a0} Ltd <shop@x.test>")?.name == "山田\u{3000}商店 Ltd"
   expect Mailbox.parse(each("Acme", "Acme <shop@x.test", "A <a@x.test>, B <b@x.test>")) is none
 }
