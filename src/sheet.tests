@@ -20,6 +20,11 @@ test "other separators in a quoted cell don't change the table's" {
   expect sheet.rows == [Row { number: 2, cells: ["", "a"] }]
 }
 
+test "commas in a column's name and in its cells don't change the table's separator" {
+  sheet = Sheet.parse("email;Street, town, postcode\nann@x.test;1 High St, Leeds, LS1\n")
+  expect sheet.column_names == ["email", "Street, town, postcode"]
+}
+
 test "cells are trimmed, and one that shows nothing is empty" {
   sheet = Sheet.parse("a, b ,c\n\u{a0}Ann , \u{200b} ,\"x\ry\"\n")
   expect sheet.column_names == ["a", "b", "c"]
