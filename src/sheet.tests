@@ -25,6 +25,23 @@ test "commas in a column's name and in its cells don't change the table's separa
   expect sheet.column_names == ["email", "Street, town, postcode"]
 }
 
+test "a table with addresses is read as it was written, whatever other separators it has" {
+  separators: List<csv.Separator> = [',', ';', '\t', '|']
+  (separator, other, address_at) = (each(separators), each(separators), each(0..2))
+  for in_name in 0..4 {
+    for in_cell in 0..4 {
+      var names: List<Text> = ["{"a{Char(other)}".repeat(in_name)}a"]
+      var cells: List<Text> = ["{"b{Char(other)}".repeat(in_cell)}b"]
+      names.insert(address_at, "email")
+      cells.insert(address_at, "ann@x.test")
+      var writer = csv.Writer.for_programs(separator)
+      for row in [names, cells, cells] { writer.write_row(row) }
+      sheet = Sheet.parse(writer.take_text())
+      expect sheet.column_names == names and sheet.rows.map(row => row.cells) == [cells, cells]
+    }
+  }
+}
+
 test "cells are trimmed, and one that shows nothing is empty" {
   sheet = Sheet.parse("a, b ,c\n\u{a0}Ann , \u{200b} ,\"x\ry\"\n")
   expect sheet.column_names == ["a", "b", "c"]
