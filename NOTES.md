@@ -19,7 +19,7 @@ SPEC.md is a short brief. These are the choices that its owner is most likely to
 7. The output folder appears whole or not at all, and never replaces or mixes with earlier drafts.
 
 ## Other rules that a user would notice
-- The separator may be a comma, a semicolon, a tab or a bar, and is detected. One that splits the first row is preferred.
+- The separator may be a comma, a semicolon, a tab or a bar, and is detected. One that splits the first row is preferred, and among those, one that leaves an address in a cell by itself.
 - Cells and column names are trimmed, and a cell of only spaces, control characters or other invisible characters is blank. A template's column names have to match in capitals too.
 - Rows have the numbers that a spreadsheet shows. An empty line isn't a row, but a line of empty cells is, and is held back for having no address.
 - The whole table is refused if a row has the wrong number of cells, or if stray quotes seem to have joined several rows, or a row and the column names, since nobody can tell whose rows those are.

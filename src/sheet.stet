@@ -87,16 +87,33 @@ spec fn is_tidied(cells: [Text], record: [List<u8>]) -> Bool {
 
 // The library's guess allows for a title above the column names, so the lines of a quoted cell can
 // pass for a table with another separator. Here the first row is always the column names.
+// If several separators split it, a wrong one leaves each address joined to its neighbor.
 fn find_separator(text: Str) -> csv.Separator {
   guess = csv.guess_separator(text)
   candidates: List<csv.Separator> = [guess, ',', ';', '\t', '|']
-  candidates.first_where(separator => splits_first_row(text, separator)) else guess
+  fitting = candidates.filter(separator => splits_first_row(text, separator))
+  fitting.first_where(separator => finds_address(text, separator)) else fitting.first() else guess
 }
 
 fn splits_first_row(text: Str, separator: csv.Separator) -> Bool {
   var reader = csv.reader(text, separator)
   has_row = reader.next() catch _ { false }
   has_row and reader.row.size > 1
+}
+
+fn finds_address(text: Str, separator: csv.Separator) -> Bool {
+  var reader = csv.reader(text, separator)
+  loop {
+    has_row = reader.next() catch _ { false }
+    if not has_row { return false }
+
+    // An address may have a bar in it, but here that's more likely to be the separator.
+    if reader.row.any(cell => is_just_an_address(cell) and not cell.has('|')) { return true }
+  }
+}
+
+fn is_just_an_address(cell: Str) -> Bool {
+  smtp.Address.parse_international(cell.trim()) is not none
 }
 
 fn next_cells(edit reader: csv.Reader, separator: csv.Separator) -> List<Text>? {
@@ -149,8 +166,7 @@ fn hides_rows(cells: [Text], separator: csv.Separator) -> Bool {
 // Whether the line would be several cells, and one of them just an address. That gives a row away
 // even if it's short of cells.
 fn looks_like_row(line: Str, separator: csv.Separator) -> Bool {
-  line.has(separator)
-    and line.split(separator).any(cell => smtp.Address.parse_international(cell.trim()) is not none)
+  line.has(separator) and line.split(separator).any(cell => is_just_an_address(cell))
 }
 
 const line_breaks = ascii_set("\r\n")
