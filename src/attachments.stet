@@ -16,6 +16,9 @@ pub fn AttachmentFolder.open(path: Path, table_path: Path) -> AttachmentFolder {
     }
   }
 
+  // What's kept from being attached is the table, and not some other file.
+  claim if succeeds { io.stat(table_path) returned result.table_stat }
+
   folder = io.Folder.open_to_read(path)
   names = Set.of(folder.list_names())
   AttachmentFolder { folder, names, table_stat: io.stat(table_path) }

@@ -59,6 +59,12 @@ fn save_results(out: Path, job: Job) -> Report {
     was_added("held-back.csv", result.held_back_csv()) and was_added("rows.csv", result.rows_csv())
   }
 
+  // The lists and the exit code are those of the one merge of this job.
+  claim before merge.merge(merged, _) { identical(merged, job) and merge.merge never called }
+  claim if succeeds {
+    any merge.merge(_, _) returned made { identical(made, result) }
+  }
+
   // Apart from the two lists, the folder only gets drafts that passed their rereading.
   claim before add_file(_, path, bytes) {
     path == "held-back.csv"

@@ -10,6 +10,11 @@ pub data Column { name: Text, index: Size }
 
 // A row has an empty cell for any column that it doesn't reach.
 pub fn Row.cell(self, column: Column) -> Str {
+  // The other claims all read cells through this function.
+  claim every i, written in @cells {
+    if i == column.index { result == written }
+  }
+
   if column.index < @cells.size { @cells[column.index] } else { "" }
 }
 
