@@ -5,9 +5,11 @@ SPEC.md is a short brief. These are the choices that its owner is most likely to
 
 - **Who is one recipient?** One email address, ignoring capitals and surrounding spaces. Two customers who share an address are held back only if a value that's used once, such as their name, differs.
 - **Which values are required?** Every one that would be put into the message. A template makes a value optional by putting a condition around it.
+- **Is a value required if it's only compared?** No. If a status is blank or mistyped, or has an invisible character beside it, `{{#if status = late}}` takes its `{{else}}`, and the customer may be told that all is well. Holding back for a blank would be safer, but then a comparison with an optional column would need another condition around it.
 - **Which attachments match?** Only those whose exact name the template spells out from a row. There are no wildcards, since `C1*` would also pick up the files of customer C10, and nothing could notice if C10 isn't in the table.
 - **Whose is a file that two recipients' rows name?** Nobody can tell, so neither is sent it, and each one whose message would have had it is held back. A row names a file even if a condition keeps it from being sent. So if Ann's shipped row and Bob's late row have the same order, Ann is held back, and Bob gets his draft, which has no invoice. It also means that a line which chooses between `invoice-{{n}}` and `quote-{{n}}` holds back both the customer with invoice 7 and the one with quote 7. A column that has the file's whole name avoids that.
-- **Was a quoted cell of several lines meant?** Nobody can tell that either. The table is refused if the cell could be joined rows, by the rule in README.md. Refusing every line break in a cell would leave no doubt, but would rule out postal addresses and long notes.
+- **Was a quoted cell of several lines meant?** Nobody can tell that either. The table is refused if the cell could be joined rows, by the rule in README.md. That still misses a joined row with no address, which breaks rules 1 and 4 below. Refusing every line break in a cell would leave no doubt, but would rule out postal addresses and long notes, unless an option named the columns that may have them.
+- **Should a subject have a limit?** It has none. The time to write and reread one grows faster than its size, so a cell of a megabyte in a subject takes half a minute.
 
 ## Rules that must always hold
 1. No draft contains another recipient's row.

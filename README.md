@@ -13,7 +13,7 @@ The table is a UTF-8 CSV file whose first row names the columns. The output fold
 - **held-back.csv**, with each recipient who got no draft, their rows and the reasons.
 - **rows.csv**, with a line for each row of the table, saying which draft covers it or that it was held back.
 
-The exit code is 0 if everyone got a draft, and 1 if someone was held back. With 2 (a mistake in the command, the table or the template) nothing is saved, and 3 means that saving failed.
+The exit code is 0 if everyone got a draft, and 1 if someone was held back. With 2 (a mistake in the command, the table or the template) nothing is saved, and 3 means that saving failed. 101 is a crash. If only the summary is lost, to a full disk or a closed pipe, the folder is saved but the code may be 101 or 141.
 
 ### Stray quotes
 Two stray quotes on different lines are valid CSV, and join the rows between them into one cell. So the table is refused if a cell of several lines has an @ in it, and either of these is true:
@@ -81,6 +81,6 @@ Nothing is proved about the Python. Each draft's bytes are parsed again, and com
 It's also checked on every run that the rows' numbers rise, so that each one names a single row.
 
 ## What's only tested
-Besides the limits above: parsing the template, that sound tables and templates are accepted, and that the command reads the files and the folder that it was given. Whole merges and their two lists are compared with a model on generated tables. Stray quotes are tried in many combinations on small tables. Simulated kills, power cuts, disk failures and simultaneous runs test that the output folder appears whole or not at all. A script audits a large run without the email package.
+Besides the limits above: parsing the template, that sound tables and templates are accepted, and that the command reads the files and the folder that it was given. Whole merges and their two lists are compared with a model on generated tables. Stray quotes and separators are tried in many combinations on small tables, and so are awkward senders and addresses. Simulated kills, power cuts, disk failures and simultaneous runs test that the output folder appears whole or not at all. A script audits a large run without the email package.
 
 A table of 302,000 rows and 20,000 recipients, each with an attachment, takes one to two minutes and 200 MB.
