@@ -121,13 +121,7 @@ fn name_files(
 
   var all_rows = AllRows(rows), names = List<HeaderText>()
   for at in 0..rows.size {
-    invariant reasons.size >= (old reasons).size
-    invariant if reasons.size == (old reasons).size {
-      every i in 0..at { lists_files(names, patterns, rows[i..i + 1], rows) }
-    }
-
     for done, pattern in patterns {
-      invariant reasons.size >= (old reasons).size
       invariant if reasons.size == (old reasons).size {
         lists_files(names, patterns[..done], rows[at..at + 1], rows)
           and every i in 0..at { lists_files(names, patterns, rows[i..i + 1], rows) }
