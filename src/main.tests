@@ -94,6 +94,19 @@ test "a table in which stray quotes have joined two rows is refused" with scenar
   })
 }
 
+test "stray quotes can't put a row that has no address in someone else's draft" with scenarios {
+  with_tool(() => {
+    write_file("orders", "email,name,item\nann@x.test,Ann,\"Ruler\n,Bob,Nails 6\"\n")
+    expect run_command("orders note out") == line_break_refusal(2, "item")
+    expect read_file("out/rows.csv") is none
+  })
+}
+
+fn line_break_refusal(line: Int, column: Str) -> CommandResult {
+  advice = "Look for a stray quote, or use --multiline if it's meant"
+  refusal("orders: line {line}: this row has a line break in column \"{column}\". {advice}")
+}
+
 test "a sender's name with spaces to spare holds nobody back" with scenarios {
   with_tool(() => {
     write_file("note", note.replace("shop@x.test", "Acme  Orders <shop@x.test>"))
