@@ -54,6 +54,14 @@ pub fn Sheet.parse(text: Str) -> Sheet {
     every row in result.rows { row.cells.size == result.column_names.size }
   }
 
+  // Only a line break in a cell can make a record of several lines, and there's none, even in the
+  // part that's trimmed off.
+  claim if succeeds {
+    every record in csv.table_of(csv.without_bom(text, true), find_separator(text)) {
+      every cell in record { is_one_line(cell) }
+    }
+  }
+
   separator = find_separator(text)
   spec all_records = csv.table_of(csv.without_bom(text, true), separator)
   var reader = csv.reader(text, separator)
@@ -82,6 +90,10 @@ pub fn Sheet.parse(text: Str) -> Sheet {
   }
 
   Sheet { column_names, rows }
+}
+
+spec fn is_one_line(cell: [u8]) -> Bool {
+  every byte in cell { byte != '\r' and byte != '\n' }
 }
 
 spec fn is_tidied(cells: [Text], record: [List<u8>]) -> Bool {

@@ -119,6 +119,20 @@ test "however two careless rows are quoted, they aren't read as one" {
   }
 }
 
+test "wherever its quotes fall, an accepted table has a row for each line" {
+  (separator, line_end) = (each(",", ";"), each("\n", "\r\n", "\r"))
+  heading = each("", "a,b{line_end}")  // Without one, the quotes fall in the column names too.
+  cells = careless_cells + [""]
+  lines = careless_cells + cells.flat_map(a => cells.map(b => "{a},{b}"))
+  for first in lines {
+    for second in lines {
+      text = "{heading}{first}{line_end}{second}"
+      input = Sheet.parse(text.replace(",", separator)) catch _ { continue }
+      expect input.rows.size == text.count(line_end)
+    }
+  }
+}
+
 fn line_with(address: Str, address_at: Int, others: [Text]) -> Text {
   var cells = copy others
   cells.insert(min(address_at, others.size), address)
