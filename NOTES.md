@@ -8,7 +8,6 @@ SPEC.md is a short brief. These are the choices that its owner is most likely to
 - **Is a value required if it's only compared?** No. If a status is blank or mistyped, or has an invisible character beside it, `{{#if status = late}}` takes its `{{else}}`, and the customer may be told that all is well. Holding back for a blank would be safer, but then a comparison with an optional column would need another condition around it.
 - **Which attachments match?** Only those whose exact name the template spells out from a row. There are no wildcards, since `C1*` would also pick up the files of customer C10, and nothing could notice if C10 isn't in the table.
 - **Whose is a file that two recipients' rows name?** Nobody can tell, so neither is sent it, and each one whose message would have had it is held back. A row names a file even if a condition keeps it from being sent. So if Ann's shipped row and Bob's late row have the same order, Ann is held back, and Bob gets his draft, which has no invoice. It also means that a line which chooses between `invoice-{{n}}` and `quote-{{n}}` holds back both the customer with invoice 7 and the one with quote 7. A column that has the file's whole name avoids that.
-- **Was a quoted cell of several lines meant?** Nobody can tell that either. The table is refused if the cell could be joined rows, by the rule in README.md. That still misses a joined row with no address, which breaks rules 1 and 4 below. Refusing every line break in a cell would leave no doubt, but would rule out postal addresses and long notes, unless an option named the columns that may have them.
 - **Should a subject have a limit?** It has none. The time to write and reread one grows faster than its size, so a cell of a megabyte in a subject takes half a minute.
 
 ## Rules that must always hold
@@ -19,17 +18,21 @@ SPEC.md is a short brief. These are the choices that its owner is most likely to
 5. No cell can add a mail header, or a second addressee.
 6. A draft is released only after it has been parsed again and found to say what was meant.
 7. The output folder appears whole or not at all, and never replaces or mixes with earlier drafts.
+8. Without `--multiline`, no accepted table has a row, or column names, made from more than one line.
+
+In a `--multiline` column, rules 1 and 4 rest on the check for joined rows. The owner has accepted its limit, which README.md gives.
 
 ## Other rules that a user would notice
 - The separator may be a comma, a semicolon, a tab or a bar, and is detected. One that splits the first row is preferred, and among those, one that leaves an address in a cell by itself.
 - Cells and column names are trimmed, and a cell of only spaces, control characters or other invisible characters is blank. A template's column names have to match in capitals too.
 - Rows have the numbers that a spreadsheet shows. An empty line isn't a row, but a line of empty cells is, and is held back for having no address.
-- The whole table is refused if a row has the wrong number of cells, or if stray quotes seem to have joined several rows, or a row and the column names, since nobody can tell whose rows those are.
+- The whole table is refused if a row has the wrong number of cells, since nobody can tell whose row it is.
+- A name after `--multiline` is trimmed, and is refused if two columns have it. An error about a column that has no name gives its number.
 - An address has to be one bare ASCII address with a dot in its domain. The part before the @ can't start or end with a dot, or have two in a row. The draft spells it as the recipient's first row does.
 - The sender's name is written as it should be shown, so one with =? in it is refused. Spare spaces in it are dropped.
 - A row with a bad address is held back by itself. If it was meant for Ann, her draft is still released without it.
 - A row that a condition leaves out of the text still counts as covered by its recipient's draft.
-- A line break in a cell is kept in the body. In a subject or a file's name, it holds the message back, as does any other control character.
+- A line break inside a `--multiline` cell is kept in the body. In a subject or a file's name, it holds the message back, as does any other control character.
 - A comparison is with fixed text. It's refused if that starts with = or any kind of quote, or has a tag in it.
 - A template line that has only section tags leaves no blank line behind.
 - Drafts are plain text, with no Cc or Bcc. They have no Date or Message-ID, which the mail program adds, so the same inputs give the same bytes.

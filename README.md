@@ -16,12 +16,16 @@ The table is a UTF-8 CSV file whose first row names the columns. The output fold
 The exit code is 0 if everyone got a draft, and 1 if someone was held back. With 2 (a mistake in the command, the table or the template) nothing is saved, and 3 means that saving failed. 101 is a crash. If only the summary is lost, to a full disk or a closed pipe, the folder is saved but the code may be 101 or 141.
 
 ### Stray quotes
-Two stray quotes on different lines are valid CSV, and join the rows between them into one cell. So the table is refused if a cell of several lines has an @ in it, and either of these is true:
+Two stray quotes on different lines are valid CSV, and join the rows between them into one cell. So a line break (CR or LF) anywhere in a cell refuses the table, even at the cell's end, or in a column that the template doesn't use. The error gives the column, and the line where the row starts.
+
+For postal addresses and notes, `--multiline COLUMN` allows line breaks in that column. Spell its name as in a template, and repeat the option for more columns. A column's name can never have a line break.
+
+In those columns, the table is still refused if a cell of several lines has an @ in it, and either of these is true:
 
 - One of its lines would be several cells, and one of those is just an address, as in `bob@example.com,Nails`.
 - Its first line has enough separators to finish its row, and its last line has enough to start one.
 
-That's a guess, and it can be wrong either way. Joined rows go unnoticed if there's no @ between the quotes, or if they're short of cells and none has a bare address beside another cell. Then one row's text can end up in another's draft. A cell that was really meant can be refused too. Reword it, or save the table with another separator.
+That's a guess, and it can be wrong either way. Rows that are joined in a `--multiline` column go unnoticed if there's no @ between the quotes, or if they're short of cells and none has a bare address beside another cell. Then one row's text can end up in another's draft. A cell that was really meant can be refused too. Reword it, or save the table with another separator.
 
 ## Templates
 This is example/note.txt:

@@ -2,7 +2,7 @@ import ./sheet { Sheet }
 
 // Each row is an address, a name and an item.
 fn letter(body: Str, rows: [Str], more_headers: [Str] = []) -> Letter {
-  input = Sheet.parse("email,name,item\n{rows.join("\n")}")
+  input = Sheet.parse("email,name,item\n{rows.join("\n")}", ["email", "name", "item"])
   head = ["From: shop@x.test", `To: {{email}}`, `Subject: For {{name}}`].join("\n")
   compose(
     Template.parse(

@@ -1,10 +1,11 @@
-// mailmerge TABLE TEMPLATE OUT [--attachments FOLDER]
+// mailmerge TABLE TEMPLATE OUT [--attachments FOLDER] [--multiline COLUMN]...
 //
 // Reads the inputs, and saves the drafts and the two lists as one new folder.
 import cli
 import file_trees
 import io
 import system
+import unicode
 import ./attachments { AttachmentFolder }
 import ./drafts
 import ./merge { Job }
@@ -29,13 +30,15 @@ data Options {
   template_file: cli.File,
   out: cli.File,
   attachments: cli.File?,  // the folder with the files that the template attaches
+  multiline: List<Text>,   // allow line breaks in this column's cells
 }
 
 Options is cli.Cli {
   table_file as "TABLE",
   template_file as "TEMPLATE",
   out as "OUT",
-  attachments as "--attachments FOLDER"
+  attachments as "--attachments FOLDER",
+  multiline as "--multiline COLUMN"
 }
 
 table Exit    | code: u8 {
@@ -107,7 +110,10 @@ fn add_file(edit tree: file_trees.TreeWriter, path: Str, bytes: [u8]) {
 
 fn read_job(options: Options) -> Job {
   table_text = read_text(options.table_file.path())
-  input = Sheet.parse(table_text) catch e {
+
+  // A template's are trimmed too.
+  multiline = options.multiline.map(name => "{unicode.trim(name)}")
+  input = Sheet.parse(table_text, multiline) catch e {
     fail bad_input("{options.table_file.text()}: line {e.line}: {e.message}")
   }
 

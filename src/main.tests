@@ -85,9 +85,14 @@ test "bad input is refused, and nothing is saved" with scenarios {
 }
 
 test "a table in which stray quotes have joined two rows is refused" with scenarios {
+  joined = each(
+    orders.replace("pen", `"Ruler, steel`).replace("ink", `Nails 6"`),
+    "email,item\nann@x.test,\"Ruler\nbob@x.test,Nails 6\"\n",
+  )
   with_tool(() => {
-    write_file("orders", orders.replace("pen", `"Ruler, steel`).replace("ink", `Nails 6"`))
-    expect run_command("orders note out") == refusal(
+    write_file("orders", joined)
+    expect run_command("orders note out") == line_break_refusal(2, "item")
+    expect run_command("orders note out --multiline item") == refusal(
       "orders: line 2: a cell in quotes seems to hold other rows of the table. Look for a stray quote"
     )
     expect read_file("out/rows.csv") is none
@@ -105,6 +110,45 @@ test "stray quotes can't put a row that has no address in someone else's draft" 
 fn line_break_refusal(line: Int, column: Str) -> CommandResult {
   advice = "Look for a stray quote, or use --multiline if it's meant"
   refusal("orders: line {line}: this row has a line break in column \"{column}\". {advice}")
+}
+
+fn note_saying(lines: [Str]) -> Text {
+  "From: Shop <s@x.test>\nTo: " + `{{email}}` + "\nSubject: Orders\n\n{lines.join("\n")}\n"
+}
+
+test "line breaks are kept in the columns that --multiline names" with scenarios {
+  again = each("", "--multiline item", "--multiline ' item '")
+  with_tool(() => {
+    write_file("orders", "email,item,ship to\nann@x.test,\"Pen\nengraved\",\"1 High St\nLeeds\"\n")
+    write_file("note", note_saying([`{{item}}`, "goes to", `{{ship to}}`]))
+    expect run_command("orders note out --multiline 'ship to' --multiline item {again}")
+      == CommandResult { stdout: "1 draft (1 row), 0 recipients held back (0 rows)\n" }
+    expect body_of("out/drafts/0002-ann@x.test.eml") == "Pen\nengraved\ngoes to\n1 High St\nLeeds\n"
+  })
+}
+
+test "a line break is refused even at the end of a cell that the template doesn't use"
+    with scenarios {
+  with_tool(() => {
+    write_file(
+      "orders",
+      "email,item,remark\nann@x.test,\"Pen\nengraved\",\nbob@x.test,Ink,\"fragile\n\"\n",
+    )
+    write_file("note", note_saying([`{{#each}}`, `- {{item}}`, `{{/each}}`]))
+    expect run_command("orders note out --multiline item") == line_break_refusal(4, "remark")
+    expect read_file("out/rows.csv") is none
+  })
+}
+
+test "--multiline has to name one column, as a template does" with scenarios {
+  with_tool(() => {
+    write_file("twice", "email,name,item,note,note\nann@x.test,Ann,pen,,\n")
+    expect run_command("orders note out --multiline Item")
+      == refusal(`orders: line 1: --multiline: the table has no column named "Item"`)
+    expect run_command("twice note out --multiline note")
+      == refusal(`twice: line 1: --multiline: the table has more than one column named "note"`)
+    expect read_file("out/rows.csv") is none
+  })
 }
 
 test "a sender's name with spaces to spare holds nobody back" with scenarios {

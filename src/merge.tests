@@ -83,7 +83,7 @@ fn job_for(orders: [Order]) -> Job {
 
   io.make_folders("files")
   for name in 0..orders.size { io.save("files/{name}.pdf", "contents of {name}") }
-  input = Sheet.parse(writer.take_text())
+  input = Sheet.parse(writer.take_text(), multiline: ["email", "topic"])
   template = Template.parse(source, input.column_names)
   Job { template, input, folder: AttachmentFolder.open("files", "orders.csv") }
 }

@@ -176,11 +176,5 @@ fn starts_with_quote(text: Str) -> Bool {
 }
 
 fn Parser.column(self, name: Str, token: Token) -> Column {
-  index = @column_names.find_where(other => other == name)
-    else fail token.error("the table has no column named \"{name}\"")
-  if @column_names.count(other => other == name) > 1 {
-    fail token.error("the table has more than one column named \"{name}\"")
-  }
-
-  Column { name, index }
+  Column.named(name, @column_names) catch e { fail token.error(e.message) }
 }

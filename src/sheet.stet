@@ -8,6 +8,19 @@ pub data Row { number: Size, cells: List<Text> }
 
 pub data Column { name: Text, index: Size }
 
+pub data BadColumnName { message: Text }
+
+// Finds the one column that has just this name.
+pub fn Column.named(name: Str, column_names: [Text]) -> Column {
+  index = column_names.find_where(other => other == name)
+    else fail BadColumnName { message: "the table has no column named \"{name}\"" }
+  if column_names.count(other => other == name) > 1 {
+    fail BadColumnName { message: "the table has more than one column named \"{name}\"" }
+  }
+
+  Column { name, index }
+}
+
 // A row has an empty cell for any column that it doesn't reach.
 pub fn Row.cell(self, column: Column) -> Str {
   // The other claims all read cells through this function.
@@ -40,7 +53,8 @@ pub data SheetError { line: Int, message: Text }
 
 // A row with too few or too many cells fails the whole table. Its values may have slid into other
 // columns, so there's no telling whose message would be incomplete without it.
-pub fn Sheet.parse(text: Str) -> Sheet {
+// `multiline` names the columns whose cells may have line breaks.
+pub fn Sheet.parse(text: Str, multiline: [Text] = []) -> Sheet {
   // Each CSV record after the first is one row, in order. None is lost, made up or mixed with
   // another.
   claim if succeeds {
@@ -54,12 +68,19 @@ pub fn Sheet.parse(text: Str) -> Sheet {
     every row in result.rows { row.cells.size == result.column_names.size }
   }
 
-  // Only a line break in a cell can make a record of several lines, and there's none, even in the
-  // part that's trimmed off.
-  claim if succeeds {
+  // Only a line break in a cell can make a record of several lines. Unless they were asked for,
+  // there's none, even in the part that's trimmed off.
+  claim if succeeds and multiline.size == 0 {
     every record in csv.table_of(csv.without_bom(text, true), find_separator(text)) {
       every cell in record { is_one_line(cell) }
     }
+  }
+
+  // If they were, they're only in the named columns, and never in a column's name.
+  claim if succeeds {
+    records = csv.table_of(csv.without_bom(text, true), find_separator(text))
+    (every name in records[0] { is_one_line(name) })
+      and every record in records { breaks_only_in(multiline, record, result.column_names) }
   }
 
   separator = find_separator(text)
@@ -67,13 +88,27 @@ pub fn Sheet.parse(text: Str) -> Sheet {
   var reader = csv.reader(text, separator)
   column_names = next_cells(edit reader, separator)
     else fail SheetError { line: 1, message: "the table is empty, but needs a row of column names" }
+  if reader.row.find_where(name => has_line_break(name)) is some(index) {
+    fail SheetError {
+      line: reader.line,
+      message: "the name of column {index + 1} has a line break, which even --multiline doesn't allow. Look for a stray quote",
+    }
+  }
+
+  for name in multiline {
+    _ = Column.named(name, column_names) catch e {
+      fail SheetError { line: reader.line, message: "--multiline: {e.message}" }
+    }
+  }
 
   var rows = List<Row>()
   loop {
     invariant rows.size < all_records.size
       and csv.table_of(reader.remaining(), separator) == all_records[rows.size + 1..]
+    invariant every i in 0..=rows.size { breaks_only_in(multiline, all_records[i], column_names) }
 
     cells = next_cells(edit reader, separator) else break
+    check_line_breaks(reader, separator, column_names, multiline)
     if cells.size != column_names.size {
       found = cells.size.with_noun("cell", "cells")
       fail SheetError {
@@ -94,6 +129,12 @@ pub fn Sheet.parse(text: Str) -> Sheet {
 
 spec fn is_one_line(cell: [u8]) -> Bool {
   every byte in cell { byte != '\r' and byte != '\n' }
+}
+
+spec fn breaks_only_in(multiline: [Text], record: [List<u8>], column_names: [Text]) -> Bool {
+  every index, cell in record {
+    is_one_line(cell) or (index < column_names.size and multiline.has(column_names[index]))
+  }
 }
 
 spec fn is_tidied(cells: [Text], record: [List<u8>]) -> Bool {
@@ -140,6 +181,8 @@ fn next_cells(edit reader: csv.Reader, separator: csv.Separator) -> List<Text>? 
     records = csv.table_of((old reader).remaining(), separator)
     if result is some(cells) {
       records.size > 0
+        and reader.row.size == records[0].size
+        and (every i, written in reader.row { written == records[0][i] })
         and is_tidied(cells, records[0])
         and csv.table_of(reader.remaining(), separator) == records[1..]
     } else {
@@ -152,14 +195,41 @@ fn next_cells(edit reader: csv.Reader, separator: csv.Separator) -> List<Text>? 
   }
 
   if not has_row { return none }
+  reader.row.map(cell => tidy(cell))
+}
+
+// Refuses the reader's row if it could be several that stray quotes have joined. This looks at the
+// cells as they were written, since trimming can hide a line break.
+fn check_line_breaks(
+  reader: csv.Reader,
+  separator: csv.Separator,
+  column_names: [Text],
+  multiline: [Text],
+) {
+  claim if succeeds {
+    every index, cell in reader.row {
+      is_one_line(cell) or (index < column_names.size and multiline.has(column_names[index]))
+    }
+  }
+
+  for index, cell in reader.row {
+    if not has_line_break(cell) { continue }
+    heading = column_names.get(index)
+    if heading is some(name) and multiline.has(name) { continue }
+
+    column = if heading is some(name) and name != "" { "\"{name}\"" } else { "{index + 1}" }
+    fail SheetError {
+      line: reader.line,
+      message: "this row has a line break in column {column}. Look for a stray quote, or use --multiline if it's meant",
+    }
+  }
+
   if hides_rows(reader.row, separator) {
     fail SheetError {
       line: reader.line,
       message: "a cell in quotes seems to hold other rows of the table. Look for a stray quote",
     }
   }
-
-  reader.row.map(cell => tidy(cell))
 }
 
 // Two stray quotes in one column, such as ditto marks, are valid CSV. They join the rows between
@@ -168,7 +238,7 @@ fn next_cells(edit reader: csv.Reader, separator: csv.Separator) -> List<Text>? 
 // Either row may have separators to spare, as in `Ruler, steel`, and the address may be mistyped.
 fn hides_rows(cells: [Text], separator: csv.Separator) -> Bool {
   for index, cell in cells {
-    if cell.find_in(line_breaks) is none or not cell.has('@') { continue }
+    if not has_line_break(cell) or not cell.has('@') { continue }
 
     lines = cell.split_in(line_breaks).list()
     if lines.any(line => looks_like_row(line, separator)) { return true }
@@ -187,6 +257,8 @@ fn looks_like_row(line: Str, separator: csv.Separator) -> Bool {
 }
 
 const line_breaks = ascii_set("\r\n")
+
+fn has_line_break(cell: Str) -> Bool { cell.find_in(line_breaks) is not none }
 
 // Trims a cell and ends its lines with LF. One that shows nothing, such as a zero-width space that
 // was pasted from a web page, becomes empty, so that it counts as missing.

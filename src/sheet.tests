@@ -1,5 +1,5 @@
 test "rows have the numbers that a spreadsheet shows" {
-  sheet = Sheet.parse("email,note\r\na@x.test,\"two\r\nlines\"\r\n\r\nb@x.test,\r\n")
+  sheet = Sheet.parse("email,note\r\na@x.test,\"two\r\nlines\"\r\n\r\nb@x.test,\r\n", ["note"])
   expect sheet.column_names == ["email", "note"]
   expect sheet.rows == [
     Row { number: 2, cells: ["a@x.test", "two\nlines"] },
@@ -16,7 +16,7 @@ test "the separator is detected, and a byte-order mark is skipped" {
 
 test "other separators in a quoted cell don't change the table's" {
   separator = each(",", ";", "|")
-  sheet = Sheet.parse("a{separator}b\n{separator}\"\t\n\t\n\ta\"\n")
+  sheet = Sheet.parse("a{separator}b\n{separator}\"\t\n\t\n\ta\"\n", ["b"])
   expect sheet.rows == [Row { number: 2, cells: ["", "a"] }]
 }
 
@@ -43,7 +43,7 @@ test "a table with addresses is read as it was written, whatever other separator
 }
 
 test "cells are trimmed, and one that shows nothing is empty" {
-  sheet = Sheet.parse("a, b ,c\n\u{a0}Ann , \u{200b} ,\"x\ry\"\n")
+  sheet = Sheet.parse("a, b ,c\n\u{a0}Ann , \u{200b} ,\"x\ry\"\n", ["c"])
   expect sheet.column_names == ["a", "b", "c"]
   expect sheet.rows[0].cells == ["Ann", "", "x\ny"]
 }
@@ -68,6 +68,49 @@ test "a damaged table is refused, with its line" {
   expect Sheet.parse("a,b\n1,\"2\n3,4\n") fails SheetError { line: 2, .. }
 }
 
+fn mistake(text: Str, multiline: [Text] = []) -> Text {
+  _ = Sheet.parse(text, multiline) catch e { return "{e.line}: {e.message}" }
+  "no mistake"
+}
+
+const broken_cells: List<Text> = ["x\ny", "x\ry", "x\r\ny", "\nx", "x\n", "x\r", "\n", " \r "]
+
+test "a line break anywhere in a cell is refused, unless its own column is named" {
+  choices: List<List<Text>> = [[], ["a"], ["b"], ["b", "a"], ["a", "a"]]
+  (cell, column, multiline) = (each(broken_cells), each("a", "b"), each(choices))
+  row = if column == "a" { "\"{cell}\",2" } else { "1,\"{cell}\"" }
+  expected = if multiline.has(column) {
+    "no mistake"
+  } else {
+    "4: this row has a line break in column \"{column}\"."
+  }
+
+  expect mistake("a,b\n1,2\n\n{row}\n", multiline).starts_with(expected)
+}
+
+test "a line break is reported at the line where its row starts" {
+  expect mistake("a,b\n\"1\n\n1\",2\n\"3\n3\",\"4\n4\"\n", ["a"])
+    .starts_with(`5: this row has a line break in column "b".`)
+}
+
+test "a column that has no name is reported by its number" {
+  heading = each("a,b,", "a,b")
+  expect mistake("{heading}\n1,2,\"3\n3\"\n")
+    .starts_with("2: this row has a line break in column 3.")
+}
+
+test "a column's name can never have a line break" {
+  name = each(broken_cells)
+  choices: List<List<Text>> = [[], [name], [tidy(name)]]
+  expect mistake("a,\"{name}\"\n1,2\n", each(choices))
+    .starts_with("1: the name of column 2 has a line break")
+}
+
+// Allows line breaks in every column, which leaves just the check for joined rows.
+fn parse_multiline(text: Str) -> Sheet {
+  Sheet.parse(text, multiline: Sheet.parse(text.lines()[0]).column_names)
+}
+
 test "stray quotes can't fold one recipient's row into another's" {
   text = each(
     "email,note,item\nann@x.test,\",pen\nbob@x.test,\",ink\n",
@@ -78,6 +121,7 @@ test "stray quotes can't fold one recipient's row into another's" {
     "email,item\nann@x.test,\"Ruler\rbob@x.test,Nails 6\"\n",
   )
   expect Sheet.parse(text) fails SheetError { line: 2, .. }
+  expect parse_multiline(text) fails SheetError { line: 2, .. }
 }
 
 test "stray quotes can't fold in a row if the first or the last row is short of cells" {
@@ -87,6 +131,7 @@ test "stray quotes can't fold in a row if the first or the last row is short of 
     "email,name,item\nann@x.test,Ann,\"Ruler\nbob@x.test,Bob,ink\ncy@x.test,Nails 6\"\n",
   )
   expect Sheet.parse(text) fails SheetError { line: 2, .. }
+  expect parse_multiline(text) fails SheetError { line: 2, .. }
 }
 
 test "stray quotes can't fold a row into the column names" {
@@ -113,7 +158,7 @@ test "however two careless rows are quoted, they aren't read as one" {
       ann = line_with("ann@x.test", address_at, first)
       bob = line_with("bob@x.test", address_at, second)
       text = "{heading}{ann}{between}{bob}"
-      input = Sheet.parse(text.replace(",", separator)) catch _ { continue }
+      input = parse_multiline(text.replace(",", separator)) catch _ { continue }
       expect input.rows.size == text.count("@")
     }
   }
@@ -146,20 +191,21 @@ test "an ordinary cell of several lines can have commas and an address" {
     "Thanks.\nIf it's late, write to jo@x.test, please.\nAnn",
     "Thanks.\n@Jo, it's for you\nAnn",
   )
-  expect Sheet.parse("email,note,item\nann@x.test,\"{note}\",pen\n").rows[0].cells[1] == note
+  expect parse_multiline("email,note,item\nann@x.test,\"{note}\",pen\n").rows[0].cells[1] == note
 }
 
-// README.md gives these as the limits of the rule.
+// README.md gives these as the limits of --multiline.
 test "joined rows pass for one cell if they have no @, or are short and have no bare address" {
   text = each(
     "email,item\nann@x.test,\"Ruler\n,Nails 6\"\n",
     "email,name,item\nann@x.test,Ann,\"Ruler\nBob <bob@x.test>,Nails 6\"\n",
   )
-  expect Sheet.parse(text).rows.size == 1
+  expect Sheet.parse(text, ["item"]).rows.size == 1
+  expect Sheet.parse(text) fails SheetError { line: 2, .. }
 }
 
 test "a cell that was meant is refused too, if it looks just like joined rows" {
-  expect Sheet.parse("a,b\n\"@,\n\",\n") fails SheetError { line: 2, .. }
+  expect parse_multiline("a,b\n\"@,\n\",\n") fails SheetError { line: 2, .. }
 }
 
 // With two columns, the comma has to be on the left cell's first line, or on the right one's last,
@@ -189,11 +235,11 @@ test "every row that's written is read back, unless it looks like joined rows" (
   for (a, b) in pairs { writer.write_row([a, b]) }
   text = writer.take_text()
   if pairs.any(((a, b)) => looks_joined(a, b)) {
-    expect Sheet.parse(text) fails SheetError { .. }
+    expect parse_multiline(text) fails SheetError { .. }
     return
   }
 
-  rows = Sheet.parse(text).rows
+  rows = parse_multiline(text).rows
   expect rows.size == pairs.size
   for i, (a, b) in pairs {
     expect rows[i] == Row { number: i + 2, cells: [tidy(a), tidy(b)] }
