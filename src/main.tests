@@ -151,6 +151,49 @@ test "--multiline has to name one column, as a template does" with scenarios {
   })
 }
 
+test "a blank status doesn't tell the customer that all is well" with scenarios {
+  with_tool(() => {
+    write_file(
+      "orders",
+      """
+        email,status
+        ann@x.test,shipped
+        ann@x.test,
+        bob@x.test,
+        bob@x.test,late
+        cy@x.test,shipped
+
+        """,
+    )
+    write_file("note", note_saying([`{{#any status = late}}Sorry{{else}}All is well{{/any}}`]))
+    expect run_command("orders note out") == CommandResult {
+      exit_code: 1,
+      stdout: "2 drafts (3 rows), 1 recipient held back (2 rows)\n",
+    }
+
+    expect listed("out/held-back.csv") == ["ann@x.test,2 3,row 3 has no value for status"]
+    expect body_of("out/drafts/0004-bob@x.test.eml") == "Sorry\n"
+    expect body_of("out/drafts/0006-cy@x.test.eml") == "All is well\n"
+  })
+}
+
+test "a blank is only missed by a comparison that's reached, and has an else part" with scenarios {
+  line = `{{item}}{{#if gift = yes}} (gift){{/if}}: `
+    + `{{#if note}}{{#if note = rush}}rushed{{else}}noted{{/if}}{{else}}no note{{/if}}, `
+    + `{{#if status = late}}late{{else}}sent{{/if}}`
+  with_tool(() => {
+    write_file(
+      "orders",
+      "email,item,gift,note,status\nann@x.test,Pen,,,shipped\nbob@x.test,Ink,yes,rush,\n",
+    )
+    write_file("note", note_saying([`{{#each}}`, line, `{{/each}}`]))
+    expect run_command("orders note out")
+      == CommandResult { exit_code: 1, stdout: "1 draft (1 row), 1 recipient held back (1 row)\n" }
+    expect listed("out/held-back.csv") == ["bob@x.test,3,row 3 has no value for status"]
+    expect body_of("out/drafts/0002-ann@x.test.eml") == "Pen: no note, sent\n"
+  })
+}
+
 test "a sender's name with spaces to spare holds nobody back" with scenarios {
   with_tool(() => {
     write_file("note", note.replace("shop@x.test", "Acme  Orders <shop@x.test>"))
