@@ -61,13 +61,22 @@ spec fn can_fill_node(node: Node, rows: [Row], all_rows: [Row]) -> Bool {
     :if_all(condition, then, otherwise) => if every row in rows { meets(row, condition) } {
       can_fill(then, rows, all_rows)
     } else {
-      (every row in rows { not meets(row, condition) }) and can_fill(otherwise, rows, all_rows)
+      (every row in rows { not meets(row, condition) })
+        and can_choose_else(condition, otherwise, rows)
+        and can_fill(otherwise, rows, all_rows)
     }
     :if_any(condition, then, otherwise) => if is_met_by_any(all_rows, condition) {
       can_fill(then, rows, all_rows)
     } else {
-      can_fill(otherwise, rows, all_rows)
+      can_choose_else(condition, otherwise, all_rows) and can_fill(otherwise, rows, all_rows)
     }
+  }
+}
+
+// A blank cell never chooses a comparison's {{else}} part, unless there's nothing in that.
+spec fn can_choose_else(condition: Condition, otherwise: [Node], compared: [Row]) -> Bool {
+  if any row in compared { row.cell(condition.column) == "" } {
+    condition.equals is none or otherwise.size == 0
   }
 }
 

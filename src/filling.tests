@@ -46,6 +46,27 @@ test "#if needs the rows to agree, and #any needs just one" {
   expect filled(`{{#any note = lost}}!{{else}}.{{/any}}`, rows) == "."
 }
 
+test "what a comparison with an else part says is true, whatever the blank cells should have been" {
+  sections_of: List<(Text, Text)> = [(`{{#if`, `{{/if}}`), (`{{#any`, `{{/any}}`)]
+  ((outer, outer_end), (inner, inner_end)) = (each(sections_of), each(sections_of))
+  rest = each("fine", inner + ` note = lost}}lost{{else}}fine` + inner_end)
+  choice = outer + ` note = late}}late{{else}}` + rest + outer_end
+  template = each(choice, `{{#each}}` + choice + `;{{/each}}`)
+  notes: List<Text> = ["", "late", "lost", "sent"]
+  for a in notes {
+    for b in notes {
+      text = filled(template, ["Ann,pen,{a}", "Ann,ink,{b}"])
+      if text.contains("has no value") { expect a == "" or b == "" }
+      if text.starts_with("[") { continue }
+
+      for meant in notes {
+        (true_a, true_b) = (if a == "" { meant } else { a }, if b == "" { meant } else { b })
+        expect filled(template, ["Ann,pen,{true_a}", "Ann,ink,{true_b}"]) == text
+      }
+    }
+  }
+}
+
 test "a tag in a cell is just text" {
   expect filled(`{{name}}`, [`{{note}},pen,secret`]) == `{{note}}`
 }

@@ -24,6 +24,7 @@ table Topic    | cell: Str {
 type Slip =
   | topic(Topic)
   | no_item
+  | no_status
   | no_file
   | absent_file
   | file_of_first_row
@@ -49,7 +50,15 @@ fn Order.file(self, i: Int) -> Text {
 // A late order's file isn't sent, but it's still that customer's.
 fn Order.is_late(self) -> Bool { @slip is some(:late | :late_with_file_of_first_row) }
 
-fn Order.sends_file(self, i: Int) -> Bool { @file(i) != "" and not @is_late() }
+fn Order.status(self) -> Text {
+  if @slip is some(:no_status) { "" } else if @is_late() { "late" } else { "shipped" }
+}
+
+fn has_status(person: Str, status: Str, orders: [Order]) -> Bool {
+  orders.any(order => order.email.person == person and order.status() == status)
+}
+
+fn Order.sends_file(self, i: Int) -> Bool { @file(i) != "" and @status() == "shipped" }
 
 type Emails = List<Email> where it.size <= 9
 type Slips = List<(u8, Slip)> where it.size <= 4
@@ -69,7 +78,7 @@ const source = [
   `Subject: {{topic}}`,
   `Attach: {{#if status = shipped}}{{#if file}}{{file}}.pdf{{/if}}{{/if}}`,
   "",
-  `{{#each}}{{item}};{{/each}}`,
+  `{{#each}}{{item}};{{/each}}{{#any status = late}}sorry{{else}}all is well{{/any}}`,
 ].join("\n")
 
 fn job_for(orders: [Order]) -> Job {
@@ -77,8 +86,7 @@ fn job_for(orders: [Order]) -> Job {
   writer.write_row(["email", "topic", "item", "file", "status"])
   for i, order in orders {
     item = if order.slip is some(:no_item) { "" } else { "item {i}" }
-    status = if order.is_late() { "late" } else { "shipped" }
-    writer.write_row([order.email.cell, order.topic().cell, item, order.file(i), status])
+    writer.write_row([order.email.cell, order.topic().cell, item, order.file(i), order.status()])
   }
 
   io.make_folders("files")
@@ -89,6 +97,7 @@ fn job_for(orders: [Order]) -> Job {
 }
 
 fn should_be_drafted(person: Str, orders: [Order]) -> Bool {
+  if has_status(person, "", orders) and not has_status(person, "late", orders) { return false }
   for i, order in orders {
     if order.email.person != person { continue }
     if not order.email.is_valid or order.slip is some(:no_item | :absent_file) { return false }
@@ -111,6 +120,7 @@ fn check_draft(bytes: [u8], person: Str, orders: [Order]) {
     if order.sends_file(i) { files.push_unique("contents of {order.file(i)}") }
   }
 
+  body.add(if has_status(person, "late", orders) { "sorry" } else { "all is well" })
   parsed = Mime.parse(bytes)
   contents = parsed.parts.map(part => part.contents.utf8_lossy()).filter(text => text != "")
   expect contents == ["{body}\r\n"] + files
