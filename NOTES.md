@@ -5,7 +5,6 @@ SPEC.md is a short brief. These are the choices that its owner is most likely to
 
 - **Who is one recipient?** One email address, ignoring capitals and surrounding spaces. Two customers who share an address are held back only if a value that's used once, such as their name, differs.
 - **Which values are required?** Every one that would be put into the message. A template makes a value optional by putting a condition around it.
-- **Is a value required if it's only compared?** No. If a status is blank or mistyped, or has an invisible character beside it, `{{#if status = late}}` takes its `{{else}}`, and the customer may be told that all is well. Holding back for a blank would be safer, but then a comparison with an optional column would need another condition around it.
 - **Which attachments match?** Only those whose exact name the template spells out from a row. There are no wildcards, since `C1*` would also pick up the files of customer C10, and nothing could notice if C10 isn't in the table.
 - **Whose is a file that two recipients' rows name?** Nobody can tell, so neither is sent it, and each one whose message would have had it is held back. A row names a file even if a condition keeps it from being sent. So if Ann's shipped row and Bob's late row have the same order, Ann is held back, and Bob gets his draft, which has no invoice. It also means that a line which chooses between `invoice-{{n}}` and `quote-{{n}}` holds back both the customer with invoice 7 and the one with quote 7. A column that has the file's whole name avoids that.
 - **Should a subject have a limit?** It has none. The time to write and reread one grows faster than its size, so a cell of a megabyte in a subject takes half a minute.
@@ -19,6 +18,7 @@ SPEC.md is a short brief. These are the choices that its owner is most likely to
 6. A draft is released only after it has been parsed again and found to say what was meant.
 7. The output folder appears whole or not at all, and never replaces or mixes with earlier drafts.
 8. Without `--multiline`, no accepted table has a row, or column names, made from more than one line.
+9. A blank cell never chooses what a comparison's `{{else}}` says or attaches.
 
 In a `--multiline` column, rules 1 and 4 rest on the check for joined rows. The owner has accepted its limit, which README.md gives.
 
@@ -34,6 +34,8 @@ In a `--multiline` column, rules 1 and 4 rest on the check for joined rows. The 
 - A row that a condition leaves out of the text still counts as covered by its recipient's draft.
 - A line break inside a `--multiline` cell is kept in the body. In a subject or a file's name, it holds the message back, as does any other control character.
 - A comparison is with fixed text. It's refused if that starts with = or any kind of quote, or has a tag in it.
+- An `{{else}}` part is only empty if it has nothing in it, not even a space or another section. If a blank cell would choose it, the values that it lacks are reported too.
+- If some of a recipient's rows pass an `#if` and the others are blank, the reason given is that the rows disagree.
 - A template line that has only section tags leaves no blank line behind.
 - Drafts are plain text, with no Cc or Bcc. They have no Date or Message-ID, which the mail program adds, so the same inputs give the same bytes.
 - A draft is named by its first row's number and its address. Only the user who ran the command can read the output.

@@ -9,13 +9,18 @@ import ./sheet { Column, Row }
 
 // All of one recipient's rows. An {{#any}} may be asked once for each of them, so its answer is
 // kept.
-pub type AllRows { pub readonly rows: [Row], answers: Map<Condition, Bool> }
+pub type AllRows {
+  pub readonly rows: [Row],
+  answers: Map<Condition, Bool>,
+  first_missing: Map<Column, Reason?>,
+}
   claim every condition, answer in @answers { answer == is_met_by_any(@rows, condition) }
+  claim every column, reason in @first_missing { (reason is not none) == has_blank(@rows, column) }
 
 pub fn AllRows.new(rows: [Row]) -> AllRows {
   claim result.rows == rows
 
-  AllRows { rows, answers: Map() }
+  AllRows { rows, answers: Map(), first_missing: Map() }
 }
 
 fn AllRows.any_meets(edit self, condition: Condition) -> Bool {
@@ -26,6 +31,27 @@ fn AllRows.any_meets(edit self, condition: Condition) -> Bool {
   answer = is_met_by_any(@rows, condition)
   @answers[condition] = answer
   answer
+}
+
+// Adds a reason for each blank cell in the column. If it's asked again, it only repeats the first,
+// since all of them for each row would be quadratic.
+fn AllRows.require_values(edit self, column: Column, edit reasons: List<Reason>) {
+  claim @rows == old @rows
+  claim reasons.size >= (old reasons).size
+  claim (reasons.size > (old reasons).size) == has_blank(@rows, column)
+
+  if @first_missing.get(column) is some(known) {
+    if known is some(reason) { reasons.push(reason) }
+    return
+  }
+
+  missing = missing_values(column, @rows)
+  @first_missing[column] = missing.first()
+  reasons.append(missing)
+}
+
+spec fn has_blank(rows: [Row], column: Column) -> Bool {
+  any row in rows { row.cell(column) == "" }
 }
 
 // Returns the text, which is incomplete if any reason was added.
@@ -75,9 +101,7 @@ spec fn can_fill_node(node: Node, rows: [Row], all_rows: [Row]) -> Bool {
 
 // A blank cell never chooses a comparison's {{else}} part, unless there's nothing in that.
 spec fn can_choose_else(condition: Condition, otherwise: [Node], compared: [Row]) -> Bool {
-  if any row in compared { row.cell(condition.column) == "" } {
-    condition.equals is none or otherwise.size == 0
-  }
+  if has_blank(compared, condition.column) { condition.equals is none or otherwise.size == 0 }
 }
 
 // The text that the nodes stand for, where they can be filled. It has only the template's own words
@@ -133,17 +157,37 @@ fn fill_node(node: Node, rows: [Row], edit all_rows: AllRows, edit reasons: List
     :if_all(condition, then, otherwise) => {
       failing = rows.first_where(row => not meets(row, condition))
         else return fill(then, rows, edit all_rows, edit reasons)
-      passing = rows.first_where(row => meets(row, condition))
-        else return fill(otherwise, rows, edit all_rows, edit reasons)
-      reasons.push(disagreement(passing, failing, condition.column))
-      ""
+      if rows.first_where(row => meets(row, condition)) is some(passing) {
+        reasons.push(disagreement(passing, failing, condition.column))
+        return ""
+      }
+
+      if else_needs_values(condition, otherwise) {
+        reasons.append(missing_values(condition.column, rows))
+      }
+
+      fill(otherwise, rows, edit all_rows, edit reasons)
     }
     :if_any(condition, then, otherwise) => if all_rows.any_meets(condition) {
       fill(then, rows, edit all_rows, edit reasons)
     } else {
+      if else_needs_values(condition, otherwise) {
+        all_rows.require_values(condition.column, edit reasons)
+      }
+
       fill(otherwise, rows, edit all_rows, edit reasons)
     }
   }
+}
+
+// Whether the compared cells are required if the {{else}} part is taken.
+fn else_needs_values(condition: Condition, otherwise: [Node]) -> Bool {
+  condition.equals is not none and not otherwise.is_empty()
+}
+
+fn missing_values(column: Column, rows: [Row]) -> List<Reason> {
+  blank_rows = rows.filter(row => row.cell(column) == "")
+  blank_rows.map(row => Reason.missing_value(row.number, column.name))
 }
 
 fn fill_value(column: Column, rows: [Row], edit reasons: List<Reason>) -> Text {
@@ -156,8 +200,7 @@ fn fill_value(column: Column, rows: [Row], edit reasons: List<Reason>) -> Text {
     result == if rows.size == 0 { "" } else { rows[0].cell(column) }
   }
 
-  blank_rows = rows.filter(row => row.cell(column) == "")
-  reasons.append(blank_rows.map(row => Reason.missing_value(row.number, column.name)))
+  reasons.append(missing_values(column, rows))
 
   first = rows.first_where(row => row.cell(column) != "") else return ""
   value = first.cell(column)

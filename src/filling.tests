@@ -43,14 +43,47 @@ test "#if needs the rows to agree, and #any needs just one" {
   rows = ["Ann,pen,", "Ann,ink,late"]
   expect filled(`{{#if note = late}}!{{/if}}`, rows) == `[rows 2 and 3 disagree about "note"]`
   expect filled(`{{#any note = late}}!{{else}}.{{/any}}`, rows) == "!"
-  expect filled(`{{#any note = lost}}!{{else}}.{{/any}}`, rows) == "."
+
+  unmet = `{{#any note = lost}}!{{else}}.{{/any}}`
+  expect filled(unmet, ["Ann,pen,sent", "Ann,ink,late"]) == "."
+  expect filled(unmet, rows) == `[row 2 has no value for "note"]`
+}
+
+// An #if or an #any section.
+fn section(keyword: Str, condition: Str, contents: Str) -> Text {
+  `{{#` + "{keyword} {condition}" + `}}` + contents + `{{/` + keyword + `}}`
+}
+
+test "each blank cell that would choose an else part is reported" {
+  template = section(each("if", "any"), "note = late", `!{{else}}{{item}}`)
+  expect filled(template, ["Ann,pen,", "Ann,,sent", "Ann,pen,\u{200b}"])
+    == `[row 2 has no value for "note"][row 4 has no value for "note"][row 3 has no value for "item"]`
+}
+
+test "a blank just doesn't match if the else part is absent or empty, or there's no =" {
+  (keyword, rows) = (each("if", "any"), ["Ann,pen,"])
+  expect filled(section(keyword, "note = late", each("!", `!{{else}}`)), rows) == ""
+  expect filled(section(keyword, "note", `!{{else}}.`), rows) == "."
+}
+
+test "a blank passes a comparison with nothing" {
+  expect filled(section(each("if", "any"), "note =", `!{{else}}.`), ["Ann,pen,"]) == "!"
+}
+
+test "an else part isn't empty if it has a space, or a section that says nothing" {
+  contents = `!{{else}}` + each(" ", `{{#if note = lost}}?{{/if}}`)
+  expect filled(section(each("if", "any"), "note = late", contents), ["Ann,pen,"])
+    == `[row 2 has no value for "note"]`
+}
+
+test "a mistyped value takes the else part" {
+  template = section(each("if", "any"), "note = late", `!{{else}}.`)
+  expect filled(template, ["Ann,pen,{each("ltae", "late\u{200b}")}"]) == "."
 }
 
 test "what a comparison with an else part says is true, whatever the blank cells should have been" {
-  sections_of: List<(Text, Text)> = [(`{{#if`, `{{/if}}`), (`{{#any`, `{{/any}}`)]
-  ((outer, outer_end), (inner, inner_end)) = (each(sections_of), each(sections_of))
-  rest = each("fine", inner + ` note = lost}}lost{{else}}fine` + inner_end)
-  choice = outer + ` note = late}}late{{else}}` + rest + outer_end
+  rest = each("fine", section(each("if", "any"), "note = lost", `lost{{else}}fine`))
+  choice = section(each("if", "any"), "note = late", `late{{else}}` + rest)
   template = each(choice, `{{#each}}` + choice + `;{{/each}}`)
   notes: List<Text> = ["", "late", "lost", "sent"]
   for a in notes {

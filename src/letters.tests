@@ -65,6 +65,26 @@ test "#any looks at all of the recipient's rows, even where one row is being fil
   expect letter(`{{#each}}` + choice + `;{{/each}}`, rows).body == "hazard;hazard;\n"
 }
 
+test "wherever a comparison stands, each blank that would choose its else part is reported once" {
+  rows = ["a@x.test,Ann,", "a@x.test,Ann,pen", "a@x.test,Ann,"]
+  choice = each(`{{#if item = ink}}a{{else}}b{{/if}}`, `{{#any item = ink}}a{{else}}b{{/any}}`)
+  ending = each(
+    choice,
+    "\n\n{choice}",
+    "\n\n" + `{{#each}}` + choice + `{{/each}}`,
+    "\nAttach: {choice}" + `{{name}}`,
+    "\nAttach-Shared: {choice}",
+  )
+  input = Sheet.parse("email,name,item\n{rows.join("\n")}")
+  source = ["From: shop@x.test", `To: {{email}}`, "Subject: Hi {ending}"].join("\n")
+  _ = compose(Template.parse(source, input.column_names), input.rows) catch Held(held) {
+    expect held.reasons == [:missing_value(2, "item"), :missing_value(4, "item")]
+    return
+  }
+
+  panic("the letter wasn't held back")
+}
+
 test "a cell that has only a control character is a missing value" {
   expect reasons_for(`{{item}}`, ["a@x.test,Ann,\u{0}"]) == [:missing_value(2, "item")]
 }
