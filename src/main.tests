@@ -194,6 +194,18 @@ test "a blank is only missed by a comparison that's reached, and has an else par
   })
 }
 
+test "a sender's name is shown without the backslashes before its quotes" with scenarios {
+  with_tool(() => {
+    write_file("orders", "email,item\nann@x.test,Pen\n")
+    template = note_saying([`{{#each}}`, `- {{item}}`, `{{/each}}`])
+    write_file("note", template.replace("Shop", `"Acme \"Direct\""`))
+    expect run_command("orders note out")
+      == CommandResult { stdout: "1 draft (1 row), 0 recipients held back (0 rows)\n" }
+    draft = read_file_bytes("out/drafts/0002-ann@x.test.eml") else panic("there's no draft")
+    expect Mime.parse(draft).senders.map(sender => sender.name) == [`Acme "Direct"`]
+  })
+}
+
 test "a sender's name with spaces to spare holds nobody back" with scenarios {
   with_tool(() => {
     write_file("note", note.replace("shop@x.test", "Acme  Orders <shop@x.test>"))
