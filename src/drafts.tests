@@ -137,6 +137,16 @@ test "every sender that's accepted passes its rereading" {
   }
 }
 
+test "a sender's name that's escaped and put in quotes is shown as it was meant" {
+  set_time_limit(120s)
+  for name in short_texts(["a", "ü", `"`, `\`, "("]) {
+    escaped = name.replace(`\`, `\\`).replace(`"`, `\"`)
+    sender = Mailbox.parse("\"{escaped}\" <shop@x.test>") else panic("{name} was refused")
+    draft = Draft.of_message(Message { ..note, sender })
+    expect Mime.parse(draft.bytes).senders[0].name == name
+  }
+}
+
 test "every address that's accepted passes its rereading" {
   set_time_limit(120s)
   domain = each("x.test", "x..test", "x.test.", "[1.2.3.4]")
