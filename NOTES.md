@@ -30,6 +30,7 @@ In a `--multiline` column, rules 1 and 4 rest on the check for joined rows. The 
 - A name after `--multiline` is trimmed, and is refused if two columns have it. An error about a column that has no name gives its number.
 - An address has to be one bare ASCII address with a dot in its domain. The part before the @ can't start or end with a dot, or have two in a row. The draft spells it as the recipient's first row does.
 - The sender's name is written as it should be shown, so one with =? in it is refused. Spare spaces in it are dropped.
+- If the sender's whole name is in quotes, `\"` between them stands for a quote and `\\` for a backslash. Any other backslash stays as written.
 - A row with a bad address is held back by itself. If it was meant for Ann, her draft is still released without it.
 - A row that a condition leaves out of the text still counts as covered by its recipient's draft.
 - A line break inside a `--multiline` cell is kept in the body. In a subject or a file's name, it holds the message back, as does any other control character.

@@ -27,8 +27,7 @@ pub data Mailbox { name: HeaderText, address: Address }
 pub fn Mailbox.parse(text: Str) -> Mailbox? {
   (written_name, some(rest)) = text.cut('<')
     else return Mailbox { name: "", address: try Address.of(text) }
-  name = written_name.trim()
-  unquoted = try HeaderText.of(name.strip_prefix("\"")?.strip_suffix("\"") else name)
+  unquoted = try HeaderText.of(unquote(written_name.trim()))
 
   // A mail program decodes what follows =?, and may drop a space of any kind that follows a plain
   // one.
@@ -38,4 +37,10 @@ pub fn Mailbox.parse(text: Str) -> Mailbox? {
     name: try HeaderText.of(words.join(" ")),
     address: try Address.of(try rest.strip_suffix(">")),
   }
+}
+
+// In a name that's in quotes, \" stands for a quote and \\ for a backslash. Other backslashes stay.
+fn unquote(name: Str) -> Text {
+  inside = name.strip_prefix(`"`)?.strip_suffix(`"`) else return name
+  inside.split_text(`\\`).map(part => part.replace(`\"`, `"`)).join(`\`)
 }

@@ -38,3 +38,15 @@ test "a sender may have a name" {
   expect Mailbox.parse("山田\u{3000}商店 \u{a0} Ltd <shop@x.test>")?.name == "山田\u{3000}商店 Ltd"
   expect Mailbox.parse(each("Acme", "Acme <shop@x.test", "A <a@x.test>, B <b@x.test>")) is none
 }
+
+test "a backslash only escapes a quote or a backslash, and only in a name that's in quotes" {
+  (written, shown) = each(
+    (`"Acme \"Direct\""`, `Acme "Direct"`),
+    (`"A\\B \\\"C"`, `A\B \"C`),
+    (`"A\\"B"`, `A\"B`),
+    (`"A\B \\\n"`, `A\B \\n`),
+    (`"Acme\"`, `Acme\`),
+    (`Acme \"Direct\" A\\B`, `Acme \"Direct\" A\\B`),
+  )
+  expect Mailbox.parse("{written} <shop@x.test>")?.name == shown
+}
