@@ -1,13 +1,7 @@
 # Notes
 
 ## Open questions
-SPEC.md is a short brief. These are the choices that its owner is most likely to want changed.
-
-- **Who is one recipient?** One email address, ignoring capitals and surrounding spaces. Two customers who share an address are held back only if a value that's used once, such as their name, differs.
-- **Which values are required?** Every one that would be put into the message. A template makes a value optional by putting a condition around it.
-- **Which attachments match?** Only those whose exact name the template spells out from a row. There are no wildcards, since `C1*` would also pick up the files of customer C10, and nothing could notice if C10 isn't in the table.
-- **Whose is a file that two recipients' rows name?** Nobody can tell, so neither is sent it, and each one whose message would have had it is held back. A row names a file even if a condition keeps it from being sent. So if Ann's shipped row and Bob's late row have the same order, Ann is held back, and Bob gets his draft, which has no invoice. It also means that a line which chooses between `invoice-{{n}}` and `quote-{{n}}` holds back both the customer with invoice 7 and the one with quote 7. A column that has the file's whole name avoids that.
-- **Should a subject have a limit?** It has none. The time to write and reread one grows faster than its size, so a cell of a megabyte in a subject takes half a minute.
+None.
 
 ## Rules that must always hold
 1. No draft contains another recipient's row.
@@ -23,6 +17,11 @@ SPEC.md is a short brief. These are the choices that its owner is most likely to
 In a `--multiline` column, rules 1 and 4 rest on the check for joined rows. The owner has accepted its limit, which README.md gives.
 
 ## Other rules that a user would notice
+- A recipient is an email address, ignoring capitals and surrounding spaces. Two customers who share an address are held back only if a value that's used once, such as their name, differs.
+- Every value that's put into a message is required. A template makes a value optional by putting a condition around it.
+- Attachments have exact names, with no wildcards, since `C1*` would also pick up the files of customer C10.
+- A file that two recipients' rows name goes to nobody, and each one whose message would have had it is held back. So a line that chooses between `invoice-{{n}}` and `quote-{{n}}` holds back both the customer with invoice 7 and the one with quote 7. A column that has the file's whole name avoids that.
+- A subject has no limit, though one of a megabyte takes half a minute to write and reread.
 - The separator may be a comma, a semicolon, a tab or a bar, and is detected. One that splits the first row is preferred, and among those, one that leaves an address in a cell by itself.
 - Cells and column names are trimmed, and a cell of only spaces, control characters or other invisible characters is blank. A template's column names have to match in capitals too.
 - Rows have the numbers that a spreadsheet shows. An empty line isn't a row, but a line of empty cells is, and is held back for having no address.
