@@ -111,7 +111,7 @@ fn add_file(edit tree: file_trees.TreeWriter, path: Str, bytes: [u8]) {
 fn read_job(options: Options) -> Job {
   table_text = read_text(options.table_file.path())
 
-  // A template's are trimmed too.
+  // These names are trimmed, as they are in a template.
   multiline = options.multiline.map(name => "{unicode.trim(name)}")
   input = Sheet.parse(table_text, multiline) catch e {
     fail bad_input("{options.table_file.text()}: line {e.line}: {e.message}")
