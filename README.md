@@ -91,4 +91,4 @@ It's also checked on every run that the rows' numbers rise, so that each one nam
 ## What's only tested
 Besides the limits above: parsing the template and its sender's name, that sound tables and templates are accepted, and that the command uses the files, the folder and the `--multiline` columns that it was given. Whole merges and their two lists are compared with a model on generated tables. Stray quotes and separators are tried in many combinations on small tables, and so are awkward senders and addresses. Simulated kills, power cuts, disk failures and simultaneous runs test that the output folder appears whole or not at all. A script audits a large run without the email package.
 
-A table of 302,000 rows and 20,000 recipients, each with an attachment, takes one to four minutes and 200 MB.
+A table of 402,000 rows and 20,000 recipients, each with an attachment, takes about three minutes and 240 MB.
