@@ -38,14 +38,17 @@ pub fn AttachmentFolder.pick(
 
   claim if succeeds {
     every file in result {
-      is_nobody_elses(file.name, recipient, file_owners.template, file_owners.rows)
+      is_nobody_elses(
+        file.name, recipient, file_owners.template, file_owners.grouping, file_owners.rows,
+      )
     }
   }
 
   claim if fails {
     any name in names {
-      not is_nobody_elses(name, recipient, file_owners.template, file_owners.rows)
-        or was_unavailable(name)
+      not is_nobody_elses(
+        name, recipient, file_owners.template, file_owners.grouping, file_owners.rows,
+      ) or was_unavailable(name)
     }
   }
 

@@ -1,4 +1,4 @@
-// mailmerge TABLE TEMPLATE OUT [--attachments FOLDER] [--multiline COLUMN]...
+// mailmerge TABLE TEMPLATE OUT [--attachments FOLDER] [--key COLUMN] [--multiline COLUMN]...
 //
 // Reads the inputs, and saves the drafts and the two lists as one new folder.
 import cli
@@ -9,8 +9,9 @@ import unicode
 import ./attachments { AttachmentFolder }
 import ./drafts
 import ./merge { Job }
+import ./recipients { Grouping }
 import ./report { Report }
-import ./sheet { Sheet }
+import ./sheet { Column, Sheet }
 import ./template { Template }
 
 // The only thing that's written is one new folder, which never takes the place of earlier drafts.
@@ -30,6 +31,7 @@ data Options {
   template_file: cli.File,
   out: cli.File,
   attachments: cli.File?,  // the folder with the files that the template attaches
+  key: Text?,              // group the rows by this column of customer numbers
   multiline: List<Text>,   // allow line breaks in this column's cells
 }
 
@@ -38,6 +40,7 @@ Options is cli.Cli {
   template_file as "TEMPLATE",
   out as "OUT",
   attachments as "--attachments FOLDER",
+  key as "--key COLUMN",
   multiline as "--multiline COLUMN"
 }
 
@@ -108,10 +111,17 @@ fn add_file(edit tree: file_trees.TreeWriter, path: Str, bytes: [u8]) {
   tree.add_file(path, add => add(bytes))
 }
 
+fn find_key_column(key: Str, file: cli.File, input: Sheet) -> Column {
+  Column.named(key, input.column_names) catch e {
+    fail bad_input("{file.text()}: --key: {e.message}")
+  }
+}
+
 fn read_job(options: Options) -> Job {
   table_text = read_text(options.table_file.path())
 
   // These names are trimmed, as they are in a template.
+  key = options.key.map(name => "{unicode.trim(name)}")
   multiline = options.multiline.map(name => "{unicode.trim(name)}")
   input = Sheet.parse(table_text, multiline) catch e {
     fail bad_input("{options.table_file.text()}: line {e.line}: {e.message}")
@@ -122,12 +132,18 @@ fn read_job(options: Options) -> Job {
     fail bad_input("{options.template_file.text()}: line {e.line}: {e.message}")
   }
 
+  grouping: Grouping = if key is some(name) {
+    :by_customer(find_key_column(name, options.table_file, input))
+  } else {
+    :by_address(template.address_column)
+  }
+
   folder_option = options.attachments else {
     if template.has_attachments() {
       fail bad_input("the template attaches files, so name their folder with --attachments")
     }
 
-    return Job { template, input, folder: none }
+    return Job { template, input, grouping, folder: none }
   }
 
   if not template.has_attachments() {
@@ -138,7 +154,7 @@ fn read_job(options: Options) -> Job {
     fail bad_input(e.unquoted())
   }
 
-  Job { template, input, folder }
+  Job { template, input, grouping, folder }
 }
 
 fn run(options: Options) -> Report {

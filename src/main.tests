@@ -341,3 +341,75 @@ test "Attach lines and --attachments need each other" with scenarios {
       == refusal("nothing: no such file or folder")
   })
 }
+
+// A template that lists each customer's items, after these header lines.
+fn item_note(headers: [Str]) -> Text {
+  lines = [`{{#each}}`, `- {{item}}`, `{{/each}}`]
+  "From: Shop <s@x.test>\nSubject: Orders\n{headers.join("\n")}\n\n{lines.join("\n")}\n"
+}
+
+fn some_held(summary: Str) -> CommandResult {
+  CommandResult { exit_code: 1, stdout: "{summary}\n" }
+}
+
+test "with --key, one address that's out of line holds back the whole customer" with scenarios {
+  with_tool(() => {
+    write_file(
+      "orders",
+      """
+        no,email,item
+        C1,ann@x.test,Pen
+        C2,bob@x.test,Ink
+        C2,ann@x.test,Nails
+        C1,ANN@x.test,Pad
+        C3,cy@x.test,Glue
+        C3,,Tape
+
+        """,
+    )
+    write_file("note", item_note([`To: {{email}}`]))
+    expect run_command("orders note out --key {each("no", "' no '")}")
+      == some_held("1 draft (2 rows), 2 recipients held back (4 rows)")
+    expect body_of("out/drafts/0002-ann@x.test.eml") == "- Pen\n- Pad\n"
+    expect listed("out/held-back.csv") == [
+      "bob@x.test,3 4,row 4 has a different address from row 3",
+      "cy@x.test,6 7,row 7 has no value for email",
+    ]
+  })
+}
+
+test "rows with no customer number are held back together, whatever their addresses"
+    with scenarios {
+  with_tool(() => {
+    write_file("orders", "no,email,item\n,ann@x.test,Pen\nC1,ann@x.test,Ink\n ,bob,Pad\n")
+    write_file("note", item_note([`To: {{email}}`]))
+    expect run_command("orders note out --key no")
+      == some_held("1 draft (1 row), 1 recipient held back (2 rows)")
+    expect listed("out/held-back.csv") == ["ann@x.test,2 4,there's no customer number"]
+  })
+}
+
+test "customers who share an address share no draft and no file" with scenarios {
+  with_attachments(() => {
+    write_file(
+      "orders",
+      "no,email,item\n1,a@x.test,pen\n2,a@x.test,ink\n3,a@x.test,ink\n4,a@x.test,pad\n",
+    )
+    write_file("note", item_note([`To: {{email}}`, `Attach: {{item}}`]))
+    expect run_command("orders note out --key no --attachments files")
+      == some_held("2 drafts (2 rows), 2 recipients held back (2 rows)")
+    expect attached("out/drafts/0002-a@x.test.eml") == ["pen: about pen"]
+    expect attached("out/drafts/0005-a@x.test.eml") == ["pad: about pad"]
+  })
+}
+
+test "--key has to name one column" with scenarios {
+  with_tool(() => {
+    write_file("twice", "email,name,item,no,no\nann@x.test,Ann,pen,1,1\n")
+    expect run_command("orders note out --key no")
+      == refusal(`orders: --key: the table has no column named "no"`)
+    expect run_command("twice note out --key no")
+      == refusal(`twice: --key: the table has more than one column named "no"`)
+    expect read_file("out/rows.csv") is none
+  })
+}

@@ -1,18 +1,20 @@
 // Takes each recipient in turn from their rows to a draft, or to the reasons for holding it back.
 import ./attachments { AttachmentFolder, was_read, was_unavailable }
+import ./customers { has_one_address }
 import ./drafts { Draft }
 import ./letters { are_files_of, has_every_value, has_flaw, has_wording, is_attached }
 import ./mime { Attachment, Message }
 import ./owners { Owners, is_nobody_elses }
 import ./reasons { Held }
-import ./recipients { Recipient, key_of }
+import ./recipients { Grouping, Recipient, key_of }
 import ./report { Entry, Report }
 import ./sheet { Sheet }
 import ./template { Template }
 
 // `folder` is there if the template has attachments.
-pub data Job { template: Template, input: Sheet, folder: AttachmentFolder? }
-  where template.has_attachments() == (folder is not none)
+pub data Job { template: Template, input: Sheet, grouping: Grouping, folder: AttachmentFolder? }
+  where template.has_attachments() == (folder is not none),
+    if grouping is :by_address(column) { column == template.address_column }
 
 // Passes each draft to `save` as it's made, so that only one is in memory at a time.
 pub fn merge<E>(job: Job, save: fn(Str, Draft) fails E) -> Report {
@@ -28,9 +30,10 @@ pub fn merge<E>(job: Job, save: fn(Str, Draft) fails E) -> Report {
   claim if succeeds {
     every line in result.row_lines {
       any row in job.input.rows {
-        key = key_of(row, job.template.address_column)
+        key = key_of(row, job.grouping)
         row.number == line.number
-          and line.address.lower_ascii() == key
+          and line.key == key
+          and (if job.grouping is :by_address(_) { line.address.lower_ascii() == key })
           and if line.draft is some(name) { was_saved_for(key, name) } else { was_held(key) }
       }
     }
@@ -59,10 +62,9 @@ pub fn merge<E>(job: Job, save: fn(Str, Draft) fails E) -> Report {
       and every save_draft(earlier, _, _) returned _ { row_in(earlier) != row_in(name) }
   }
 
-  address_column = job.template.address_column
-  file_owners = Owners.of_rows(job.template, job.input.rows)
+  file_owners = Owners.of_rows(job.template, job.grouping, job.input.rows)
   var entries = List<Entry>()
-  everyone = recipients.group(job.input.rows, address_column)
+  everyone = recipients.group(job.input.rows, job.grouping)
   for at, recipient in everyone {
     invariant every number: Int {
       entries.sum(entry => entry.rows.count(row => row.number == number))
@@ -84,15 +86,15 @@ pub fn merge<E>(job: Job, save: fn(Str, Draft) fails E) -> Report {
 
     first = recipient.rows[0]
     prove every done in everyone[..at] { done.rows[0].number != first.number }
-    address = first.cell(address_column)
+    (key, address) = (recipient.key, first.cell(job.template.address_column))
     draft = make_draft(job, recipient, file_owners) catch held {
-      entries.push(Entry { address, rows: recipient.rows, outcome: :held(held) })
+      entries.push(Entry { key, address, rows: recipient.rows, outcome: :held(held) })
       continue
     }
 
     file_name = draft_file_name(first.number, address)
     save_draft(file_name, draft, save)
-    entries.push(Entry { address, rows: recipient.rows, outcome: :drafted(file_name) })
+    entries.push(Entry { key, address, rows: recipient.rows, outcome: :drafted(file_name) })
   }
 
   prove every number: Int {
@@ -105,9 +107,11 @@ pub fn merge<E>(job: Job, save: fn(Str, Draft) fails E) -> Report {
 }
 
 spec fn is_true(entry: Entry, job: Job) -> Bool {
-  key = entry.address.lower_ascii()
+  key = entry.key
   entry.rows.size > 0
-    and entry.rows == job.input.rows.filter(row => key_of(row, job.template.address_column) == key)
+    and entry.address == entry.rows[0].cell(job.template.address_column)
+    and (if job.grouping is :by_address(_) { entry.address.lower_ascii() == key })
+    and entry.rows == job.input.rows.filter(row => key_of(row, job.grouping) == key)
     and match entry.outcome {
       :drafted(name) => was_saved_for(key, name)
       :held(held) => any make_draft(_, recipient, _) failed found {
@@ -137,17 +141,23 @@ fn save_draft<E>(name: Str, draft: Draft, save: fn(Str, Draft) fails E) { save(n
 
 fn make_draft(job: Job, recipient: Recipient, file_owners: Owners) -> Draft fails Held {
   proved require recipient.rows.size > 0
-    and recipient.rows
-      == job.input.rows.filter(row => key_of(row, job.template.address_column) == recipient.key)
+    and recipient.rows == job.input.rows.filter(row => key_of(row, job.grouping) == recipient.key)
   proved require file_owners.rows == job.input.rows
     and identical(file_owners.template, job.template)
+    and identical(file_owners.grouping, job.grouping)
 
   // The message goes to this recipient, and its text is the template filled from their rows alone.
   claim before Draft.of_message(message) {
-    message.to.lower_ascii() == recipient.key
+    (if job.grouping is :by_address(_) { message.to.lower_ascii() == recipient.key })
+      and (every row in recipient.rows {
+        message.to.lower_ascii() == row.cell(job.template.address_column).lower_ascii()
+      })
       and message.sender == job.template.sender
       and has_wording(message.subject, message.body, job.template, recipient.rows)
   }
+
+  // Rows that have no customer number get no draft.
+  claim before Draft.of_message(_) { recipient.key != "" }
 
   // No value is missing.
   claim before Draft.of_message(_) { has_every_value(job.template, recipient.rows) }
@@ -165,7 +175,7 @@ fn make_draft(job: Job, recipient: Recipient, file_owners: Owners) -> Draft fail
   // No other recipient's row names any of its files.
   claim before Draft.of_message(message) {
     every file in message.attachments {
-      is_nobody_elses(file.name, recipient.key, job.template, job.input.rows)
+      is_nobody_elses(file.name, recipient.key, job.template, job.grouping, job.input.rows)
     }
   }
 
@@ -175,13 +185,21 @@ fn make_draft(job: Job, recipient: Recipient, file_owners: Owners) -> Draft fail
 
   // Nobody is held back without cause.
   claim if fails {
-    has_flaw(job.template, recipient.rows)
+    (job.grouping is :by_customer(_)
+        and (recipient.key == ""
+          or not has_one_address(recipient.rows, job.template.address_column)))
+      or has_flaw(job.template, recipient.rows)
       or (any name: Text {
         is_attached(name, job.template, recipient.rows)
           and (was_unavailable(name)
-            or not is_nobody_elses(name, recipient.key, job.template, job.input.rows))
+            or not is_nobody_elses(name, recipient.key, job.template, job.grouping, job.input.rows))
       })
       or Draft.of_message failed _
+  }
+
+  if job.grouping is :by_customer(_) {
+    customers.check_number(recipient.key)
+    customers.check_addresses(recipient.rows, job.template.address_column)
   }
 
   letter = letters.compose(job.template, recipient.rows)

@@ -93,7 +93,8 @@ fn job_for(orders: [Order]) -> Job {
   for name in 0..orders.size { io.save("files/{name}.pdf", "contents of {name}") }
   input = Sheet.parse(writer.take_text(), multiline: ["email", "topic"])
   template = Template.parse(source, input.column_names)
-  Job { template, input, folder: AttachmentFolder.open("files", "orders.csv") }
+  grouping = Grouping.by_address(template.address_column)
+  Job { template, input, grouping, folder: AttachmentFolder.open("files", "orders.csv") }
 }
 
 fn should_be_drafted(person: Str, orders: [Order]) -> Bool {

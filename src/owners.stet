@@ -4,7 +4,7 @@
 import unicode
 import ./filling { could_say, fill_every_way }
 import ./letters { can_name_files, is_named }
-import ./recipients { key_of }
+import ./recipients { Grouping, key_of }
 import ./sheet { Row }
 import ./template { Template }
 
@@ -23,17 +23,21 @@ data Claimants { recipient: Text, row: Int, rival_row: Int? }
 
 pub type Owners {
   pub readonly template: read Template,
+  pub readonly grouping: read Grouping,
   pub readonly rows: [Row],
   by_file: Map<Text, Claimants>,
 }
-  claim every row in @rows { is_row_recorded(@by_file, @template, row) }
-  claim every key, found in @by_file { is_true(found, key, @template, @rows) }
+  claim every row in @rows { is_row_recorded(@by_file, @template, @grouping, row) }
+  claim every key, found in @by_file { is_true(found, key, @template, @grouping, @rows) }
 
-spec fn is_row_recorded(by_file: Map<Text, Claimants>, template: Template, row: Row) -> Bool {
+spec fn is_row_recorded(
+  by_file: Map<Text, Claimants>,
+  template: Template,
+  grouping: Grouping,
+  row: Row,
+) -> Bool {
   every key: Text {
-    if could_name(template, row, key) {
-      is_recorded(by_file, key, key_of(row, template.address_column))
-    }
+    if could_name(template, row, key) { is_recorded(by_file, key, key_of(row, grouping)) }
   }
 }
 
@@ -42,31 +46,39 @@ spec fn is_recorded(by_file: Map<Text, Claimants>, key: Text, recipient: Text) -
 }
 
 // Whether the rows that are given as evidence really do name the file.
-spec fn is_true(found: Claimants, key: Text, template: Template, rows: [Row]) -> Bool {
+spec fn is_true(
+  found: Claimants,
+  key: Text,
+  template: Template,
+  grouping: Grouping,
+  rows: [Row],
+) -> Bool {
   (any row in rows {
     row.number == found.row
       and could_name(template, row, key)
-      and key_of(row, template.address_column) == found.recipient
+      and key_of(row, grouping) == found.recipient
   })
     and if found.rival_row is some(number) {
-      is_rival(number, key, found.recipient, template, rows)
+      is_rival(number, key, found.recipient, template, grouping, rows)
     }
 }
 
-pub fn Owners.of_rows(template: Template, rows: [Row]) -> Owners {
-  claim identical(result.template, template) and result.rows == rows
+pub fn Owners.of_rows(template: Template, grouping: Grouping, rows: [Row]) -> Owners {
+  claim identical(result.template, template)
+    and identical(result.grouping, grouping)
+    and result.rows == rows
 
   var by_file = Map<Text, Claimants>()
   for at, row in rows {
-    invariant every done in rows[..at] { is_row_recorded(by_file, template, done) }
-    invariant every key, found in by_file { is_true(found, key, template, rows) }
+    invariant every done in rows[..at] { is_row_recorded(by_file, template, grouping, done) }
+    invariant every key, found in by_file { is_true(found, key, template, grouping, rows) }
 
-    recipient = key_of(row, template.address_column)
+    recipient = key_of(row, grouping)
     keys = keys_of_own_files(template, row)
     for key_at, key in keys {
-      invariant every done in rows[..at] { is_row_recorded(by_file, template, done) }
+      invariant every done in rows[..at] { is_row_recorded(by_file, template, grouping, done) }
       invariant every done in keys[..key_at] { is_recorded(by_file, done, recipient) }
-      invariant every other, found in by_file { is_true(found, other, template, rows) }
+      invariant every other, found in by_file { is_true(found, other, template, grouping, rows) }
 
       prove keys.has(key) and could_name(template, row, key)
       edit found =
@@ -75,27 +87,36 @@ pub fn Owners.of_rows(template: Template, rows: [Row]) -> Owners {
     }
   }
 
-  Owners { template, rows, by_file }
+  Owners { template, grouping, rows, by_file }
 }
 
 // Returns the number of a row that names this file and is someone else's, if there is one.
 pub fn Owners.find_rival(self, name: Str, recipient: Str) -> Int? {
-  claim if result is none { is_nobody_elses(name, recipient, @template, @rows) }
-  claim if result is some(number) {
-    is_rival(number, unicode.name_key(name), recipient, @template, @rows)
+  claim if result is none {
+    is_nobody_elses(name, recipient, @template, @grouping, @rows)
   }
 
-  claim if result is not none { not is_nobody_elses(name, recipient, @template, @rows) }
+  claim if result is some(number) {
+    is_rival(number, unicode.name_key(name), recipient, @template, @grouping, @rows)
+  }
+
+  claim if result is not none {
+    not is_nobody_elses(name, recipient, @template, @grouping, @rows)
+  }
 
   found = try @by_file.get(file_key(name))
   if found.recipient == recipient { found.rival_row } else { found.row }
 }
 
-pub spec fn is_nobody_elses(name: Str, recipient: Str, template: Template, rows: [Row]) -> Bool {
+pub spec fn is_nobody_elses(
+  name: Str,
+  recipient: Str,
+  template: Template,
+  grouping: Grouping,
+  rows: [Row],
+) -> Bool {
   every row in rows {
-    if could_name(template, row, unicode.name_key(name)) {
-      key_of(row, template.address_column) == recipient
-    }
+    if could_name(template, row, unicode.name_key(name)) { key_of(row, grouping) == recipient }
   }
 }
 
@@ -105,16 +126,15 @@ pub proof fn is_never_sent_to_both(
   name: Text,
   recipient: Text,
   template: Template,
+  grouping: Grouping,
   rows: [Row],
   others: [Row],
 ) {
-  require every row in others {
-    rows.has(row) and key_of(row, template.address_column) != recipient
-  }
+  require every row in others { rows.has(row) and key_of(row, grouping) != recipient }
 
   require can_name_files(template.own_files, others)
   require is_named(name, template.own_files, others)
-  claim not is_nobody_elses(name, recipient, template, rows)
+  claim not is_nobody_elses(name, recipient, template, grouping, rows)
 
   prove every at in 0..others.size {
     every pattern in template.own_files {
@@ -125,11 +145,16 @@ pub proof fn is_never_sent_to_both(
   }
 }
 
-spec fn is_rival(number: Int, key: Text, recipient: Str, template: Template, rows: [Row]) -> Bool {
+spec fn is_rival(
+  number: Int,
+  key: Text,
+  recipient: Str,
+  template: Template,
+  grouping: Grouping,
+  rows: [Row],
+) -> Bool {
   any row in rows {
-    row.number == number
-      and could_name(template, row, key)
-      and key_of(row, template.address_column) != recipient
+    row.number == number and could_name(template, row, key) and key_of(row, grouping) != recipient
   }
 }
 

@@ -5,7 +5,8 @@ fn rival(name: Str, recipient: Str, rows: [Str], pattern: Str = `{{order}}.pdf`)
   input = Sheet.parse("email,order\n{rows.join("\n")}")
   lines = ["From: shop@x.test", `To: {{email}}`, "Subject: Hi", "Attach: {pattern}"]
   template = Template.parse(lines.join("\n"), input.column_names)
-  Owners.of_rows(template, input.rows).find_rival(name, recipient)
+  grouping = Grouping.by_address(template.address_column)
+  Owners.of_rows(template, grouping, input.rows).find_rival(name, recipient)
 }
 
 test "a file that only one recipient names is theirs" {

@@ -1,8 +1,11 @@
 // Why a recipient's message is held back. Rows are named by their numbers.
 
 pub type Reason =
+  | no_customer_number
   | no_address
   | invalid_address
+  | invalid_address_in_row(row: Int)
+  | different_address(row: Int, first_row: Int)
   | missing_value(row: Int, column: Text)
   | rows_disagree(row: Int, other_row: Int, column: Text)
   | unsafe_subject
@@ -37,8 +40,11 @@ pub table Difference | description: Str {
 
 pub fn Reason.explanation(self) -> Text {
   match self {
+    :no_customer_number => "there's no customer number"
     :no_address => "there's no email address"
     :invalid_address => "this isn't one plain email address"
+    :invalid_address_in_row(row) => "row {row} doesn't have one plain email address"
+    :different_address(row, first_row) => "row {row} has a different address from row {first_row}"
     :missing_value(row, column) => "row {row} has no value for \"{column}\""
     :rows_disagree(row, other_row, column) =>
       "rows {row} and {other_row} disagree about \"{column}\""

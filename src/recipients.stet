@@ -1,17 +1,24 @@
-// Groups the table's rows by the address that they're for.
+// Groups the table's rows by the address or the customer that they're for.
 import ./sheet { Column, Row }
 
-// Rows belong to the same recipient if they have the same key. It needn't be a valid address.
-pub fn key_of(row: Row, address_column: Column) -> Text { row.cell(address_column).lower_ascii() }
+pub type Grouping = by_address(address_column: Column) | by_customer(key_column: Column)
+
+// Rows belong to the same recipient if they have the same key. It may be blank or invalid.
+pub fn key_of(row: Row, grouping: Grouping) -> Text {
+  match grouping {
+    :by_address(column) => row.cell(column).lower_ascii()
+    :by_customer(column) => row.cell(column)
+  }
+}
 
 pub data Recipient { key: Text, rows: List<Row> }
 
 // Returns the recipients in the order in which they first appear.
-pub fn group(rows: [Row], address_column: Column) -> List<Recipient> {
+pub fn group(rows: [Row], grouping: Grouping) -> List<Recipient> {
   // Each recipient has all of their own rows, in order, and nobody else's.
   claim every recipient in result {
     recipient.rows.size > 0
-      and recipient.rows == rows.filter(row => key_of(row, address_column) == recipient.key)
+      and recipient.rows == rows.filter(row => key_of(row, grouping) == recipient.key)
   }
 
   // Nobody gets two messages.
@@ -25,17 +32,12 @@ pub fn group(rows: [Row], address_column: Column) -> List<Recipient> {
       == rows.count(row => row.number == number)
   }
 
-  groups = rows.group_by(row => key_of(row, address_column))
+  groups = rows.group_by(row => key_of(row, grouping))
   prove every number: Int {
     groups.entry_list().sum(entry => entry.value.sum(row => Int(row.number == number)))
       == rows.sum(row => Int(row.number == number))
   } by {
-    sum_by_groups(
-      rows,
-      row => key_of(row, address_column),
-      groups,
-      row => Int(row.number == number),
-    )
+    sum_by_groups(rows, row => key_of(row, grouping), groups, row => Int(row.number == number))
   }
 
   groups.entry_list().map(entry => Recipient { key: entry.key, rows: entry.value })

@@ -1,7 +1,9 @@
 import ./sheet { Sheet }
 
-fn grouped(text: Str) -> List<(Text, List<Int>)> {
-  recipients = group(Sheet.parse(text).rows, Column { name: "email", index: 1 })
+const by_email = Grouping.by_address(Column { name: "email", index: 1 })
+
+fn grouped(text: Str, grouping: Grouping = by_email) -> List<(Text, List<Int>)> {
+  recipients = group(Sheet.parse(text).rows, grouping)
   recipients.map(recipient => (recipient.key, recipient.rows.map(row => row.number)))
 }
 
@@ -15,3 +17,9 @@ test "identical rows are both kept" {
 }
 
 test "a table with no rows has no recipients" { expect grouped("order,email\n").is_empty() }
+
+test "customer numbers are trimmed, and then have to match exactly" {
+  by_number = Grouping.by_customer(Column { name: "no", index: 0 })
+  expect grouped("no,item\nC1,a\nc1,a\n007,a\n7,a\n C1 ,a\n,a\n\u{200b},a\n", by_number)
+    == [("C1", [2, 6]), ("c1", [3]), ("007", [4]), ("7", [5]), ("", [7, 8])]
+}

@@ -5,11 +5,11 @@ import ./sheet { Row }
 
 pub type Outcome = drafted(file_name: Text) | held(Held)
 
-// One recipient. `address` is as their first row spells it.
-pub data Entry { address: Text, rows: List<Row>, outcome: Outcome }
+// One recipient. `key` is what their rows were grouped by, and `address` is their first row's.
+pub data Entry { key: Text, address: Text, rows: List<Row>, outcome: Outcome }
 
 // A held row has no draft.
-pub data RowLine { number: Int, address: Text, draft: Text? }
+pub data RowLine { number: Int, key: Text, address: Text, draft: Text? }
 
 pub type Report { pub readonly entries: List<Entry>, pub readonly row_lines: List<RowLine> }
   // The two lists agree: each line says what became of a recipient who has that row.
@@ -18,7 +18,8 @@ pub type Report { pub readonly entries: List<Entry>, pub readonly row_lines: Lis
   }
 
 pub spec fn is_line_of(line: RowLine, entry: Entry) -> Bool {
-  line.address == entry.address
+  line.key == entry.key
+    and line.address == entry.address
     and (any row in entry.rows { row.number == line.number })
     and match entry.outcome {
       :drafted(file_name) => line.draft is some(name) and name == file_name
@@ -37,7 +38,7 @@ pub fn Report.of_entries(take entries: List<Entry>) -> Report {
   for entry in entries {
     draft: Text? = if entry.outcome is :drafted(file_name) { file_name } else { none }
     for row in entry.rows {
-      row_lines.push(RowLine { number: row.number, address: entry.address, draft })
+      row_lines.push(RowLine { number: row.number, key: entry.key, address: entry.address, draft })
     }
   }
 

@@ -1,5 +1,10 @@
 fn entry(address: Str, numbers: [Int], take outcome: Outcome) -> Entry {
-  Entry { address, rows: numbers.map(number => Row { number, cells: [] }), outcome }
+  Entry {
+    key: address.upper_ascii(),
+    address,
+    rows: numbers.map(number => Row { number, cells: [] }),
+    outcome,
+  }
 }
 
 fn lines_of(text: Str) -> List<Text> { text.trim_prefix("\u{feff}").lines().map(line => "{line}") }
