@@ -372,8 +372,8 @@ test "with --key, one address that's out of line holds back the whole customer" 
       == some_held("1 draft (2 rows), 2 recipients held back (4 rows)")
     expect body_of("out/drafts/0002-ann@x.test.eml") == "- Pen\n- Pad\n"
     expect listed("out/held-back.csv") == [
-      "bob@x.test,3 4,row 4 has a different address from row 3",
-      "cy@x.test,6 7,row 7 has no value for email",
+      "bob@x.test,3 4,row 4 has a different address from row 3,C2",
+      "cy@x.test,6 7,row 7 has no value for email,C3",
     ]
   })
 }
@@ -385,7 +385,7 @@ test "rows with no customer number are held back together, whatever their addres
     write_file("note", item_note([`To: {{email}}`]))
     expect run_command("orders note out --key no")
       == some_held("1 draft (1 row), 1 recipient held back (2 rows)")
-    expect listed("out/held-back.csv") == ["ann@x.test,2 4,there's no customer number"]
+    expect listed("out/held-back.csv") == ["ann@x.test,2 4,there's no customer number,"]
   })
 }
 

@@ -103,7 +103,7 @@ pub fn merge<E>(job: Job, save: fn(Str, Draft) fails E) -> Report {
     sheet.number_is_unique(job.input.rows, number)
   }
 
-  Report.of_entries(entries)
+  Report.of_entries(entries, is_by_customer: job.grouping is :by_customer(_))
 }
 
 spec fn is_true(entry: Entry, job: Job) -> Bool {

@@ -11,7 +11,11 @@ pub data Entry { key: Text, address: Text, rows: List<Row>, outcome: Outcome }
 // A held row has no draft.
 pub data RowLine { number: Int, key: Text, address: Text, draft: Text? }
 
-pub type Report { pub readonly entries: List<Entry>, pub readonly row_lines: List<RowLine> }
+pub type Report {
+  pub readonly entries: List<Entry>,
+  pub readonly row_lines: List<RowLine>,
+  is_by_customer: Bool,  // The keys are customer numbers, which the lists show.
+}
   // The two lists agree: each line says what became of a recipient who has that row.
   claim every line in @row_lines {
     any entry in @entries { is_line_of(line, entry) }
@@ -27,7 +31,7 @@ pub spec fn is_line_of(line: RowLine, entry: Entry) -> Bool {
     }
 }
 
-pub fn Report.of_entries(take entries: List<Entry>) -> Report {
+pub fn Report.of_entries(take entries: List<Entry>, is_by_customer: Bool = false) -> Report {
   claim result.entries == old entries
   claim every number: Int {
     result.row_lines.count(line => line.number == number)
@@ -43,7 +47,7 @@ pub fn Report.of_entries(take entries: List<Entry>) -> Report {
   }
 
   row_lines.sort_by(line => line.number)
-  Report { entries, row_lines }
+  Report { entries, row_lines, is_by_customer }
 }
 
 pub fn Report.held_count(self) -> Int { @entries.count(entry => entry.outcome is :held(_)) }
@@ -60,10 +64,10 @@ fn count_rows(count: Int) -> Text { count.with_noun("row", "rows") }
 
 pub fn Report.rows_csv(self) -> Text {
   var writer = csv.Writer.for_people(',')
-  writer.write_row(["row", "recipient", "status", "draft"])
+  @write_line(edit writer, ["row", "recipient", "status", "draft"], "customer")
   for line in @row_lines {
     status = if line.draft is none { "held back" } else { "drafted" }
-    writer.write_row(["{line.number}", line.address, status, line.draft else ""])
+    @write_line(edit writer, ["{line.number}", line.address, status, line.draft else ""], line.key)
   }
 
   for_spreadsheets(writer.take_text())
@@ -71,15 +75,20 @@ pub fn Report.rows_csv(self) -> Text {
 
 pub fn Report.held_back_csv(self) -> Text {
   var writer = csv.Writer.for_people(',')
-  writer.write_row(["recipient", "rows", "reasons"])
+  @write_line(edit writer, ["recipient", "rows", "reasons"], "customer")
   for entry in @entries {
     :held(held) = entry.outcome else continue
     rows = entry.rows.map(row => "{row.number}").join(" ")
     reasons = held.reasons.map(reason => reason.explanation()).join("; ")
-    writer.write_row([entry.address, rows, reasons])
+    @write_line(edit writer, [entry.address, rows, reasons], entry.key)
   }
 
   for_spreadsheets(writer.take_text())
+}
+
+fn Report.write_line(self, edit writer: csv.Writer, take cells: List<Text>, customer: Str) {
+  if @is_by_customer { cells.push(customer) }
+  writer.write_row(cells)
 }
 
 // Excel needs a byte-order mark to read the file as UTF-8.

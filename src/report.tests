@@ -32,3 +32,23 @@ test "a cell can't run as a formula when a list is opened" {
   report = Report.of_entries([entry("=1+1", [2], :held(Held.because([:invalid_address])))])
   expect report.rows_csv().contains("'=1+1") and report.held_back_csv().contains("'=1+1")
 }
+
+test "customer numbers are the last column of both lists, even if those are empty" {
+  entries: List<Entry> = [
+    Entry { ..entry("ann", [2], :drafted("a.eml")), key: "007" },
+    Entry { ..entry("", [3], :held(Held.because([:no_customer_number]))), key: "" },
+    Entry { ..entry("bob", [4], :held(Held.because([:unsafe_subject]))), key: "=1+1" },
+  ]
+  report = Report.of_entries(entries, is_by_customer: true)
+  expect csv.rows(report.rows_csv(), ',').map(line => line.join("|")) == [
+    "row|recipient|status|draft|customer",
+    "2|ann|drafted|a.eml|007",
+    "3||held back||",
+    "4|bob|held back||'=1+1",
+  ]
+  expect csv.rows(report.held_back_csv(), ',').map(line => line[3]) == ["customer", "", "'=1+1"]
+
+  empty = Report.of_entries([], is_by_customer: true)
+  expect lines_of(empty.held_back_csv()) == ["recipient,rows,reasons,customer"]
+  expect lines_of(empty.rows_csv()) == ["row,recipient,status,draft,customer"]
+}
