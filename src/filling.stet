@@ -187,7 +187,7 @@ fn else_needs_values(condition: Condition, otherwise: [Node]) -> Bool {
 
 fn missing_values(column: Column, rows: [Row]) -> List<Reason> {
   blank_rows = rows.filter(row => row.cell(column) == "")
-  blank_rows.map(row => Reason.missing_value(row.number, column.name))
+  blank_rows.map(row => Reason.for_blank(row, column))
 }
 
 fn fill_value(column: Column, rows: [Row], edit reasons: List<Reason>) -> Text {

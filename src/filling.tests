@@ -5,7 +5,7 @@ import ./sheet { Sheet }
 fn filled(template: Str, rows: [Str]) -> Text {
   input = Sheet.parse("name,item,note\n{rows.join("\n")}")
   var all_rows = AllRows(input.rows), reasons = List<Reason>()
-  nodes = sections.parse_header(template, 1, input.column_names)
+  nodes = sections.parse_header(template, 1, input.columns())
   text = fill(nodes, input.rows, edit all_rows, edit reasons)
   if reasons.is_empty() { text } else { reasons.map(reason => "[{reason.explanation()}]").join("") }
 }

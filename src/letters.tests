@@ -7,7 +7,7 @@ fn letter(body: Str, rows: [Str], more_headers: [Str] = []) -> Letter {
   compose(
     Template.parse(
       "{head}\n{more_headers.map(line => "{line}\n").join("")}\n{body}",
-      input.column_names,
+      input.columns(),
     ),
     input.rows,
   )
@@ -77,7 +77,7 @@ test "wherever a comparison stands, each blank that would choose its else part i
   )
   input = Sheet.parse("email,name,item\n{rows.join("\n")}")
   source = ["From: shop@x.test", `To: {{email}}`, "Subject: Hi {ending}"].join("\n")
-  _ = compose(Template.parse(source, input.column_names), input.rows) catch Held(held) {
+  _ = compose(Template.parse(source, input.columns()), input.rows) catch Held(held) {
     expect held.reasons == [:missing_value(2, "item"), :missing_value(4, "item")]
     return
   }
@@ -87,4 +87,46 @@ test "wherever a comparison stands, each blank that would choose its else part i
 
 test "a cell that has only a control character is a missing value" {
   expect reasons_for(`{{item}}`, ["a@x.test,Ann,\u{0}"]) == [:missing_value(2, "item")]
+}
+
+// Two orders of a customer whose address, name and level are in row 5 of the customer list.
+fn listed_letter(ending: Str, cells: [Text]) -> Letter {
+  input = Sheet.parse("no,name\nC1,pen\nC1,ink")
+  listing = Frozen.of(Row { number: 5, cells })
+  columns = input.columns() + sheet.columns_of(["email", "name", "level"], is_listed: true)
+  source = ["From: shop@x.test", `To: {{customer.email}}`, "Subject: Hi{ending}"].join("\n")
+  compose(Template.parse(source, columns), input.rows.map(row => row.joined(listing)))
+}
+
+test "the list's cells fill in the address, values, conditions and files' names" {
+  ending = [
+    ` {{customer.name}}`,
+    `Attach: {{customer.name}}-{{name}}`,
+    `Attach-Shared: {{#any customer.level = gold}}offer{{/any}}`,
+    "",
+    `{{#each}}{{name}}{{#if customer.level}}!{{/if}}{{/each}}`,
+  ]
+  expect listed_letter(ending.join("\n"), ["ann@x.test", "Ann", "gold"]) == Letter {
+    to: "ann@x.test",
+    subject: "Hi Ann",
+    body: "pen!ink!\n",
+    file_names: ["Ann-pen", "Ann-ink", "offer"],
+  }
+}
+
+test "a value that's missing from the list is reported once, by its row there" {
+  ending = each(
+    `{{customer.name}}`,
+    `{{#each}}{{customer.name}}{{/each}}`,
+    `{{#if customer.name = Ann}}a{{else}}b{{/if}}`,
+    `{{#any customer.name = Ann}}a{{else}}b{{/any}}`,
+    "\nAttach: " + `{{customer.name}}`,
+  )
+  _ = listed_letter(ending, ["ann@x.test", "", ""]) catch Held(held) {
+    expect held.reasons.map(reason => reason.explanation())
+      == [`row 5 of the customer list has no value for "name"`]
+    return
+  }
+
+  panic("the letter wasn't held back")
 }

@@ -112,9 +112,7 @@ fn add_file(edit tree: file_trees.TreeWriter, path: Str, bytes: [u8]) {
 }
 
 fn find_key_column(key: Str, file: cli.File, input: Sheet) -> Column {
-  Column.named(key, input.column_names) catch e {
-    fail bad_input("{file.text()}: --key: {e.message}")
-  }
+  Column.named(key, input.columns()) catch e { fail bad_input("{file.text()}: --key: {e.message}") }
 }
 
 fn read_job(options: Options) -> Job {
@@ -128,7 +126,7 @@ fn read_job(options: Options) -> Job {
   }
 
   template_text = read_text(options.template_file.path())
-  template = Template.parse(template_text, input.column_names) catch e {
+  template = Template.parse(template_text, input.columns()) catch e {
     fail bad_input("{options.template_file.text()}: line {e.line}: {e.message}")
   }
 

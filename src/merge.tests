@@ -92,7 +92,7 @@ fn job_for(orders: [Order]) -> Job {
   io.make_folders("files")
   for name in 0..orders.size { io.save("files/{name}.pdf", "contents of {name}") }
   input = Sheet.parse(writer.take_text(), multiline: ["email", "topic"])
-  template = Template.parse(source, input.column_names)
+  template = Template.parse(source, input.columns())
   grouping = Grouping.by_address(template.address_column)
   Job { template, input, grouping, folder: AttachmentFolder.open("files", "orders.csv") }
 }

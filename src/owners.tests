@@ -4,7 +4,7 @@ import ./sheet { Sheet }
 fn rival(name: Str, recipient: Str, rows: [Str], pattern: Str = `{{order}}.pdf`) -> Int? {
   input = Sheet.parse("email,order\n{rows.join("\n")}")
   lines = ["From: shop@x.test", `To: {{email}}`, "Subject: Hi", "Attach: {pattern}"]
-  template = Template.parse(lines.join("\n"), input.column_names)
+  template = Template.parse(lines.join("\n"), input.columns())
   grouping = Grouping.by_address(template.address_column)
   Owners.of_rows(template, grouping, input.rows).find_rival(name, recipient)
 }

@@ -1,4 +1,5 @@
 // Why a recipient's message is held back. Rows are named by their numbers.
+import ./sheet { Column, Row }
 
 pub type Reason =
   | no_customer_number
@@ -7,6 +8,7 @@ pub type Reason =
   | invalid_address_in_row(row: Int)
   | different_address(row: Int, first_row: Int)
   | missing_value(row: Int, column: Text)
+  | missing_list_value(list_row: Int, column: Text)
   | rows_disagree(row: Int, other_row: Int, column: Text)
   | unsafe_subject
   | unsafe_file_name(row: Int)
@@ -17,6 +19,15 @@ pub type Reason =
   | unreadable_file(message: Text)
   | email_package_failed(message: Text)
   | reread_differently(difference: Difference)
+
+// Names the row where the value has to be filled in.
+pub fn Reason.for_blank(row: Row, column: Column) -> Reason {
+  if column.is_listed and row.listing is some(listing) {
+    :missing_list_value(listing.number, column.name)
+  } else {
+    :missing_value(row.number, column.name)
+  }
+}
 
 // The failure of a step that holds a message back. Each reason is listed once.
 pub type Held { pub readonly reasons: List<Reason> }
@@ -46,6 +57,8 @@ pub fn Reason.explanation(self) -> Text {
     :invalid_address_in_row(row) => "row {row} doesn't have one plain email address"
     :different_address(row, first_row) => "row {row} has a different address from row {first_row}"
     :missing_value(row, column) => "row {row} has no value for \"{column}\""
+    :missing_list_value(row, column) =>
+      "row {row} of the customer list has no value for \"{column}\""
     :rows_disagree(row, other_row, column) =>
       "rows {row} and {other_row} disagree about \"{column}\""
     :unsafe_subject => "a cell would put a line break or a control character in the subject"

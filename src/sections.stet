@@ -42,12 +42,12 @@ pub fn count_ways(nodes: [Node]) -> F64 {
 pub data TemplateError { line: Int, message: Text }
 
 // Parses one header's value, which is on the given line of the template.
-pub fn parse_header(text: Str, line: Int, column_names: [Text]) -> List<Node> {
-  build_tree(tokenize(text, line), column_names)
+pub fn parse_header(text: Str, line: Int, columns: [Column]) -> List<Node> {
+  build_tree(tokenize(text, line), columns)
 }
 
 // Parses the lines of the body. A line that has only section tags leaves no blank line behind.
-pub fn parse_body(lines: [Str], first_line: Int, column_names: [Text]) -> List<Node> {
+pub fn parse_body(lines: [Str], first_line: Int, columns: [Column]) -> List<Node> {
   var tokens = List<Token>()
   for index, text in lines {
     line = first_line + index
@@ -61,7 +61,7 @@ pub fn parse_body(lines: [Str], first_line: Int, column_names: [Text]) -> List<N
     }
   }
 
-  build_tree(tokens, column_names)
+  build_tree(tokens, columns)
 }
 
 type TokenKind = text | value | open | otherwise | close
@@ -96,10 +96,10 @@ fn tag_token(tag: Str, line: Int) -> Token {
   Token { kind: if tag == "else" { :otherwise } else { :value }, text: tag, line }
 }
 
-type Parser { tokens: [Token], column_names: [Text], next: Size = 0 }
+type Parser { tokens: [Token], columns: [Column], next: Size = 0 }
 
-fn build_tree(tokens: [Token], column_names: [Text]) -> List<Node> {
-  var parser = Parser { tokens, column_names }
+fn build_tree(tokens: [Token], columns: [Column]) -> List<Node> {
+  var parser = Parser { tokens, columns }
   nodes = parser.nodes(is_in_each: false)
   if tokens.get(parser.next) is some(token) { fail token.error("this tag is outside any section") }
   nodes
@@ -176,5 +176,5 @@ fn starts_with_quote(text: Str) -> Bool {
 }
 
 fn Parser.column(self, name: Str, token: Token) -> Column {
-  Column.named(name, @column_names) catch e { fail token.error(e.message) }
+  Column.named(name, @columns) catch e { fail token.error(e.message) }
 }

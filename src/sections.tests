@@ -1,31 +1,31 @@
-const names: List<Text> = ["name", "order no", "twice", "twice"]
+const columns = sheet.columns_of(["name", "order no", "twice", "twice"])
 const name = Column { name: "name", index: 0 }
 const order = Column { name: "order no", index: 1 }
 
-fn parse(text: Str) -> List<Node> { parse_body(text.lines(), 1, names) }
+fn parse(text: Str) -> List<Node> { parse_body(text.lines(), 1, columns) }
 
 test "values and text alternate" {
   expect parse(`Hi {{ name }}!`) == [:text("Hi "), :value(name), :text("!"), :text("\n")]
 }
 
 test "four braces stand for two" {
-  expect parse_header(`{{{{name}}`, 1, names) == [:text(`{{`), :text(`name}}`)]
+  expect parse_header(`{{{{name}}`, 1, columns) == [:text(`{{`), :text(`name}}`)]
 }
 
 test "sections nest" {
   text = `{{#each}}{{#if order no = 7}}a{{else}}b{{/if}}{{/each}}{{#any name}}c{{/any}}`
-  expect parse_header(text, 1, names) == [
+  expect parse_header(text, 1, columns) == [
     :each_row([:if_all(Condition { column: order, equals: "7" }, [:text("a")], [:text("b")])]),
     :if_any(Condition { column: name, equals: none }, [:text("c")], []),
   ]
 }
 
 test "a line of section tags disappears, but a blank line stays" {
-  expect parse_body([` {{#each}} `, "", `{{/each}}`], 1, names) == [:each_row([:text("\n")])]
+  expect parse_body([` {{#each}} `, "", `{{/each}}`], 1, columns) == [:each_row([:text("\n")])]
 }
 
 fn mistake(lines: [Str]) -> Text {
-  _ = parse_body(lines, 1, names) catch e { return "{e.line}: {e.message}" }
+  _ = parse_body(lines, 1, columns) catch e { return "{e.line}: {e.message}" }
   "no mistake"
 }
 
@@ -66,4 +66,19 @@ table Piece   | text: Str {
 test "any mix of tags is parsed or refused" (pieces: List<Piece>) {
   text = pieces.map(piece => piece.text).join("")
   _ = parse(text) catch e { expect 1 <= e.line <= text.lines().size }
+}
+
+test "a plain name is the table's, and the list's columns start with customer and a dot" {
+  both = sheet.columns_of(["name", "customer.ref", "customer.town"])
+    + sheet.columns_of(["town", "name", "email"], is_listed: true)
+  expect parse_header(`{{name}}{{customer.name}}{{customer.ref}}`, 1, both) == [
+    :value(name),
+    :value(Column { name: "name", index: 1, is_listed: true }),
+    :value(Column { name: "customer.ref", index: 1 }),
+  ]
+  expect parse_header(`{{email}}`, 1, both) fails TemplateError { .. }
+  expect parse_header(`{{customer.town}}`, 1, both) fails TemplateError {
+    line: 1,
+    message: `the table has more than one column named "customer.town"`,
+  }
 }

@@ -4,38 +4,72 @@ import smtp
 import unicode
 
 // `number` is the one that a spreadsheet shows beside the row. The cells are trimmed.
-pub data Row { number: Size, cells: List<Text> }
+pub data Row {
+  number: Size,
+  cells: List<Text>,
+  listing: Frozen<Row>? = none,  // the row of the customer list that this one is joined with
+}
 
-pub data Column { name: Text, index: Size }
+// `name` and `index` are those in the column's own file, which is the customer list if `is_listed`.
+pub data Column { name: Text, index: Size, is_listed: Bool = false }
+
+pub const list_prefix = "customer."
+
+fn Column.full_name(self) -> Text {
+  if @is_listed { "{list_prefix}{@name}" } else { @name }
+}
+
+pub fn columns_of(names: [Text], is_listed: Bool = false) -> List<Column> {
+  List.filled_by(names.size, index => Column { name: names[index], index, is_listed })
+}
 
 pub data BadColumnName { message: Text }
 
 // Finds the one column that has just this name.
-pub fn Column.named(name: Str, column_names: [Text]) -> Column {
-  index = column_names.find_where(other => other == name)
+pub fn Column.named(name: Str, columns: [Column]) -> Column {
+  found = columns.first_where(column => column.full_name() == name)
     else fail BadColumnName { message: "the table has no column named \"{name}\"" }
-  if column_names.count(other => other == name) > 1 {
+  if columns.count(column => column.full_name() == name) > 1 {
     fail BadColumnName { message: "the table has more than one column named \"{name}\"" }
   }
 
-  Column { name, index }
+  found
 }
 
 // A row has an empty cell for any column that it doesn't reach.
 pub fn Row.cell(self, column: Column) -> Str {
   // The other claims all read cells through this function.
   claim every i, written in @cells {
-    if i == column.index { result == written }
+    if i == column.index and not column.is_listed { result == written }
   }
 
-  if column.index < @cells.size { @cells[column.index] } else { "" }
+  claim if column.is_listed {
+    if @listing is some(listing) {
+      every i, written in listing.cells {
+        if i == column.index { result == written }
+      }
+    } else {
+      result == ""
+    }
+  }
+
+  if not column.is_listed { return @cell_at(column.index) }
+  if @listing is some(listing) { listing.cell_at(column.index) } else { "" }
 }
+
+pub fn Row.cell_at(self, index: Size) -> Str {
+  if index < @cells.size { @cells[index] } else { "" }
+}
+
+pub fn Row.joined(self, listing: Frozen<Row>) -> Row { Row { ..self, listing } }
 
 pub type Sheet { pub readonly column_names: List<Text>, pub readonly rows: List<Row> }
   // No two rows have the same number, so a report can name a row by it.
   claim every i in 0..@rows.size {
     every j in 0..i { @rows[j].number < @rows[i].number }
   }
+
+pub fn Sheet.columns(self) -> List<Column> { columns_of(@column_names) }
 
 pub spec fn Sheet.has_row(self, number: Int) -> Bool {
   any row in @rows { row.number == number }
@@ -96,7 +130,7 @@ pub fn Sheet.parse(text: Str, multiline: [Text] = []) -> Sheet {
   }
 
   for name in multiline {
-    _ = Column.named(name, column_names) catch e {
+    _ = Column.named(name, columns_of(column_names)) catch e {
       fail SheetError { line: reader.line, message: "--multiline: {e.message}" }
     }
   }

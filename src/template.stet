@@ -32,7 +32,7 @@ table Field   | label: Str {
 
 data HeaderLine { field: Field, value: Text, line: Int }
 
-pub fn Template.parse(source: Str, column_names: [Text]) -> Template {
+pub fn Template.parse(source: Str, columns: [Column]) -> Template {
   text = source.trim_prefix("\u{feff}").replace("\r\n", "\n").replace("\r", "\n")
   lines = text.lines()
   blank_at = lines.find_where(line => line.is_blank()) else lines.size
@@ -43,11 +43,11 @@ pub fn Template.parse(source: Str, column_names: [Text]) -> Template {
   body_at = min(blank_at + 1, lines.size)
   Template {
     sender: parse_sender(only(headers, :sender)),
-    address_column: parse_address_column(only(headers, :to), column_names),
-    subject: sections.parse_header(subject.value, subject.line, column_names),
-    body: sections.parse_body(lines[body_at..], body_at + 1, column_names),
-    own_files: parse_file_patterns(headers, :own_file, column_names),
-    shared_files: parse_file_patterns(headers, :shared_file, column_names),
+    address_column: parse_address_column(only(headers, :to), columns),
+    subject: sections.parse_header(subject.value, subject.line, columns),
+    body: sections.parse_body(lines[body_at..], body_at + 1, columns),
+    own_files: parse_file_patterns(headers, :own_file, columns),
+    shared_files: parse_file_patterns(headers, :shared_file, columns),
   }
 }
 
@@ -84,8 +84,8 @@ fn parse_sender(header: HeaderLine) -> Mailbox {
   }
 }
 
-fn parse_address_column(header: HeaderLine, column_names: [Text]) -> Column {
-  [:value(column)] = sections.parse_header(header.value, header.line, column_names)
+fn parse_address_column(header: HeaderLine, columns: [Column]) -> Column {
+  [:value(column)] = sections.parse_header(header.value, header.line, columns)
     else fail TemplateError {
       line: header.line,
       message: `To: has to be one column, as in {{email}}`,
@@ -97,10 +97,10 @@ fn parse_address_column(header: HeaderLine, column_names: [Text]) -> Column {
 fn parse_file_patterns(
   headers: [HeaderLine],
   field: Field,
-  column_names: [Text],
+  columns: [Column],
 ) -> List<FilePattern> {
   headers.filter(header => header.field == field).map(header => {
-    pattern = sections.parse_header(header.value, header.line, column_names)
+    pattern = sections.parse_header(header.value, header.line, columns)
     if field is :own_file and not sections.has_value(pattern) {
       fail TemplateError {
         line: header.line,

@@ -1,4 +1,4 @@
-const names: List<Text> = ["name", "email"]
+const columns = sheet.columns_of(["name", "email"])
 
 const good: List<Text> = [
   "From: Acme <shop@x.test>",
@@ -10,7 +10,7 @@ const good: List<Text> = [
 
 test "a template has headers and a body, with any line endings" {
   text = "{each("", "\u{feff}")}{good.join(each("\n", "\r\n", "\r"))}"
-  expect Template.parse(text, names) == Template {
+  expect Template.parse(text, columns) == Template {
     sender: Mailbox { name: "Acme", address: "shop@x.test" },
     address_column: Column { name: "email", index: 1 },
     subject: [:text("Re: hi")],
@@ -22,7 +22,7 @@ test "a template has headers and a body, with any line endings" {
 fn mistake(line: Int, replacement: Str) -> Text {
   var lines = copy good
   lines[line - 1] = replacement
-  _ = Template.parse(lines.join("\n"), names) catch e { return "{e.line}: {e.message}" }
+  _ = Template.parse(lines.join("\n"), columns) catch e { return "{e.line}: {e.message}" }
   "no mistake"
 }
 
@@ -34,7 +34,7 @@ test "only the known headers are allowed" {
 test "each header is there once" {
   expect mistake(3, "") == "1: there's no Subject: line"
   expect mistake(4, `To: {{name}}` + "\n") == "4: there can be only one To: line"
-  expect Template.parse("", names) fails TemplateError { line: 1, .. }
+  expect Template.parse("", columns) fails TemplateError { line: 1, .. }
 }
 
 test "the sender is fixed, and the addressee is a column" {
