@@ -1,12 +1,49 @@
-// What has to be true of a customer before a letter is composed for them.
+// The customer list, and what has to be true of a customer before a letter is composed for them.
 import ./headers { Address }
 import ./reasons { Held, Reason }
 import ./sheet { Column, Row }
 
-pub fn check_number(key: Str) fails Held {
-  claim fails == (key == "")
+// The rows are frozen so that all of a customer's orders can share one.
+pub type CustomerList {
+  pub readonly rows: List<Frozen<Row>>,
+  pub readonly key_column: Column,
+  by_key: Map<Text, List<Frozen<Row>>>,
+}
+  claim every row in @rows { @by_key.has(row.cell(@key_column)) }
+  claim every key, found in @by_key { found == @rows.filter(row => row.cell(@key_column) == key) }
+
+pub fn CustomerList.new(rows: [Row], key_column: Column) -> CustomerList {
+  claim result.rows == rows.map(row => Frozen.of(row)) and result.key_column == key_column
+
+  frozen = rows.map(row => Frozen.of(row))
+  CustomerList { rows: frozen, key_column, by_key: frozen.group_by(row => row.cell(key_column)) }
+}
+
+// A blank key is nobody's.
+pub fn CustomerList.rows_for(self, key: Str) -> [Frozen<Row>] {
+  claim if key == "" {
+    result.size == 0
+  } else {
+    result == @rows.filter(row => row.cell(@key_column) == key)
+  }
+
+  if key != "" and @by_key.get(key) is some(found) { found } else { [] }
+}
+
+pub fn check_number(key: Str, list: CustomerList?) fails Held {
+  claim succeeds == is_known(key, list)
 
   if key == "" { fail Held.because([:no_customer_number]) }
+  known = list else return
+  match known.rows_for(key) {
+    [] => fail Held.because([:not_listed(key)])
+    [_] => {}
+    [first, second, ..] => fail Held.because([:listed_twice(key, first.number, second.number)])
+  }
+}
+
+pub spec fn is_known(key: Str, list: CustomerList?) -> Bool {
+  key != "" and if list is some(known) { known.rows_for(key).size == 1 }
 }
 
 // If one row's address is out of line, its customer number may be the slip, so nothing is sent.
@@ -18,9 +55,9 @@ pub fn check_addresses(rows: [Row], column: Column) fails Held {
   for row in rows {
     address = row.cell(column)
     if address == "" {
-      reasons.push(:missing_value(row.number, column.name))
+      reasons.push(Reason.for_blank(row, column))
     } else if Address.of(address) is none {
-      reasons.push(:invalid_address_in_row(row.number))
+      reasons.push(Reason.for_bad_address(row, column))
     } else if first_valid is some(first)
         and first.cell(column).lower_ascii() != address.lower_ascii() {
       reasons.push(:different_address(row.number, first.number))

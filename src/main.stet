@@ -131,7 +131,7 @@ fn read_job(options: Options) -> Job {
   }
 
   grouping: Grouping = if key is some(name) {
-    :by_customer(find_key_column(name, options.table_file, input))
+    :by_customer(find_key_column(name, options.table_file, input), none)
   } else {
     :by_address(template.address_column)
   }

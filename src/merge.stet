@@ -1,6 +1,6 @@
 // Takes each recipient in turn from their rows to a draft, or to the reasons for holding it back.
 import ./attachments { AttachmentFolder, was_read, was_unavailable }
-import ./customers { has_one_address }
+import ./customers { has_one_address, is_known }
 import ./drafts { Draft }
 import ./letters { are_files_of, has_every_value, has_flaw, has_wording, is_attached }
 import ./mime { Attachment, Message }
@@ -86,7 +86,8 @@ pub fn merge<E>(job: Job, save: fn(Str, Draft) fails E) -> Report {
 
     first = recipient.rows[0]
     prove every done in everyone[..at] { done.rows[0].number != first.number }
-    (key, address) = (recipient.key, first.cell(job.template.address_column))
+    joined = job.grouping.join(first)
+    (key, address) = (recipient.key, joined.cell(job.template.address_column))
     draft = make_draft(job, recipient, file_owners) catch held {
       entries.push(Entry { key, address, rows: recipient.rows, outcome: :held(held) })
       continue
@@ -103,13 +104,13 @@ pub fn merge<E>(job: Job, save: fn(Str, Draft) fails E) -> Report {
     sheet.number_is_unique(job.input.rows, number)
   }
 
-  Report.of_entries(entries, is_by_customer: job.grouping is :by_customer(_))
+  Report.of_entries(entries, is_by_customer: job.grouping is :by_customer(_, _))
 }
 
 spec fn is_true(entry: Entry, job: Job) -> Bool {
   key = entry.key
   entry.rows.size > 0
-    and entry.address == entry.rows[0].cell(job.template.address_column)
+    and entry.address == job.grouping.join(entry.rows[0]).cell(job.template.address_column)
     and (if job.grouping is :by_address(_) { entry.address.lower_ascii() == key })
     and entry.rows == job.input.rows.filter(row => key_of(row, job.grouping) == key)
     and match entry.outcome {
@@ -146,25 +147,42 @@ fn make_draft(job: Job, recipient: Recipient, file_owners: Owners) -> Draft fail
     and identical(file_owners.template, job.template)
     and identical(file_owners.grouping, job.grouping)
 
+  spec own_rows = recipient.rows.map(row => job.grouping.join(row))
+
   // The message goes to this recipient, and its text is the template filled from their rows alone.
   claim before Draft.of_message(message) {
     (if job.grouping is :by_address(_) { message.to.lower_ascii() == recipient.key })
-      and (every row in recipient.rows {
+      and (every row in own_rows {
         message.to.lower_ascii() == row.cell(job.template.address_column).lower_ascii()
       })
       and message.sender == job.template.sender
-      and has_wording(message.subject, message.body, job.template, recipient.rows)
+      and has_wording(message.subject, message.body, job.template, own_rows)
   }
 
   // Rows that have no customer number get no draft.
   claim before Draft.of_message(_) { recipient.key != "" }
 
+  // If there's a list, the customer has just one row in it. No other row of the list is used, and
+  // an address from the list is that row's.
+  claim before Draft.of_message(message) {
+    if job.grouping is :by_customer(_, some(list)) {
+      found = list.rows.filter(row => row.cell(list.key_column) == recipient.key)
+      found.size == 1
+        and (every row in own_rows { row.listing is some(listing) and listing == found[0] })
+        and if job.template.address_column.is_listed {
+          message.to == found[0].cell_at(job.template.address_column.index)
+        }
+    } else {
+      every row in own_rows { row.listing is none }
+    }
+  }
+
   // No value is missing.
-  claim before Draft.of_message(_) { has_every_value(job.template, recipient.rows) }
+  claim before Draft.of_message(_) { has_every_value(job.template, own_rows) }
 
   // It has every file that the template attaches for their rows, and no other.
   claim before Draft.of_message(message) {
-    are_files_of(message.attachments.map(file => file.name), job.template, recipient.rows)
+    are_files_of(message.attachments.map(file => file.name), job.template, own_rows)
   }
 
   // Each of those has the bytes that were read from the file with its name.
@@ -185,24 +203,25 @@ fn make_draft(job: Job, recipient: Recipient, file_owners: Owners) -> Draft fail
 
   // Nobody is held back without cause.
   claim if fails {
-    (job.grouping is :by_customer(_)
-        and (recipient.key == ""
-          or not has_one_address(recipient.rows, job.template.address_column)))
-      or has_flaw(job.template, recipient.rows)
+    (job.grouping is :by_customer(_, list)
+        and not (is_known(recipient.key, list)
+          and has_one_address(own_rows, job.template.address_column)))
+      or has_flaw(job.template, own_rows)
       or (any name: Text {
-        is_attached(name, job.template, recipient.rows)
+        is_attached(name, job.template, own_rows)
           and (was_unavailable(name)
             or not is_nobody_elses(name, recipient.key, job.template, job.grouping, job.input.rows))
       })
       or Draft.of_message failed _
   }
 
-  if job.grouping is :by_customer(_) {
-    customers.check_number(recipient.key)
-    customers.check_addresses(recipient.rows, job.template.address_column)
+  rows = recipient.rows.map(row => job.grouping.join(row))
+  if job.grouping is :by_customer(_, list) {
+    customers.check_number(recipient.key, list)
+    customers.check_addresses(rows, job.template.address_column)
   }
 
-  letter = letters.compose(job.template, recipient.rows)
+  letter = letters.compose(job.template, rows)
   files: List<Attachment> = if job.folder is some(folder) {
     folder.pick(letter.file_names, recipient.key, file_owners)
   } else {

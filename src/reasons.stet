@@ -3,9 +3,12 @@ import ./sheet { Column, Row }
 
 pub type Reason =
   | no_customer_number
+  | not_listed(customer: Text)
+  | listed_twice(customer: Text, list_row: Int, other_list_row: Int)
   | no_address
   | invalid_address
   | invalid_address_in_row(row: Int)
+  | invalid_address_in_list(list_row: Int)
   | different_address(row: Int, first_row: Int)
   | missing_value(row: Int, column: Text)
   | missing_list_value(list_row: Int, column: Text)
@@ -20,12 +23,20 @@ pub type Reason =
   | email_package_failed(message: Text)
   | reread_differently(difference: Difference)
 
-// Names the row where the value has to be filled in.
+// These two name the row where the cell has to be mended.
 pub fn Reason.for_blank(row: Row, column: Column) -> Reason {
   if column.is_listed and row.listing is some(listing) {
     :missing_list_value(listing.number, column.name)
   } else {
     :missing_value(row.number, column.name)
+  }
+}
+
+pub fn Reason.for_bad_address(row: Row, column: Column) -> Reason {
+  if column.is_listed and row.listing is some(listing) {
+    :invalid_address_in_list(listing.number)
+  } else {
+    :invalid_address_in_row(row.number)
   }
 }
 
@@ -52,9 +63,14 @@ pub table Difference | description: Str {
 pub fn Reason.explanation(self) -> Text {
   match self {
     :no_customer_number => "there's no customer number"
+    :not_listed(customer) => "customer \"{customer}\" isn't in the customer list"
+    :listed_twice(customer, row, other_row) =>
+      "customer \"{customer}\" is in rows {row} and {other_row} of the customer list"
     :no_address => "there's no email address"
     :invalid_address => "this isn't one plain email address"
     :invalid_address_in_row(row) => "row {row} doesn't have one plain email address"
+    :invalid_address_in_list(row) =>
+      "row {row} of the customer list doesn't have one plain email address"
     :different_address(row, first_row) => "row {row} has a different address from row {first_row}"
     :missing_value(row, column) => "row {row} has no value for \"{column}\""
     :missing_list_value(row, column) =>

@@ -1,14 +1,29 @@
 // Groups the table's rows by the address or the customer that they're for.
+import ./customers { CustomerList }
 import ./sheet { Column, Row }
 
-pub type Grouping = by_address(address_column: Column) | by_customer(key_column: Column)
+pub type Grouping =
+  | by_address(address_column: Column)
+  | by_customer(key_column: Column, list: CustomerList?)
 
 // Rows belong to the same recipient if they have the same key. It may be blank or invalid.
 pub fn key_of(row: Row, grouping: Grouping) -> Text {
   match grouping {
     :by_address(column) => row.cell(column).lower_ascii()
-    :by_customer(column) => row.cell(column)
+    :by_customer(column, _) => row.cell_at(column.index)
   }
+}
+
+// The rows of the customer list that have this key, if there's a list.
+pub fn Grouping.listings(self, key: Str) -> [Frozen<Row>] {
+  if self is :by_customer(_, some(list)) { list.rows_for(key) } else { [] }
+}
+
+// Gives the row its customer's cells, if the list has just one row for them.
+pub fn Grouping.join(self, row: Row) -> Row {
+  claim result.number == row.number and result.cells == row.cells
+
+  if @listings(key_of(row, self)) is [listing] { row.joined(listing) } else { row }
 }
 
 pub data Recipient { key: Text, rows: List<Row> }

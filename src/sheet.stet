@@ -69,6 +69,9 @@ pub type Sheet { pub readonly column_names: List<Text>, pub readonly rows: List<
     every j in 0..i { @rows[j].number < @rows[i].number }
   }
 
+  // A row only has the list's cells once it's been joined.
+  claim every row in @rows { row.listing is none }
+
 pub fn Sheet.columns(self) -> List<Column> { columns_of(@column_names) }
 
 pub spec fn Sheet.has_row(self, number: Int) -> Bool {
