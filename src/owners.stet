@@ -1,12 +1,14 @@
 // Whose each file is. A file belongs to the recipient of any row that names it on an Attach line,
 // even if that recipient is held back or has no address. The line's conditions only say when a file
-// is sent, and not whose it is, so they're ignored here.
+// is sent, and not whose it is, so they're ignored here. With a customer list, a row also names
+// what it would with any of the list's rows that has its key.
 import unicode
 import ./filling { could_say, fill_every_way }
 import ./letters { can_name_files, is_named }
 import ./recipients { Grouping, key_of }
-import ./sheet { Row }
-import ./template { Template }
+import ./sections
+import ./sheet { Column, Row }
+import ./template { FilePattern, Template }
 
 // Names that differ only in capitals, or in how an accent is stored, are one file on many disks.
 fn file_key(name: Str) -> Text { unicode.name_key(name) }
@@ -37,7 +39,7 @@ spec fn is_row_recorded(
   row: Row,
 ) -> Bool {
   every key: Text {
-    if could_name(template, row, key) { is_recorded(by_file, key, key_of(row, grouping)) }
+    if could_own(template, grouping, row, key) { is_recorded(by_file, key, key_of(row, grouping)) }
   }
 }
 
@@ -55,7 +57,7 @@ spec fn is_true(
 ) -> Bool {
   (any row in rows {
     row.number == found.row
-      and could_name(template, row, key)
+      and could_own(template, grouping, row, key)
       and key_of(row, grouping) == found.recipient
   })
     and if found.rival_row is some(number) {
@@ -69,25 +71,50 @@ pub fn Owners.of_rows(template: Template, grouping: Grouping, rows: [Row]) -> Ow
     and result.rows == rows
 
   var by_file = Map<Text, Claimants>()
-  for at, row in rows {
-    invariant every done in rows[..at] { is_row_recorded(by_file, template, grouping, done) }
-    invariant every key, found in by_file { is_true(found, key, template, grouping, rows) }
+  record(edit by_file, template, grouping, rows)
+  if grouping is :by_customer(_, some(list)) {
+    for customer in recipients.group(rows, grouping) {
+      for pattern in template.own_files {
+        joined = join_for(pattern, customer.rows, list.rows_for(customer.key))
+        record(edit by_file, template, grouping, joined)
+      }
+    }
+  }
 
+  Owners { template, grouping, rows, by_file }
+}
+
+fn record(edit by_file: Map<Text, Claimants>, template: Template, grouping: Grouping, rows: [Row]) {
+  for row in rows {
     recipient = key_of(row, grouping)
-    keys = keys_of_own_files(template, row)
-    for key_at, key in keys {
-      invariant every done in rows[..at] { is_row_recorded(by_file, template, grouping, done) }
-      invariant every done in keys[..key_at] { is_recorded(by_file, done, recipient) }
-      invariant every other, found in by_file { is_true(found, other, template, grouping, rows) }
-
-      prove keys.has(key) and could_name(template, row, key)
+    for key in keys_of_own_files(template, row) {
       edit found =
         by_file.get_or_insert(key, Claimants { recipient, row: row.number, rival_row: none })
       if found.recipient != recipient and found.rival_row is none { found.rival_row = row.number }
     }
   }
+}
 
-  Owners { template, grouping, rows, by_file }
+// Joins a customer's rows with each of their rows in the list. Of those that would spell the same
+// names it takes one, since a number such as 0 may have thousands of rows in both files.
+fn join_for(pattern: FilePattern, rows: [Row], listings: [Frozen<Row>]) -> List<Row> {
+  columns = sections.value_columns(pattern)
+  own = one_of_each(rows, row => cells_in(columns, row, is_listed: false))
+  listed = one_of_each(listings, listing => cells_in(columns, listing, is_listed: true))
+  own.flat_map(row => listed.map(listing => row.joined(listing)))
+}
+
+// The row's cells in those of the columns that are in its own file.
+fn cells_in(columns: [Column], row: Row, is_listed: Bool) -> List<Text> {
+  columns.map(column => if column.is_listed == is_listed {
+    "{row.cell_at(column.index)}"
+  } else {
+    ""
+  })
+}
+
+fn one_of_each<T: Copy>(items: [T], cells: fn(T) -> List<Text>) -> List<T> {
+  items.group_by(item => cells(item)).values().map(group => group[0])
 }
 
 // Returns the number of a row that names this file and is someone else's, if there is one.
@@ -116,7 +143,9 @@ pub spec fn is_nobody_elses(
   rows: [Row],
 ) -> Bool {
   every row in rows {
-    if could_name(template, row, unicode.name_key(name)) { key_of(row, grouping) == recipient }
+    if could_own(template, grouping, row, unicode.name_key(name)) {
+      key_of(row, grouping) == recipient
+    }
   }
 }
 
@@ -130,7 +159,11 @@ pub proof fn is_never_sent_to_both(
   rows: [Row],
   others: [Row],
 ) {
-  require every row in others { rows.has(row) and key_of(row, grouping) != recipient }
+  require every other in others {
+    any row in rows {
+      other == grouping.join(row) and key_of(row, grouping) != recipient
+    }
+  }
 
   require can_name_files(template.own_files, others)
   require is_named(name, template.own_files, others)
@@ -154,7 +187,16 @@ spec fn is_rival(
   rows: [Row],
 ) -> Bool {
   any row in rows {
-    row.number == number and could_name(template, row, key) and key_of(row, grouping) != recipient
+    row.number == number
+      and could_own(template, grouping, row, key)
+      and key_of(row, grouping) != recipient
+  }
+}
+
+// Whether the row could name the file by itself, or with any row of the list that has its key.
+spec fn could_own(template: Template, grouping: Grouping, row: Row, key: Text) -> Bool {
+  could_name(template, row, key) or any listing in grouping.listings(key_of(row, grouping)) {
+    could_name(template, row.joined(listing), key)
   }
 }
 

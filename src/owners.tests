@@ -1,3 +1,4 @@
+import ./customers { CustomerList }
 import ./sheet { Sheet }
 
 // Each row is an address and an order.
@@ -48,4 +49,45 @@ test "a blank cell names no file" {
 
 test "a file that no row names can be shared" {
   expect rival("terms.pdf", "ann@x.test", ["ann@x.test,1", "bob@x.test,2"]) is none
+}
+
+// Each row is a customer and an order, and each row of the list is a customer and a reference.
+fn rivals_of_c1(names: [Str], patterns: [Str], rows: [Str], listed: [Str]) -> List<Int?> {
+  (input, list) =
+    (Sheet.parse("no,order\n{rows.join("\n")}"), Sheet.parse("no,ref\n{listed.join("\n")}"))
+  columns = input.columns() + sheet.columns_of(list.column_names, is_listed: true)
+  head = ["From: shop@x.test", `To: {{no}}`, "Subject: Hi"].join("\n")
+  template = Template.parse("{head}\nAttach: {patterns.join("\nAttach: ")}", columns)
+  grouping = Grouping.by_customer(columns[0], CustomerList(list.rows, columns[0]))
+  file_owners = Owners.of_rows(template, grouping, input.rows)
+  names.map(name => file_owners.find_rival(name, "C1"))
+}
+
+test "a customer who's listed twice owns what each order spells with each of those rows" {
+  rows = ["C2,1", "C2,2", "C2,1"]
+  listed = ["C2,a", "C2,a", "C2,b", "C1,c"]
+  expect rivals_of_c1(["a1", "a2", "b1", "b2", "c1"], [`{{customer.ref}}{{order}}`], rows, listed)
+    == [2, 3, 2, 3, none]
+}
+
+test "a row that has no row in the list owns what it spells by itself" {
+  pattern = `{{#if customer.ref}}{{customer.ref}}{{else}}x{{/if}}{{order}}`
+  expect rivals_of_c1(["x1", "1", "a1"], [pattern], ["{each("C9", "")},1"], ["C1,a", ",a"])
+    == [2, none, none]
+}
+
+test "a row of the list that has no orders owns nothing" {
+  expect rivals_of_c1(["a"], [`{{customer.ref}}`], ["C1,1"], ["C5,a", "C1,a"]) == [none]
+}
+
+test "a number with thousands of rows in both files doesn't take their product in time" {
+  rows = List.filled_by(5000, i => "0,{i}")
+  listed = List.filled_by(5000, i => "0,r{i}")
+  patterns = [`{{order}}`, `{{customer.ref}}`, `{{customer.no}}-{{order}}`]
+  expect rivals_of_c1(
+    ["4999", "r4999", "0-7"],
+    patterns,
+    rows.map(row => row[..]),
+    listed.map(row => row[..]),
+  ) == [5001, 2, 9]
 }

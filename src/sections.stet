@@ -13,16 +13,23 @@ pub type Node =
   | if_all(condition: Condition, then: List<Node>, otherwise: List<Node>)
   | if_any(condition: Condition, then: List<Node>, otherwise: List<Node>)
 
-// Whether a cell's text can end up in the filled text, as opposed to just choosing a branch.
-pub fn has_value(nodes: [Node]) -> Bool {
-  nodes.any(node => match node {
-    :text(_) => false
-    :value(_) => true
-    :each_row(body) => has_value(body)
-    :if_all(_, then, otherwise) | :if_any(_, then, otherwise) =>
-      has_value(then) or has_value(otherwise)
-  })
+// The columns whose cells can end up in the filled text, as opposed to just choosing a branch.
+pub fn value_columns(nodes: [Node]) -> List<Column> {
+  var columns = List<Column>()
+  for node in nodes {
+    match node {
+      :text(_) => {}
+      :value(column) => columns.push(column)
+      :each_row(body) => columns.append(value_columns(body))
+      :if_all(_, then, otherwise) | :if_any(_, then, otherwise) =>
+        columns.append(value_columns(then) + value_columns(otherwise))
+    }
+  }
+
+  columns
 }
+
+pub fn has_value(nodes: [Node]) -> Bool { not value_columns(nodes).is_empty() }
 
 // The number of ways in which the conditions can go. It's a float since each one can double it.
 pub fn count_ways(nodes: [Node]) -> F64 {
