@@ -7,21 +7,38 @@ import ./reasons { Held, Reason }
 
 // Names are looked up in the listing, so that they have to match exactly on every kind of disk,
 // and a cell can't lead into another folder.
-pub type AttachmentFolder { folder: io.Folder, names: Set<Text>, table_stat: io.Stat? }
+pub type AttachmentFolder {
+  folder: io.Folder,
+  names: Set<Text>,
+  table_stat: io.Stat?,
+  list_stat: io.Stat?,
+}
 
-pub fn AttachmentFolder.open(path: Path, table_path: Path) -> AttachmentFolder {
+pub fn AttachmentFolder.open(
+  path: Path,
+  table_path: Path,
+  list_path: Path? = none,
+) -> AttachmentFolder {
   claim if succeeds {
     any io.Folder.list_names(_, _) returned listed {
       every name: Text { result.names.has(name) == listed.has(name) }
     }
   }
 
-  // What's kept from being attached is the table, and not some other file.
+  // What's kept from being attached is the table and the customer list, and not some other file.
   claim if succeeds { io.stat(table_path) returned result.table_stat }
+  claim if succeeds {
+    if list_path is some(list) {
+      io.stat(list) returned result.list_stat
+    } else {
+      result.list_stat is none
+    }
+  }
 
   folder = io.Folder.open_to_read(path)
   names = Set.of(folder.list_names())
-  AttachmentFolder { folder, names, table_stat: io.stat(table_path) }
+  list_stat: io.Stat? = if list_path is some(list) { io.stat(list) } else { none }
+  AttachmentFolder { folder, names, table_stat: io.stat(table_path), list_stat }
 }
 
 // Returns all of the named files, or fails with what's wrong with each one that can't be attached.
@@ -55,7 +72,7 @@ pub fn AttachmentFolder.pick(
   // Nothing is read unless it's in the listing, and was found to be a file that may be sent.
   claim before io.Folder.read(_, path, _) {
     @names.has(path) and any io.Folder.stat(_, asked) returned found {
-      asked == path and is_sendable(found, @table_stat)
+      asked == path and is_sendable(found, @table_stat, @list_stat)
     }
   }
 
@@ -99,7 +116,7 @@ fn AttachmentFolder.read(self, name: Str) -> List<u8> fails Reason {
       or io.Folder.stat failed _
       or io.Folder.read failed _
       or any io.Folder.stat(_, asked) returned found {
-        asked == name and not is_sendable(found, @table_stat)
+        asked == name and not is_sendable(found, @table_stat, @list_stat)
       }
   }
 
@@ -108,11 +125,13 @@ fn AttachmentFolder.read(self, name: Str) -> List<u8> fails Reason {
   {
     stat = @folder.stat(name) else fail Reason.missing_file(name)
 
-    // A link could lead to another recipient's file, and the table has everyone's rows.
+    // A link could lead to another recipient's file, and the two tables have everyone's rows.
     if stat.kind is not :file { fail Reason.not_a_plain_file(name) }
     if @table_stat is some(input) and input.is_same_file(stat) {
       fail Reason.file_is_the_table(name)
     }
+
+    if @list_stat is some(list) and list.is_same_file(stat) { fail Reason.file_is_the_list(name) }
 
     @folder.read(name)
   } catch io.Error(e) {
@@ -120,8 +139,9 @@ fn AttachmentFolder.read(self, name: Str) -> List<u8> fails Reason {
   }
 }
 
-spec fn is_sendable(found: io.Stat?, table_stat: io.Stat?) -> Bool {
+spec fn is_sendable(found: io.Stat?, table_stat: io.Stat?, list_stat: io.Stat?) -> Bool {
   found is some(stat)
     and stat.kind is :file
     and not (table_stat is some(input) and input.is_same_file(stat))
+    and not (list_stat is some(list) and list.is_same_file(stat))
 }

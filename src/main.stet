@@ -1,4 +1,5 @@
-// mailmerge TABLE TEMPLATE OUT [--attachments FOLDER] [--key COLUMN] [--multiline COLUMN]...
+// mailmerge TABLE TEMPLATE OUT [--attachments FOLDER] [--multiline COLUMN]...
+//           [--key COLUMN [--customers FILE]]
 //
 // Reads the inputs, and saves the drafts and the two lists as one new folder.
 import cli
@@ -7,6 +8,7 @@ import io
 import system
 import unicode
 import ./attachments { AttachmentFolder }
+import ./customers { CustomerList }
 import ./drafts
 import ./merge { Job }
 import ./recipients { Grouping }
@@ -32,6 +34,7 @@ data Options {
   out: cli.File,
   attachments: cli.File?,  // the folder with the files that the template attaches
   key: Text?,              // group the rows by this column of customer numbers
+  customers: cli.File?,    // the customer list, whose columns are written customer.NAME
   multiline: List<Text>,   // allow line breaks in this column's cells
 }
 
@@ -41,6 +44,7 @@ Options is cli.Cli {
   out as "OUT",
   attachments as "--attachments FOLDER",
   key as "--key COLUMN",
+  customers as "--customers FILE",
   multiline as "--multiline COLUMN"
 }
 
@@ -111,31 +115,47 @@ fn add_file(edit tree: file_trees.TreeWriter, path: Str, bytes: [u8]) {
   tree.add_file(path, add => add(bytes))
 }
 
+fn parse_sheet(text: Str, file: cli.File, multiline: [Text]) -> Sheet {
+  Sheet.parse(text, multiline) catch e {
+    fail bad_input("{file.text()}: line {e.line}: {e.message}")
+  }
+}
+
 fn find_key_column(key: Str, file: cli.File, input: Sheet) -> Column {
   Column.named(key, input.columns()) catch e { fail bad_input("{file.text()}: --key: {e.message}") }
 }
 
-fn read_job(options: Options) -> Job {
-  table_text = read_text(options.table_file.path())
+// `columns` has all that a template may name. `grouping` is there if --key is given.
+data Tables { input: Sheet, columns: List<Column>, grouping: Grouping? }
 
-  // These names are trimmed, as they are in a template.
-  key = options.key.map(name => "{unicode.trim(name)}")
-  multiline = options.multiline.map(name => "{unicode.trim(name)}")
-  input = Sheet.parse(table_text, multiline) catch e {
-    fail bad_input("{options.table_file.text()}: line {e.line}: {e.message}")
+fn read_tables(options: Options) -> Tables {
+  if options.customers is not none and options.key is none {
+    fail bad_input("--customers needs --key, to name the column that both files have")
   }
 
+  // Names are trimmed, as they are in a template.
+  multiline = options.multiline.map(name => "{unicode.trim(name)}")
+  input = parse_sheet(read_text(options.table_file.path()), options.table_file, multiline)
+  var columns = input.columns()
+  key = unicode.trim(options.key else return Tables { input, columns, grouping: none })
+  key_column = find_key_column(key, options.table_file, input)
+  list_file = options.customers
+    else return Tables { input, columns, grouping: :by_customer(key_column, none) }
+
+  listed = parse_sheet(read_text(list_file.path()), list_file, [])
+  list = CustomerList(listed.rows, find_key_column(key, list_file, listed))
+  columns.append(sheet.columns_of(listed.column_names, is_listed: true))
+  Tables { input, columns, grouping: :by_customer(key_column, list) }
+}
+
+fn read_job(options: Options) -> Job {
+  Tables { input, columns, grouping: by_customer } = read_tables(options)
   template_text = read_text(options.template_file.path())
-  template = Template.parse(template_text, input.columns()) catch e {
+  template = Template.parse(template_text, columns) catch e {
     fail bad_input("{options.template_file.text()}: line {e.line}: {e.message}")
   }
 
-  grouping: Grouping = if key is some(name) {
-    :by_customer(find_key_column(name, options.table_file, input), none)
-  } else {
-    :by_address(template.address_column)
-  }
-
+  grouping = by_customer else Grouping.by_address(template.address_column)
   folder_option = options.attachments else {
     if template.has_attachments() {
       fail bad_input("the template attaches files, so name their folder with --attachments")
@@ -148,7 +168,8 @@ fn read_job(options: Options) -> Job {
     fail bad_input("--attachments is given, but the template has no Attach: line")
   }
 
-  folder = AttachmentFolder.open(folder_option.path(), options.table_file.path()) catch e {
+  (table_path, list_path) = (options.table_file.path(), options.customers?.path())
+  folder = AttachmentFolder.open(folder_option.path(), table_path, list_path) catch e {
     fail bad_input(e.unquoted())
   }
 

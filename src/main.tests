@@ -413,3 +413,137 @@ test "--key has to name one column" with scenarios {
     expect read_file("out/rows.csv") is none
   })
 }
+
+// Writes the table, the customer list and a template that takes its address from the list. Each of
+// the attachments has its own name in it.
+fn write_inputs(rows: Str, list: Str, headers: [Str] = [], files: [Str] = []) {
+  write_file("orders", rows)
+  write_file("list", list)
+  write_file(
+    "note",
+    item_note([`To: {{customer.email}}`])
+      .replace("Subject", headers.map(line => "{line}\n").join("") + "Subject"),
+  )
+  for name in files { write_file("files/{name}", name) }
+}
+
+const with_list = "orders note out --key no --customers list"
+
+test "only a customer who's in the list just once gets a draft" with scenarios {
+  with_tool(() => {
+    write_inputs(
+      "no,item\n007,Pen\n7,Ink\nc1,Pad\n,Glue\n,Tape\nC2,Nails\n",
+      "no,email\n007,ann@x.test\nC1,bob@x.test\n,cy@x.test\nC2,di@x.test\nC2,di@x.test\n",
+    )
+    expect run_command(with_list) == some_held("1 draft (1 row), 4 recipients held back (5 rows)")
+    expect body_of("out/drafts/0002-ann@x.test.eml") == "- Pen\n"
+    expect listed("out/held-back.csv") == [
+      ",3,customer 7 isn't in the customer list,7",
+      ",4,customer c1 isn't in the customer list,c1",
+      ",5 6,there's no customer number,",
+      ",7,customer C2 is in rows 5 and 6 of the customer list,C2",
+    ]
+    expect listed("out/rows.csv")[..2]
+      == ["2,ann@x.test,drafted,0002-ann@x.test.eml,007", "3,,held back,,7"]
+  })
+}
+
+test "the list is checked before an address that's in the table" with scenarios {
+  with_tool(() => {
+    write_inputs("no,email,item\nC9,nine,Pen\nC1,ann@x.test,Ink\n", "no,email\nC1,old@x.test\n")
+    write_file("note", item_note([`To: {{email}}`]))
+    expect run_command(with_list) == some_held("1 draft (1 row), 1 recipient held back (1 row)")
+    expect body_of("out/drafts/0003-ann@x.test.eml") == "- Ink\n"
+    expect listed("out/held-back.csv") == ["nine,2,customer C9 isn't in the customer list,C9"]
+  })
+}
+
+test "customers with one address in the list can still contest a file" with scenarios {
+  with_tool(() => {
+    write_inputs(
+      "no,order,item\nC1,1,Pen\nC2,2,Ink\nC3,2,Pad\nC4,4,Glue\n",
+      "no,email\nC1,pay@x.test\nC2,pay@x.test\nC3,pay@x.test\nC4,pay@x.test\n",
+      [`Attach: inv-{{order}}.txt`],
+      ["inv-1.txt", "inv-2.txt", "inv-4.txt"],
+    )
+    expect run_command("{with_list} --attachments files")
+      == some_held("2 drafts (2 rows), 2 recipients held back (2 rows)")
+    expect attached("out/drafts/0002-pay@x.test.eml") == ["inv-1.txt: inv-1.txt"]
+    expect attached("out/drafts/0005-pay@x.test.eml") == ["inv-4.txt: inv-4.txt"]
+  })
+}
+
+test "an unlisted customer's file isn't sent to another, and the list isn't sent at all"
+    with scenarios {
+  with_tool(() => {
+    rows = "no,file,item\nC1,a.txt,Pen\nC9,a.txt,Ink\nC2,c.csv,Pad\nC3,b.txt,Glue\n"
+    write_inputs(rows, "", [`Attach: {{file}}`], ["a.txt", "b.txt"])
+    write_file("files/c.csv", "no,email\nC1,ann@x.test\nC2,bob@x.test\nC3,cy@x.test\n")
+    expect run_command("orders note out --key no --customers files/c.csv --attachments files")
+      == some_held("1 draft (1 row), 3 recipients held back (3 rows)")
+    expect attached("out/drafts/0005-cy@x.test.eml") == ["b.txt: b.txt"]
+    expect listed("out/held-back.csv") == [
+      "ann@x.test,2,a.txt is also named by row 3, which is someone else's,C1",
+      ",3,customer C9 isn't in the customer list,C9",
+      "bob@x.test,4,c.csv is the customer list itself,C2",
+    ]
+  })
+}
+
+test "a customer who's listed twice owns files, and one with no orders doesn't" with scenarios {
+  with_tool(() => {
+    write_inputs(
+      "no,item\nC1,Pen\nC1,Ink\nC2,Pad\nC3,Glue\nC4,Tape\n",
+      """
+        no,email,name,ref
+        C1,ann@x.test,,a
+        C2,bob@x.test,Bob,b
+        C3,cy@x.test,Cy,c
+        C3,cy@x.test,Cy,d
+        C4,di@x.test,Di,d
+        C5,ed@x.test,Ed,b
+
+        """,
+      files: ["a.txt", "b.txt", "c.txt", "d.txt"],
+    )
+    head = ["From: Shop <s@x.test>", `To: {{customer.email}}`, "Subject: Orders"].join("\n")
+    write_file(
+      "note",
+      [head[..], `Attach: {{customer.ref}}.txt`, "", `Dear {{customer.name}}`].join("\n"),
+    )
+    expect run_command("{with_list} --attachments files")
+      == some_held("1 draft (1 row), 3 recipients held back (4 rows)")
+    expect body_of("out/drafts/0004-bob@x.test.eml")?.contains("Dear Bob\n") == true
+    expect attached("out/drafts/0004-bob@x.test.eml") == ["b.txt: b.txt"]
+    expect listed("out/held-back.csv") == [
+      "ann@x.test,2 3,row 2 of the customer list has no value for name,C1",
+      ",5,customer C3 is in rows 4 and 5 of the customer list,C3",
+      "di@x.test,6,d.txt is also named by row 5, which is someone else's,C4",
+    ]
+  })
+}
+
+test "a mistake in the list is refused with its file's name" with scenarios {
+  (list, message) = each(
+    ("", "line 1: the table is empty, but needs a row of column names"),
+    ("id,email\n", `--key: the table has no column named "no"`),
+    ("no,email,no\n", `--key: the table has more than one column named "no"`),
+    ("no,email\nC1,ann@x.test\nC7\n", "line 3: this row has 1 cell, but the first row has 2"),
+  )
+  with_tool(() => {
+    write_inputs("no,item\nC1,Pen\n", list)
+    expect run_command(with_list) == refusal("list: {message}")
+    expect read_file("out/rows.csv") is none
+  })
+}
+
+test "--customers needs --key, and a file" with scenarios {
+  with_tool(() => {
+    expect run_command("orders note out --key name --customers list")
+      == refusal("list: no such file or folder")
+    write_file("list", "no,email\nC1,ann@x.test\n")
+    expect run_command("orders note out --customers list")
+      == refusal("--customers needs --key, to name the column that both files have")
+    expect read_file("out/rows.csv") is none
+  })
+}

@@ -19,6 +19,7 @@ pub type Reason =
   | missing_file(name: Text)
   | not_a_plain_file(name: Text)
   | file_is_the_table(name: Text)
+  | file_is_the_list(name: Text)
   | unreadable_file(message: Text)
   | email_package_failed(message: Text)
   | reread_differently(difference: Difference)
@@ -84,6 +85,7 @@ pub fn Reason.explanation(self) -> Text {
     :missing_file(name) => "\"{name}\" isn't in the attachments folder"
     :not_a_plain_file(name) => "\"{name}\" is a folder, a link or a special file"
     :file_is_the_table(name) => "\"{name}\" is the table itself"
+    :file_is_the_list(name) => "\"{name}\" is the customer list itself"
     :unreadable_file(message) => "couldn't read {message}"
     :email_package_failed(message) => "Python's email package failed: {message}"
     :reread_differently(difference) => "the draft failed its rereading: {difference.description}"
