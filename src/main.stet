@@ -115,36 +115,57 @@ fn add_file(edit tree: file_trees.TreeWriter, path: Str, bytes: [u8]) {
   tree.add_file(path, add => add(bytes))
 }
 
-fn parse_sheet(text: Str, file: cli.File, multiline: [Text]) -> Sheet {
-  Sheet.parse(text, multiline) catch e {
-    fail bad_input("{file.text()}: line {e.line}: {e.message}")
-  }
+// The table or the customer list. Each mistake in it is reported with its name.
+data CsvFile { name: Str, text: Text }
+
+fn CsvFile.parse(self, multiline: [Text]) -> Sheet {
+  Sheet.parse(@text, multiline) catch e { fail bad_input("{@name}: line {e.line}: {e.message}") }
 }
 
-fn find_key_column(key: Str, file: cli.File, input: Sheet) -> Column {
-  Column.named(key, input.columns()) catch e { fail bad_input("{file.text()}: --key: {e.message}") }
+fn CsvFile.find_column(self, option: Str, name: Str, columns: [Column]) -> Column {
+  Column.named(name, columns) catch e { fail bad_input("{@name}: {option}: {e.message}") }
 }
 
 // `columns` has all that a template may name. `grouping` is there if --key is given.
 data Tables { input: Sheet, columns: List<Column>, grouping: Grouping? }
 
 fn read_tables(options: Options) -> Tables {
-  if options.customers is not none and options.key is none {
-    fail bad_input("--customers needs --key, to name the column that both files have")
+  // These names are trimmed, as they are in a template.
+  key = options.key.map(name => "{unicode.trim(name)}")
+  multiline = options.multiline.map(name => "{unicode.trim(name)}")
+
+  table_file = CsvFile {
+    name: options.table_file.text(),
+    text: read_text(options.table_file.path()),
   }
 
-  // Names are trimmed, as they are in a template.
-  multiline = options.multiline.map(name => "{unicode.trim(name)}")
-  input = parse_sheet(read_text(options.table_file.path()), options.table_file, multiline)
-  var columns = input.columns()
-  key = unicode.trim(options.key else return Tables { input, columns, grouping: none })
-  key_column = find_key_column(key, options.table_file, input)
-  list_file = options.customers
-    else return Tables { input, columns, grouping: :by_customer(key_column, none) }
+  if options.customers is some(file) {
+    name =
+      key else fail bad_input("--customers needs --key, to name the column that both files have")
+    list_file = CsvFile { name: file.text(), text: read_text(file.path()) }
+    return parse_with_list(table_file, list_file, name, multiline)
+  }
 
-  listed = parse_sheet(read_text(list_file.path()), list_file, [])
-  list = CustomerList(listed.rows, find_key_column(key, list_file, listed))
-  columns.append(sheet.columns_of(listed.column_names, is_listed: true))
+  input = table_file.parse(multiline)
+  columns = input.columns()
+  name = key else return Tables { input, columns, grouping: none }
+  key_column = table_file.find_column("--key", name, columns)
+  Tables { input, columns, grouping: :by_customer(key_column, none) }
+}
+
+fn parse_with_list(table_file: CsvFile, list_file: CsvFile, key: Str, multiline: [Text]) -> Tables {
+  table_names = sheet.peek_column_names(table_file.text) else []
+  (in_table, in_list) = sheet.divide_names(multiline, table_names)
+  input = table_file.parse(in_table)
+  key_column = table_file.find_column("--key", key, input.columns())
+
+  listed = list_file.parse(in_list)
+  list = CustomerList(listed.rows, list_file.find_column("--key", key, listed.columns()))
+
+  // One name may still fit a column in each file.
+  columns = input.columns() + sheet.columns_of(listed.column_names, is_listed: true)
+  for name in multiline { _ = list_file.find_column("--multiline", name, columns) }
+
   Tables { input, columns, grouping: :by_customer(key_column, list) }
 }
 

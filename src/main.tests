@@ -265,6 +265,12 @@ fn attached(path: Str) -> List<Text> {
   parts.filter_map(part => part.file_name.map(name => "{name}: {part.contents.utf8_lossy()}"))
 }
 
+// The text of a draft that has attachments.
+fn text_of(path: Str) -> Text {
+  parts = Mime.parse(read_file_bytes(path) else panic("there's no {path}")).parts
+  parts[1].contents.utf8_lossy().replace("\r\n", "\n")
+}
+
 test "each draft has its own files, and the shared ones" with scenarios {
   with_attachments(() => {
     expect run_command("orders attach out --attachments files").exit_code == 0
@@ -513,7 +519,7 @@ test "a customer who's listed twice owns files, and one with no orders doesn't" 
     )
     expect run_command("{with_list} --attachments files")
       == some_held("1 draft (1 row), 3 recipients held back (4 rows)")
-    expect body_of("out/drafts/0004-bob@x.test.eml")?.contains("Dear Bob\n") == true
+    expect text_of("out/drafts/0004-bob@x.test.eml") == "Dear Bob\n"
     expect attached("out/drafts/0004-bob@x.test.eml") == ["b.txt: b.txt"]
     expect listed("out/held-back.csv") == [
       "ann@x.test,2 3,row 2 of the customer list has no value for name,C1",
@@ -545,5 +551,59 @@ test "--customers needs --key, and a file" with scenarios {
     expect run_command("orders note out --customers list")
       == refusal("--customers needs --key, to name the column that both files have")
     expect read_file("out/rows.csv") is none
+  })
+}
+
+test "the list has its own separator, and its own --multiline columns" with scenarios {
+  with_tool(() => {
+    write_inputs(
+      "no,order,name\nC1,1,Pen\nC2,2,Ink\n C1 ,3,Pad\n",
+      "name;no;email;post\nBob Ray;C2;bob@x.test;York\nCy;C3;none;\n"
+        + "Ann Lee;C1;ann@x.test;\"1 High St\nLeeds\"\n;;;\n",
+      files: ["inv-1.txt", "inv-2.txt", "inv-3.txt"],
+    )
+    lines = [`{{customer.name}}`, `{{customer.post}}`, `{{#each}}`, `- {{name}}`, `{{/each}}`]
+    to = `{{customer.email}}` + "\nAttach: " + `inv-{{order}}.txt`
+    write_file("note", note_saying(lines).replace(`{{email}}`, to))
+    expect run_command("{with_list} --attachments files --multiline customer.post")
+      == CommandResult { stdout: "2 drafts (3 rows), 0 recipients held back (0 rows)\n" }
+    expect text_of("out/drafts/0002-ann@x.test.eml") == "Ann Lee\n1 High St\nLeeds\n- Pen\n- Pad\n"
+    expect attached("out/drafts/0002-ann@x.test.eml")
+      == ["inv-1.txt: inv-1.txt", "inv-3.txt: inv-3.txt"]
+    expect attached("out/drafts/0003-bob@x.test.eml") == ["inv-2.txt: inv-2.txt"]
+  })
+}
+
+test "--multiline allows line breaks in just one file's column" with scenarios {
+  advice = "Look for a stray quote, or use --multiline if it's meant"
+  with_tool(() => {
+    write_inputs("no,name,item\nC1,Ann,Pen\n", "no,name,email\nC1,\"Ann\nC2,Bob\",bob@x.test\n")
+    expect run_command("{with_list} --multiline name")
+      == refusal("list: line 2: this row has a line break in column \"name\". {advice}")
+
+    write_inputs("no,name,item\nC1,\"Ann\nLee\",Pen\n", "no,name,email\nC1,Ann,ann@x.test\n")
+    expect run_command("{with_list} --multiline customer.name") == line_break_refusal(2, "name")
+
+    write_inputs("no,item\nC1,Pen\n", "no,name,email\nC1,\"Ann,ann@x.test\nC2,Bob\",bob@x.test\n")
+    expect run_command("{with_list} --multiline customer.name").stderr
+      .starts_with("mailmerge: list: line 2: a cell in quotes seems to hold other rows")
+    expect read_file("out/rows.csv") is none
+  })
+}
+
+test "a name after --multiline has to fit one column of the two files" with scenarios {
+  with_tool(() => {
+    write_inputs(
+      "no,item,customer.note,customer.post\nC1,Pen,\"a\nb\",\n",
+      "no,email,post\nC1,ann@x.test,\n",
+    )
+    command = "{with_list} --multiline customer.note"
+    expect run_command("{command} --multiline email")
+      == refusal(`orders: line 1: --multiline: the table has no column named "email"`)
+    expect run_command("{command} --multiline customer.item")
+      == refusal(`list: line 1: --multiline: the table has no column named "item"`)
+    expect run_command("{command} --multiline customer.post")
+      == refusal(`list: --multiline: the table has more than one column named "customer.post"`)
+    expect run_command(command).exit_code == 0
   })
 }

@@ -13,7 +13,7 @@ pub data Row {
 // `name` and `index` are those in the column's own file, which is the customer list if `is_listed`.
 pub data Column { name: Text, index: Size, is_listed: Bool = false }
 
-pub const list_prefix = "customer."
+const list_prefix = "customer."
 
 fn Column.full_name(self) -> Text {
   if @is_listed { "{list_prefix}{@name}" } else { @name }
@@ -162,6 +162,28 @@ pub fn Sheet.parse(text: Str, multiline: [Text] = []) -> Sheet {
   }
 
   Sheet { column_names, rows }
+}
+
+// The column names that `Sheet.parse` will find, or none if it will refuse the first row.
+pub fn peek_column_names(text: Str) -> List<Text>? {
+  separator = find_separator(text)
+  var reader = csv.reader(text, separator)
+  next_cells(edit reader, separator) catch _ { none }
+}
+
+// Divides names as a template writes them into the table's own, and the customer list's without
+// their prefix.
+pub fn divide_names(names: [Text], table_names: [Text]) -> (List<Text>, List<Text>) {
+  var own = List<Text>(), listed = List<Text>()
+  for name in names {
+    if not table_names.has(name) and name.strip_prefix(list_prefix) is some(plain) {
+      listed.push(plain)
+    } else {
+      own.push(name)
+    }
+  }
+
+  (own, listed)
 }
 
 spec fn is_one_line(cell: [u8]) -> Bool {
