@@ -27,7 +27,7 @@ In a `--multiline` column, rules 1, 4 and 10 rest on the check for joined rows. 
 - Attachments have exact names, with no wildcards, since `C1*` would also pick up the files of customer C10.
 - A file that two recipients' rows name goes to nobody, and each one whose message would have had it is held back. So a line that chooses between `invoice-{{n}}` and `quote-{{n}}` holds back both the customer with invoice 7 and the one with quote 7. A column that has the file's whole name avoids that.
 - A subject has no limit, though one of a megabyte takes half a minute to write and reread.
-- The separator may be a comma, a semicolon, a tab or a bar, and is detected. One that splits the first row is preferred, and among those, one that leaves an address in a cell by itself.
+- The separator may be a comma, a semicolon, a tab or a bar, and is detected. One that splits the first row is preferred, and among those, one that gives the `--key` column, and then one that leaves an address in a cell by itself.
 - Cells and column names are trimmed, and a cell of only spaces, control characters or other invisible characters is blank. A template's column names have to match in capitals too.
 - Rows have the numbers that a spreadsheet shows. An empty line isn't a row, but a line of empty cells is, and is held back for having no address.
 - The whole table is refused if a row has the wrong number of cells, since nobody can tell whose row it is.

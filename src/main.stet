@@ -118,8 +118,10 @@ fn add_file(edit tree: file_trees.TreeWriter, path: Str, bytes: [u8]) {
 // The table or the customer list. Each mistake in it is reported with its name.
 data CsvFile { name: Str, text: Text }
 
-fn CsvFile.parse(self, multiline: [Text]) -> Sheet {
-  Sheet.parse(@text, multiline) catch e { fail bad_input("{@name}: line {e.line}: {e.message}") }
+fn CsvFile.parse(self, multiline: [Text], key: Str?) -> Sheet {
+  Sheet.parse(@text, multiline, key) catch e {
+    fail bad_input("{@name}: line {e.line}: {e.message}")
+  }
 }
 
 fn CsvFile.find_column(self, option: Str, name: Str, columns: [Column]) -> Column {
@@ -146,7 +148,7 @@ fn read_tables(options: Options) -> Tables {
     return parse_with_list(table_file, list_file, name, multiline)
   }
 
-  input = table_file.parse(multiline)
+  input = table_file.parse(multiline, key)
   columns = input.columns()
   name = key else return Tables { input, columns, grouping: none }
   key_column = table_file.find_column("--key", name, columns)
@@ -154,12 +156,12 @@ fn read_tables(options: Options) -> Tables {
 }
 
 fn parse_with_list(table_file: CsvFile, list_file: CsvFile, key: Str, multiline: [Text]) -> Tables {
-  table_names = sheet.peek_column_names(table_file.text) else []
+  table_names = sheet.peek_column_names(table_file.text, key) else []
   (in_table, in_list) = sheet.divide_names(multiline, table_names)
-  input = table_file.parse(in_table)
+  input = table_file.parse(in_table, key)
   key_column = table_file.find_column("--key", key, input.columns())
 
-  listed = list_file.parse(in_list)
+  listed = list_file.parse(in_list, key)
   list = CustomerList(listed.rows, list_file.find_column("--key", key, listed.columns()))
 
   // One name may still fit a column in each file.

@@ -529,6 +529,17 @@ test "a customer who's listed twice owns files, and one with no orders doesn't" 
   })
 }
 
+test "the key's column settles the separator of a table with no addresses" with scenarios {
+  with_tool(() => {
+    write_inputs(
+      "no;item;size, color, make, year\nC1;Pen;S, red, Acme, 2020\n",
+      "no,email\nC1,a@x.test\n",
+    )
+    expect run_command(with_list).exit_code == 0
+    expect body_of("out/drafts/0002-a@x.test.eml") == "- Pen\n"
+  })
+}
+
 test "a mistake in the list is refused with its file's name" with scenarios {
   (list, message) = each(
     ("", "line 1: the table is empty, but needs a row of column names"),

@@ -90,12 +90,13 @@ pub data SheetError { line: Int, message: Text }
 
 // A row with too few or too many cells fails the whole table. Its values may have slid into other
 // columns, so there's no telling whose message would be incomplete without it.
-// `multiline` names the columns whose cells may have line breaks.
-pub fn Sheet.parse(text: Str, multiline: [Text] = []) -> Sheet {
+// `multiline` names the columns whose cells may have line breaks. `key` names a column that's
+// expected, which helps to choose the separator.
+pub fn Sheet.parse(text: Str, multiline: [Text] = [], key: Str? = none) -> Sheet {
   // Each CSV record after the first is one row, in order. None is lost, made up or mixed with
   // another.
   claim if succeeds {
-    records = csv.table_of(csv.without_bom(text, true), find_separator(text))
+    records = csv.table_of(csv.without_bom(text, true), find_separator(text, key))
     result.rows.size == records.size - 1
       and is_tidied(result.column_names, records[0])
       and every i, row in result.rows { is_tidied(row.cells, records[i + 1]) }
@@ -108,19 +109,19 @@ pub fn Sheet.parse(text: Str, multiline: [Text] = []) -> Sheet {
   // Only a line break in a cell can make a record of several lines. Unless they were asked for,
   // there's none, even in the part that's trimmed off.
   claim if succeeds and multiline.size == 0 {
-    every record in csv.table_of(csv.without_bom(text, true), find_separator(text)) {
+    every record in csv.table_of(csv.without_bom(text, true), find_separator(text, key)) {
       every cell in record { is_one_line(cell) }
     }
   }
 
   // If they were, they're only in the named columns, and never in a column's name.
   claim if succeeds {
-    records = csv.table_of(csv.without_bom(text, true), find_separator(text))
+    records = csv.table_of(csv.without_bom(text, true), find_separator(text, key))
     (every name in records[0] { is_one_line(name) })
       and every record in records { breaks_only_in(multiline, record, result.column_names) }
   }
 
-  separator = find_separator(text)
+  separator = find_separator(text, key)
   spec all_records = csv.table_of(csv.without_bom(text, true), separator)
   var reader = csv.reader(text, separator)
   column_names = next_cells(edit reader, separator)
@@ -165,8 +166,8 @@ pub fn Sheet.parse(text: Str, multiline: [Text] = []) -> Sheet {
 }
 
 // The column names that `Sheet.parse` will find, or none if it will refuse the first row.
-pub fn peek_column_names(text: Str) -> List<Text>? {
-  separator = find_separator(text)
+pub fn peek_column_names(text: Str, key: Str) -> List<Text>? {
+  separator = find_separator(text, key)
   var reader = csv.reader(text, separator)
   next_cells(edit reader, separator) catch _ { none }
 }
@@ -204,18 +205,24 @@ spec fn is_tidied(cells: [Text], record: [List<u8>]) -> Bool {
 
 // The library's guess allows for a title above the column names, so the lines of a quoted cell can
 // pass for a table with another separator. Here the first row is always the column names.
-// If several separators split it, a wrong one leaves each address joined to its neighbor.
-fn find_separator(text: Str) -> csv.Separator {
+// If several separators split it, a wrong one leaves each address joined to its neighbor. A table
+// with customer numbers may have no addresses, but there a wrong one hides the key's column.
+fn find_separator(text: Str, key: Str?) -> csv.Separator {
   guess = csv.guess_separator(text)
   candidates: List<csv.Separator> = [guess, ',', ';', '\t', '|']
-  fitting = candidates.filter(separator => splits_first_row(text, separator))
+  var fitting = candidates.filter(separator => first_row(text, separator).size > 1)
+  if key is some(name) {
+    with_key = fitting.filter(separator => first_row(text, separator).has(name))
+    if not with_key.is_empty() { fitting = with_key }
+  }
+
   fitting.first_where(separator => finds_address(text, separator)) else fitting.first() else guess
 }
 
-fn splits_first_row(text: Str, separator: csv.Separator) -> Bool {
+fn first_row(text: Str, separator: csv.Separator) -> List<Text> {
   var reader = csv.reader(text, separator)
   has_row = reader.next() catch _ { false }
-  has_row and reader.row.size > 1
+  if has_row { reader.row.map(cell => tidy(cell)) } else { [] }
 }
 
 fn finds_address(text: Str, separator: csv.Separator) -> Bool {

@@ -42,6 +42,23 @@ test "a table with addresses is read as it was written, whatever other separator
   }
 }
 
+test "a table with no addresses is read as it was written, if its key is given" {
+  separators: List<csv.Separator> = [',', ';', '\t', '|']
+  (separator, other, key_at) = (each(separators), each(separators), each(0..2))
+  for count in 0..4 {
+    var names: List<Text> = ["{"a{Char(other)}".repeat(count)}a"]
+    var cells: List<Text> = ["{"b{Char(other)}".repeat(count)}b"]
+    names.insert(key_at, "no")
+    cells.insert(key_at, "C1")
+    var writer = csv.Writer.for_programs(separator)
+    for row in [names, cells, cells] { writer.write_row(row) }
+    text = writer.take_text()
+    sheet = Sheet.parse(text, key: "no")
+    expect sheet.column_names == names and sheet.rows.map(row => row.cells) == [cells, cells]
+    expect peek_column_names(text, "no") == names
+  }
+}
+
 test "cells are trimmed, and one that shows nothing is empty" {
   sheet = Sheet.parse("a, b ,c\n\u{a0}Ann , \u{200b} ,\"x\ry\"\n", ["c"])
   expect sheet.column_names == ["a", "b", "c"]
