@@ -2,6 +2,7 @@
 import csv
 import io
 import system { FakeDisk }
+import ./customers { CustomerList }
 import ./mime { Mime }
 
 // Few values, so that rows often share a recipient or a file. `person` is who the cell stands for.
@@ -195,4 +196,170 @@ test "a file that goes missing or can't be read holds back just its recipient"
   expect saved == ["0003-bob@x.test.eml"]
   reason = if is_removed { "isn't in the attachments folder" } else { "couldn't read" }
   expect report.held_back_csv().contains(reason)
+}
+
+// A second model, for merges by customer number. C1 and C2 share an address.
+table Number | cell: Str | key: Str | email: Str {
+  c1         | "C1"      | "C1"     | "pay@x.test"
+  c1_again   | " C1 "    | "C1"     | "PAY@x.test"
+  c2         | "C2"      | "C2"     | "pay@x.test"
+  c3         | "C3"      | "C3"     | "cy@x.test"
+  lower_c1   | "c1"      | "c1"     | "di@x.test"
+  unlisted   | "C9"      | "C9"     | "ed@x.test"
+  blank      | ""        | ""       | "fay@x.test"
+}
+
+type Setup = no_list | address_in_table | address_in_list
+type Flaw = no_address | bad_address | other_address | no_value | first_rows_reference
+
+// A row of either file. Its value and its reference are its own, unless it has a flaw.
+data Line { number: Number, email: Text, value: Text, reference: Text }
+
+type Numbers = List<Number> where it.size <= 5
+type ExtraListings = List<Number> where it.size <= 2
+type Flaws = List<(u8, Flaw)> where it.size <= 2
+
+fn lines_with(numbers: [Number], flaws: [(u8, Flaw)], letter: Str) -> List<Line> {
+  var lines = List.filled_by(numbers.size, i => {
+    number = numbers[i]
+    Line { number, email: number.email, value: "value {letter}{i}", reference: "{letter}{i}" }
+  })
+
+  for (at, flaw) in flaws {
+    edit line = lines[Int(at) % numbers.size]
+    match flaw {
+      :no_address => line.email = ""
+      :bad_address => line.email = "none"
+      :other_address => line.email = "eve@x.test"
+      :no_value => line.value = ""
+      :first_rows_reference => line.reference = "{letter}0"
+    }
+  }
+
+  lines
+}
+
+fn sheet_of(lines: [Line]) -> Sheet {
+  rows = lines.map(line => "{line.number.cell},{line.email},{line.value},{line.reference}\n")
+  Sheet.parse("no,email,value,ref\n{rows.join("")}")
+}
+
+data Shop { setup: Setup, orders: List<Line>, list: List<Line> }
+
+fn Shop.job(self) -> Job {
+  var lines: List<Text> = [
+    "From: shop@x.test",
+    if @setup is :address_in_list { `To: {{customer.email}}` } else { `To: {{email}}` },
+    `Attach: {{ref}}`,
+  ]
+
+  if @setup is :no_list {
+    lines.push("Subject: Orders")
+  } else {
+    lines.extend([
+      `Subject: {{customer.value}}`,
+      `Attach: {{customer.ref}}`,
+      `Attach: {{ref}}{{customer.ref}}`,
+    ])
+  }
+
+  io.make_folders("files")
+  for order in @orders {
+    for name in @files_named_by(order) { io.save("files/{name}", name) }
+  }
+
+  (input, listed) = (sheet_of(@orders), sheet_of(@list))
+  columns = input.columns() + sheet.columns_of(listed.column_names, is_listed: true)
+  template = Template.parse("{lines.join("\n")}\n\n" + `{{#each}}{{value}};{{/each}}`, columns)
+  list: CustomerList? = if @setup is :no_list {
+    none
+  } else {
+    CustomerList(listed.rows, columns[0])
+  }
+
+  grouping = Grouping.by_customer(columns[0], list)
+  Job { template, input, grouping, folder: AttachmentFolder.open("files", "orders.csv") }
+}
+
+fn Shop.orders_of(self, key: Str) -> List<Line> { @orders.filter(order => order.number.key == key) }
+
+fn Shop.listings_of(self, key: Str) -> List<Line> {
+  @list.filter(line => @setup is not :no_list and key != "" and line.number.key == key)
+}
+
+fn Shop.files_named_by(self, order: Line) -> List<Text> {
+  var names: List<Text> = [order.reference]
+  for line in @listings_of(order.number.key) {
+    names.extend([line.reference, order.reference + line.reference])
+  }
+
+  names
+}
+
+fn Shop.files_of(self, key: Str) -> List<Text> {
+  Set.of(@orders_of(key).flat_map(order => @files_named_by(order))).keys()
+}
+
+fn Shop.address_of(self, key: Str) -> Text {
+  if @setup is not :address_in_list { return @orders_of(key)[0].email }
+  if @listings_of(key) is [only] { only.email } else { "" }
+}
+
+fn Shop.gets_draft(self, key: Str) -> Bool {
+  if key == "" or (@setup is not :no_list and @listings_of(key).size != 1) { return false }
+  address = @address_of(key).lower_ascii()
+  has_one_address =
+    @setup is :address_in_list or @orders_of(key).all(order => order.email.lower_ascii() == address)
+  has_values = (@orders_of(key) + @listings_of(key)).all(line => line.value != "")
+  is_contested = @orders.any(
+    other => other.number.key != key
+      and @files_named_by(other).any(name => @files_of(key).has(name))
+  )
+  address.has('@') and has_one_address and has_values and not is_contested
+}
+
+fn Shop.check_draft(self, bytes: [u8], key: Str) {
+  parsed = Mime.parse(bytes)
+  body = @orders_of(key).map(order => "{order.value};").join("")
+  expect parsed.addressees.map(to => to.address) == [@address_of(key)]
+  expect parsed.subject == if @listings_of(key) is [only] { only.value } else { "Orders" }
+  expect parsed.parts[1..].map(part => part.contents.utf8_lossy())
+    == ["{body}\r\n"] + @files_of(key)
+}
+
+test "a merge by customer number matches the model" (
+  setup: Setup,
+  numbers: Numbers,
+  order_flaws: Flaws,
+  extra: ExtraListings,
+  list_flaws: Flaws,
+) with Fs, Disk, FileInfo, FileControl = FakeDisk.new() {
+  set_time_limit(120s)
+  shop = Shop {
+    setup,
+    orders: lines_with([Number.c1, Number.c2, Number.c1_again] + numbers, order_flaws, "o"),
+    list: lines_with([Number.c2, Number.c3, Number.c1, Number.lower_c1] + extra, list_flaws, "r"),
+  }
+
+  var saved = Map<Text, List<u8>>()
+  report = merge(shop.job(), (name, draft) => { saved[name] = draft.bytes })
+
+  var rows = List<List<Text>>(), held = Map<Text, List<Text>>(), drafted = Set<Text>()
+  for i, order in shop.orders {
+    (key, address) = (order.number.key, shop.address_of(order.number.key))
+    if shop.gets_draft(key) {
+      first = shop.orders.find_where(other => other.number.key == key) else i
+      name = "{(first + 2).zero_pad(4)}-{address}.eml"
+      rows.push(["{i + 2}", address, "drafted", name, key])
+      if drafted.add(name) { shop.check_draft(saved[name], key) }
+    } else {
+      rows.push(["{i + 2}", address, "held back", "", key])
+      held.get_or_insert(key, []).push("{i + 2}")
+    }
+  }
+
+  expect saved.keys() == drafted.keys()
+  expect csv.rows(report.rows_csv(), ',')[1..] == rows
+  expect csv.rows(report.held_back_csv(), ',')[1..].map(line => (line[0], line[1], line[3]))
+    == held.map((key, row_numbers) => (shop.address_of(key), row_numbers.join(" "), key))
 }
