@@ -31,3 +31,19 @@ rm files/invoice-1005.txt
 mkfifo files/invoice-1005.txt
 merge piped '2 drafts (3 rows), 2 recipients held back (2 rows)'
 grep -q 'dee@example.com.*a special file' piped/held-back.csv
+
+# The README's example with a customer list.
+code=0
+"$PROGRAM" numbered-orders.csv delivery.txt listed \
+  --key no --customers customers.csv --multiline customer.post > summary || code=$?
+test "$code" = 1
+echo '2 drafts (3 rows), 1 recipient held back (1 row)' | diff - summary
+grep -q '1 High St' listed/drafts/0002-ann@example.com.eml
+grep -q 'customer ""C9"" isn.t in the customer list' listed/held-back.csv
+
+# Bob's invoice is the customer list under another name.
+ln -f customers.csv files/invoice-1002.txt
+{ echo 'Attach: invoice-{{order}}.txt'; cat delivery.txt; } > invoices.txt
+"$PROGRAM" numbered-orders.csv invoices.txt renamed --attachments files \
+  --key no --customers customers.csv --multiline customer.post > summary || test "$?" = 1
+grep -q 'bob@example.com.*is the customer list itself' renamed/held-back.csv
