@@ -1,30 +1,37 @@
 // The customer list, and what has to be true of a customer before a letter is composed for them.
 import ./headers { Address }
 import ./reasons { Held, Reason }
-import ./sheet { Column, Row }
+import ./sheet { Column, Listing, Row, cell_at }
 
 // The rows are frozen so that all of a customer's orders can share one.
 pub type CustomerList {
-  pub readonly rows: List<Frozen<Row>>,
+  pub readonly rows: List<Frozen<Listing>>,
   pub readonly key_column: Column,
-  by_key: Map<Text, List<Frozen<Row>>>,
+  by_key: Map<Text, List<Frozen<Listing>>>,
 }
-  claim every row in @rows { @by_key.has(row.cell(@key_column)) }
-  claim every key, found in @by_key { found == @rows.filter(row => row.cell(@key_column) == key) }
+  claim every row in @rows { @by_key.has(cell_at(row.cells, @key_column.index)) }
+  claim every key, found in @by_key {
+    found == @rows.filter(row => cell_at(row.cells, @key_column.index) == key)
+  }
 
 pub fn CustomerList.new(rows: [Row], key_column: Column) -> CustomerList {
-  claim result.rows == rows.map(row => Frozen.of(row)) and result.key_column == key_column
+  claim result.key_column == key_column and result.rows.size == rows.size
+  claim every i, row in result.rows { row.number == rows[i].number and row.cells == rows[i].cells }
 
-  frozen = rows.map(row => Frozen.of(row))
-  CustomerList { rows: frozen, key_column, by_key: frozen.group_by(row => row.cell(key_column)) }
+  frozen = rows.map(row => Frozen.of(Listing { number: row.number, cells: row.cells }))
+  CustomerList {
+    rows: frozen,
+    key_column,
+    by_key: frozen.group_by(row => cell_at(row.cells, key_column.index)),
+  }
 }
 
 // A blank key is nobody's.
-pub fn CustomerList.rows_for(self, key: Str) -> [Frozen<Row>] {
+pub fn CustomerList.rows_for(self, key: Str) -> [Frozen<Listing>] {
   claim if key == "" {
     result.size == 0
   } else {
-    result == @rows.filter(row => row.cell(@key_column) == key)
+    result == @rows.filter(row => cell_at(row.cells, @key_column.index) == key)
   }
 
   if key != "" and @by_key.get(key) is some(found) { found } else { [] }

@@ -40,7 +40,7 @@ test "a customer has to be in the list just once" {
 test "a blank or bad address in the list is reported once, by its row there" {
   (address, problem) =
     each(("", Reason.missing_list_value(9, "email")), ("none", Reason.invalid_address_in_list(9)))
-  listing = Frozen.of(Row { number: 9, cells: [address] })
+  listing = Frozen.of(Listing { number: 9, cells: [address] })
   rows = Sheet.parse("no\nC1\nC1\n").rows.map(row => row.joined(listing))
   check_addresses(rows, Column { name: "email", index: 0, is_listed: true }) catch Held(held) {
     expect held.reasons == [problem]

@@ -8,7 +8,7 @@ import ./owners { Owners, is_nobody_elses }
 import ./reasons { Held }
 import ./recipients { Grouping, Recipient, key_of }
 import ./report { Entry, Report }
-import ./sheet { Sheet }
+import ./sheet { Sheet, cell_at }
 import ./template { Template }
 
 // `folder` is there if the template has attachments.
@@ -166,11 +166,11 @@ fn make_draft(job: Job, recipient: Recipient, file_owners: Owners) -> Draft fail
   // an address from the list is that row's.
   claim before Draft.of_message(message) {
     if job.grouping is :by_customer(_, some(list)) {
-      found = list.rows.filter(row => row.cell(list.key_column) == recipient.key)
+      found = list.rows.filter(row => cell_at(row.cells, list.key_column.index) == recipient.key)
       found.size == 1
         and (every row in own_rows { row.listing is some(listing) and listing == found[0] })
         and if job.template.address_column.is_listed {
-          message.to == found[0].cell_at(job.template.address_column.index)
+          message.to == cell_at(found[0].cells, job.template.address_column.index)
         }
     } else {
       every row in own_rows { row.listing is none }

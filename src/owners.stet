@@ -7,7 +7,7 @@ import ./filling { could_say, fill_every_way }
 import ./letters { can_name_files, is_named }
 import ./recipients { Grouping, key_of }
 import ./sections
-import ./sheet { Column, Row }
+import ./sheet { Column, Listing, Row, cell_at }
 import ./template { FilePattern, Template }
 
 // Names that differ only in capitals, or in how an accent is stored, are one file on many disks.
@@ -97,17 +97,17 @@ fn record(edit by_file: Map<Text, Claimants>, template: Template, grouping: Grou
 
 // Joins a customer's rows with each of their rows in the list. Of those that would spell the same
 // names it takes one, since a number such as 0 may have thousands of rows in both files.
-fn join_for(pattern: FilePattern, rows: [Row], listings: [Frozen<Row>]) -> List<Row> {
+fn join_for(pattern: FilePattern, rows: [Row], listings: [Frozen<Listing>]) -> List<Row> {
   columns = sections.value_columns(pattern)
-  own = one_of_each(rows, row => cells_in(columns, row, is_listed: false))
-  listed = one_of_each(listings, listing => cells_in(columns, listing, is_listed: true))
+  own = one_of_each(rows, row => cells_in(columns, row.cells, is_listed: false))
+  listed = one_of_each(listings, listing => cells_in(columns, listing.cells, is_listed: true))
   own.flat_map(row => listed.map(listing => row.joined(listing)))
 }
 
-// The row's cells in those of the columns that are in its own file.
-fn cells_in(columns: [Column], row: Row, is_listed: Bool) -> List<Text> {
+// A row's cells in those of the columns that are in its own file.
+fn cells_in(columns: [Column], cells: [Text], is_listed: Bool) -> List<Text> {
   columns.map(column => if column.is_listed == is_listed {
-    "{row.cell_at(column.index)}"
+    "{cell_at(cells, column.index)}"
   } else {
     ""
   })

@@ -1,6 +1,6 @@
 // Groups the table's rows by the address or the customer that they're for.
 import ./customers { CustomerList }
-import ./sheet { Column, Row }
+import ./sheet { Column, Listing, Row, cell_at }
 
 pub type Grouping =
   | by_address(address_column: Column)
@@ -10,12 +10,12 @@ pub type Grouping =
 pub fn key_of(row: Row, grouping: Grouping) -> Text {
   match grouping {
     :by_address(column) => row.cell(column).lower_ascii()
-    :by_customer(column, _) => row.cell_at(column.index)
+    :by_customer(column, _) => cell_at(row.cells, column.index)
   }
 }
 
 // The rows of the customer list that have this key, if there's a list.
-pub fn Grouping.listings(self, key: Str) -> [Frozen<Row>] {
+pub fn Grouping.listings(self, key: Str) -> [Frozen<Listing>] {
   if self is :by_customer(_, some(list)) { list.rows_for(key) } else { [] }
 }
 

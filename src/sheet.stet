@@ -7,8 +7,11 @@ import unicode
 pub data Row {
   number: Size,
   cells: List<Text>,
-  listing: Frozen<Row>? = none,  // the row of the customer list that this one is joined with
+  listing: Frozen<Listing>? = none,  // what this row is joined with
 }
+
+// A row of the customer list.
+pub data Listing { number: Size, cells: List<Text> }
 
 // `name` and `index` are those in the column's own file, which is the customer list if `is_listed`.
 pub data Column { name: Text, index: Size, is_listed: Bool = false }
@@ -53,15 +56,15 @@ pub fn Row.cell(self, column: Column) -> Str {
     }
   }
 
-  if not column.is_listed { return @cell_at(column.index) }
-  if @listing is some(listing) { listing.cell_at(column.index) } else { "" }
+  if not column.is_listed { return cell_at(@cells, column.index) }
+  if @listing is some(listing) { cell_at(listing.cells, column.index) } else { "" }
 }
 
-pub fn Row.cell_at(self, index: Size) -> Str {
-  if index < @cells.size { @cells[index] } else { "" }
+pub fn cell_at(cells: [Text], index: Size) -> Str {
+  if index < cells.size { cells[index] } else { "" }
 }
 
-pub fn Row.joined(self, listing: Frozen<Row>) -> Row { Row { ..self, listing } }
+pub fn Row.joined(self, listing: Frozen<Listing>) -> Row { Row { ..self, listing } }
 
 pub type Sheet { pub readonly column_names: List<Text>, pub readonly rows: List<Row> }
   // No two rows have the same number, so a report can name a row by it.
