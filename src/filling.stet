@@ -4,7 +4,7 @@
 // one of them inside {{#each}} or a file's name. An {{#any}} always looks at `all_rows`.
 import unicode
 import ./reasons { Reason }
-import ./sections { Condition, Node }
+import ./sections { Condition, Node, shows }
 import ./sheet { Column, Row }
 
 // All of one recipient's rows. An {{#any}} may be asked once for each of them, so its answer is
@@ -279,6 +279,31 @@ pub proof fn could_say_its_wording(nodes: [Node], rows: [Row], all_rows: [Row]) 
 
   if nodes.last() is some(last) {
     could_say_its_wording(nodes[..nodes.size - 1], rows, all_rows)
+  }
+}
+
+pub spec fn say_the_same(nodes: [Node], a: Row, b: Row) -> Bool {
+  every text: List<u8> { could_say(nodes, a, text) == could_say(nodes, b, text) }
+}
+
+// What a row could say depends only on its cells in the columns that the nodes show.
+pub proof fn only_values_matter(nodes: [Node], a: Row, b: Row) {
+  require every column: Column {
+    if shows(nodes, column) { a.cell(column) == b.cell(column) }
+  }
+
+  claim say_the_same(nodes, a, b)
+
+  if nodes.last() is some(last) {
+    only_values_matter(nodes[..nodes.size - 1], a, b)
+    match last {
+      :text(_) | :value(_) => {}
+      :each_row(body) => only_values_matter(body, a, b)
+      :if_all(_, then, otherwise) | :if_any(_, then, otherwise) => {
+        only_values_matter(then, a, b)
+        only_values_matter(otherwise, a, b)
+      }
+    }
   }
 }
 

@@ -3,9 +3,9 @@
 // is sent, and not whose it is, so they're ignored here. With a customer list, a row also names
 // what it would with any of the list's rows that has its key.
 import unicode
-import ./filling { could_say, fill_every_way }
+import ./filling { could_say, fill_every_way, say_the_same }
 import ./letters { can_name_files, is_named }
-import ./recipients { Grouping, key_of }
+import ./recipients { Grouping, Recipient, key_of }
 import ./sections
 import ./sheet { Column, Listing, Row, cell_at }
 import ./template { FilePattern, Template }
@@ -43,6 +43,17 @@ spec fn is_row_recorded(
   }
 }
 
+spec fn are_names_recorded(
+  by_file: Map<Text, Claimants>,
+  template: Template,
+  grouping: Grouping,
+  row: Row,
+) -> Bool {
+  every key: Text {
+    if could_name(template, row, key) { is_recorded(by_file, key, key_of(row, grouping)) }
+  }
+}
+
 spec fn is_recorded(by_file: Map<Text, Claimants>, key: Text, recipient: Text) -> Bool {
   by_file.get(key) is some(found) and (found.recipient == recipient or found.rival_row is not none)
 }
@@ -71,23 +82,57 @@ pub fn Owners.of_rows(template: Template, grouping: Grouping, rows: [Row]) -> Ow
     and result.rows == rows
 
   var by_file = Map<Text, Claimants>()
-  record(edit by_file, template, grouping, rows)
-  if grouping is :by_customer(_, some(list)) {
-    for customer in recipients.group(rows, grouping) {
-      for pattern in template.own_files {
-        joined = join_for(pattern, customer.rows, list.rows_for(customer.key))
-        record(edit by_file, template, grouping, joined)
+  record(edit by_file, template, grouping, rows, proof_only(rows))
+  if grouping is :by_customer(_, some(_)) {
+    everyone = recipients.group(rows, grouping)
+    for at, customer in everyone {
+      invariant every key, found in by_file { is_true(found, key, template, grouping, rows) }
+      invariant every row in rows { are_names_recorded(by_file, template, grouping, row) }
+      invariant every done in everyone[..at] {
+        every row in done.rows { is_row_recorded(by_file, template, grouping, row) }
       }
+
+      joined = join_every_way(template, customer.rows, grouping.listings(customer.key))
+      prove every row in customer.rows { rows.has(row) and key_of(row, grouping) == customer.key }
+      prove every row in joined { stands_for_one_of(rows, row, template, grouping) } by {
+        pair_stands_for_its_row(row, customer, template, grouping, rows)
+      }
+
+      record(edit by_file, template, grouping, joined, proof_only(rows))
     }
   }
 
   Owners { template, grouping, rows, by_file }
 }
 
-fn record(edit by_file: Map<Text, Claimants>, template: Template, grouping: Grouping, rows: [Row]) {
-  for row in rows {
+// Records the files that are named by `naming`, which stand for some of the table's `rows`.
+fn record(
+  edit by_file: Map<Text, Claimants>,
+  template: Template,
+  grouping: Grouping,
+  naming: [Row],
+  rows: ProofOnly<[Row]>,
+) {
+  proved require every key, found in by_file { is_true(found, key, template, grouping, rows) }
+  proved require every row in naming { stands_for_one_of(rows, row, template, grouping) }
+  claim every key, found in by_file { is_true(found, key, template, grouping, rows) }
+  claim every row in naming { are_names_recorded(by_file, template, grouping, row) }
+  claim keeps_records(by_file, old by_file)
+
+  for at, row in naming {
+    invariant every done in naming[..at] { are_names_recorded(by_file, template, grouping, done) }
+    invariant every key, found in by_file { is_true(found, key, template, grouping, rows) }
+    invariant keeps_records(by_file, old by_file)
+
     recipient = key_of(row, grouping)
-    for key in keys_of_own_files(template, row) {
+    keys = keys_of_own_files(template, row)
+    for key_at, key in keys {
+      invariant every done in naming[..at] { are_names_recorded(by_file, template, grouping, done) }
+      invariant every done in keys[..key_at] { is_recorded(by_file, done, recipient) }
+      invariant every other, found in by_file { is_true(found, other, template, grouping, rows) }
+      invariant keeps_records(by_file, old by_file)
+
+      prove keys.has(key) and could_name(template, row, key)
       edit found =
         by_file.get_or_insert(key, Claimants { recipient, row: row.number, rival_row: none })
       if found.recipient != recipient and found.rival_row is none { found.rival_row = row.number }
@@ -95,13 +140,183 @@ fn record(edit by_file: Map<Text, Claimants>, template: Template, grouping: Grou
   }
 }
 
-// Joins a customer's rows with each of their rows in the list. Of those that would spell the same
-// names it takes one, since a number such as 0 may have thousands of rows in both files.
-fn join_for(pattern: FilePattern, rows: [Row], listings: [Frozen<Listing>]) -> List<Row> {
-  columns = sections.value_columns(pattern)
+spec fn keeps_records(by_file: Map<Text, Claimants>, earlier: Map<Text, Claimants>) -> Bool {
+  every key: Text {
+    every recipient: Text {
+      if is_recorded(earlier, key, recipient) { is_recorded(by_file, key, recipient) }
+    }
+  }
+}
+
+spec fn stands_for_one_of(
+  rows: [Row],
+  naming: Row,
+  template: Template,
+  grouping: Grouping,
+) -> Bool {
+  any row in rows {
+    row.number == naming.number
+      and key_of(row, grouping) == key_of(naming, grouping)
+      and every key: Text {
+        if could_name(template, naming, key) { could_own(template, grouping, row, key) }
+      }
+  }
+}
+
+proof fn pair_stands_for_its_row(
+  joined: Row,
+  customer: Recipient,
+  template: Template,
+  grouping: Grouping,
+  rows: [Row],
+) {
+  require grouping is :by_customer(_, _)
+  require every row in customer.rows { rows.has(row) and key_of(row, grouping) == customer.key }
+  require is_pair_of(joined, customer.rows, grouping.listings(customer.key))
+  claim stands_for_one_of(rows, joined, template, grouping)
+}
+
+// Joins a customer's rows with each of their rows in the list, but leaves out the pairs that would
+// name no more files. A number such as 0 may have thousands of rows in both.
+fn join_every_way(template: Template, rows: [Row], listings: [Frozen<Listing>]) -> List<Row> {
+  claim every joined in result { is_pair_of(joined, rows, listings) }
+  claim every row in rows {
+    every listing in listings {
+      every key: Text {
+        if could_name(template, row.joined(listing), key) {
+          any joined in result { could_name(template, joined, key) }
+        }
+      }
+    }
+  }
+
+  var pairs = List<Row>()
+  for at, pattern in template.own_files {
+    invariant every joined in pairs { is_pair_of(joined, rows, listings) }
+    invariant every done in template.own_files[..at] { has_all_pairs(pairs, done, rows, listings) }
+
+    columns = sections.value_columns(pattern)
+    more = join_for(columns, rows, listings)
+    prove every row in rows {
+      every listing in listings {
+        every joined in more {
+          if agree_in(columns, joined, row.joined(listing)) {
+            say_the_same(pattern, joined, row.joined(listing))
+          }
+        }
+      }
+    } by {
+      filling.only_values_matter(pattern, joined, row.joined(listing))
+    }
+
+    pairs.append(more)
+  }
+
+  pairs
+}
+
+spec fn has_all_pairs(
+  pairs: [Row],
+  pattern: FilePattern,
+  rows: [Row],
+  listings: [Frozen<Listing>],
+) -> Bool {
+  every row in rows {
+    every listing in listings {
+      any joined in pairs { say_the_same(pattern, joined, row.joined(listing)) }
+    }
+  }
+}
+
+// One pair for each way in which the pairs can fill these columns.
+fn join_for(columns: [Column], rows: [Row], listings: [Frozen<Listing>]) -> List<Row> {
+  claim every joined in result { is_pair_of(joined, rows, listings) }
+  claim every row in rows {
+    every listing in listings {
+      any joined in result { agree_in(columns, joined, row.joined(listing)) }
+    }
+  }
+
   own = one_of_each(rows, row => cells_in(columns, row.cells, is_listed: false))
   listed = one_of_each(listings, listing => cells_in(columns, listing.cells, is_listed: true))
-  own.flat_map(row => listed.map(listing => row.joined(listing)))
+  pairs = every_pair(own, listed)
+  prove every row in rows {
+    every listing in listings {
+      any joined in pairs { agree_in(columns, joined, row.joined(listing)) }
+    }
+  } by {
+    has_agreeing_pair(columns, row, listing, own, listed, pairs)
+  }
+
+  pairs
+}
+
+fn every_pair(rows: [Row], listings: [Frozen<Listing>]) -> List<Row> {
+  claim every joined in result { is_pair_of(joined, rows, listings) }
+  claim every row in rows {
+    every listing in listings { result.has(row.joined(listing)) }
+  }
+
+  var pairs = List<Row>()
+  for at, row in rows {
+    invariant every done in rows[..at] {
+      every listing in listings { pairs.has(done.joined(listing)) }
+    }
+
+    for count, listing in listings {
+      invariant every done in rows[..at] {
+        every other in listings { pairs.has(done.joined(other)) }
+      }
+
+      invariant every done in listings[..count] { pairs.has(row.joined(done)) }
+
+      pairs.push(row.joined(listing))
+    }
+  }
+
+  pairs
+}
+
+proof fn has_agreeing_pair(
+  columns: [Column],
+  row: Row,
+  listing: Frozen<Listing>,
+  own: [Row],
+  listed: [Frozen<Listing>],
+  pairs: [Row],
+) {
+  require any a in own {
+    cells_in(columns, a.cells, false) == cells_in(columns, row.cells, false)
+  }
+
+  require any b in listed {
+    cells_in(columns, b.cells, true) == cells_in(columns, listing.cells, true)
+  }
+
+  require every a in own {
+    every b in listed { pairs.has(a.joined(b)) }
+  }
+
+  claim any joined in pairs { agree_in(columns, joined, row.joined(listing)) }
+
+  a = own.first_where(
+    other => cells_in(columns, other.cells, false) == cells_in(columns, row.cells, false)
+  ) else return
+  b = listed.first_where(
+    other => cells_in(columns, other.cells, true) == cells_in(columns, listing.cells, true)
+  ) else return
+  prove pairs.has(a.joined(b))
+  prove agree_in(columns, a.joined(b), row.joined(listing))
+}
+
+spec fn agree_in(columns: [Column], a: Row, b: Row) -> Bool {
+  every column in columns { a.cell(column) == b.cell(column) }
+}
+
+spec fn is_pair_of(joined: Row, rows: [Row], listings: [Frozen<Listing>]) -> Bool {
+  any row in rows {
+    any listing in listings { joined == row.joined(listing) }
+  }
 }
 
 // A row's cells in those of the columns that are in its own file.
@@ -114,7 +329,26 @@ fn cells_in(columns: [Column], cells: [Text], is_listed: Bool) -> List<Text> {
 }
 
 fn one_of_each<T: Copy>(items: [T], cells: fn(T) -> List<Text>) -> List<T> {
-  items.group_by(item => cells(item)).values().map(group => group[0])
+  claim every kept in result {
+    any item in items { identical(item, kept) }
+  }
+
+  claim every item in items {
+    any kept in result { cells(kept) == cells(item) }
+  }
+
+  var seen = Set<List<Text>>(), firsts = List<T>()
+  for at, item in items {
+    invariant every found in seen {
+      any kept in firsts { cells(kept) == found }
+    }
+
+    invariant every done in items[..at] { seen.has(cells(done)) }
+
+    if seen.add(cells(item)) { firsts.push(item) }
+  }
+
+  firsts
 }
 
 // Returns the number of a row that names this file and is someone else's, if there is one.

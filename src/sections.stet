@@ -15,6 +15,8 @@ pub type Node =
 
 // The columns whose cells can end up in the filled text, as opposed to just choosing a branch.
 pub fn value_columns(nodes: [Node]) -> List<Column> {
+  claim every column: Column { result.has(column) == shows(nodes, column) }
+
   var columns = List<Column>()
   for node in nodes {
     match node {
@@ -27,6 +29,17 @@ pub fn value_columns(nodes: [Node]) -> List<Column> {
   }
 
   columns
+}
+
+pub spec fn shows(nodes: [Node], column: Column) -> Bool {
+  last = nodes.last() else return false
+  shows(nodes[..nodes.size - 1], column) or match last {
+    :text(_) => false
+    :value(shown) => shown == column
+    :each_row(body) => shows(body, column)
+    :if_all(_, then, otherwise) | :if_any(_, then, otherwise) =>
+      shows(then, column) or shows(otherwise, column)
+  }
 }
 
 pub fn has_value(nodes: [Node]) -> Bool { not value_columns(nodes).is_empty() }
