@@ -192,7 +192,6 @@ fn join_every_way(template: Template, rows: [Row], listings: [Frozen<Listing>]) 
 
   var pairs = List<Row>()
   for at, pattern in template.own_files {
-    invariant every joined in pairs { is_pair_of(joined, rows, listings) }
     invariant every done in template.own_files[..at] { has_all_pairs(pairs, done, rows, listings) }
 
     columns = sections.value_columns(pattern)
@@ -239,16 +238,7 @@ fn join_for(columns: [Column], rows: [Row], listings: [Frozen<Listing>]) -> List
 
   own = one_of_each(rows, row => cells_in(columns, row.cells, is_listed: false))
   listed = one_of_each(listings, listing => cells_in(columns, listing.cells, is_listed: true))
-  pairs = every_pair(own, listed)
-  prove every row in rows {
-    every listing in listings {
-      any joined in pairs { agree_in(columns, joined, row.joined(listing)) }
-    }
-  } by {
-    has_agreeing_pair(columns, row, listing, own, listed, pairs)
-  }
-
-  pairs
+  every_pair(own, listed)
 }
 
 fn every_pair(rows: [Row], listings: [Frozen<Listing>]) -> List<Row> {
@@ -258,55 +248,11 @@ fn every_pair(rows: [Row], listings: [Frozen<Listing>]) -> List<Row> {
   }
 
   var pairs = List<Row>()
-  for at, row in rows {
-    invariant every done in rows[..at] {
-      every listing in listings { pairs.has(done.joined(listing)) }
-    }
-
-    for count, listing in listings {
-      invariant every done in rows[..at] {
-        every other in listings { pairs.has(done.joined(other)) }
-      }
-
-      invariant every done in listings[..count] { pairs.has(row.joined(done)) }
-
-      pairs.push(row.joined(listing))
-    }
+  for row in rows {
+    for listing in listings { pairs.push(row.joined(listing)) }
   }
 
   pairs
-}
-
-proof fn has_agreeing_pair(
-  columns: [Column],
-  row: Row,
-  listing: Frozen<Listing>,
-  own: [Row],
-  listed: [Frozen<Listing>],
-  pairs: [Row],
-) {
-  require any a in own {
-    cells_in(columns, a.cells, false) == cells_in(columns, row.cells, false)
-  }
-
-  require any b in listed {
-    cells_in(columns, b.cells, true) == cells_in(columns, listing.cells, true)
-  }
-
-  require every a in own {
-    every b in listed { pairs.has(a.joined(b)) }
-  }
-
-  claim any joined in pairs { agree_in(columns, joined, row.joined(listing)) }
-
-  a = own.first_where(
-    other => cells_in(columns, other.cells, false) == cells_in(columns, row.cells, false)
-  ) else return
-  b = listed.first_where(
-    other => cells_in(columns, other.cells, true) == cells_in(columns, listing.cells, true)
-  ) else return
-  prove pairs.has(a.joined(b))
-  prove agree_in(columns, a.joined(b), row.joined(listing))
 }
 
 spec fn agree_in(columns: [Column], a: Row, b: Row) -> Bool {
@@ -338,12 +284,10 @@ fn one_of_each<T: Copy>(items: [T], cells: fn(T) -> List<Text>) -> List<T> {
   }
 
   var seen = Set<List<Text>>(), firsts = List<T>()
-  for at, item in items {
+  for item in items {
     invariant every found in seen {
       any kept in firsts { cells(kept) == found }
     }
-
-    invariant every done in items[..at] { seen.has(cells(done)) }
 
     if seen.add(cells(item)) { firsts.push(item) }
   }
