@@ -8,6 +8,11 @@ pub type Grouping =
 
 // Rows belong to the same recipient if they have the same key. It may be blank or invalid.
 pub fn key_of(row: Row, grouping: Grouping) -> Text {
+  // A customer number is the row's cell exactly, so C1 isn't c1, and 007 isn't 7.
+  claim if grouping is :by_customer(column, _) and column.index < row.cells.size {
+    result == row.cells[column.index]
+  }
+
   match grouping {
     :by_address(column) => row.cell(column).lower_ascii()
     :by_customer(column, _) => cell_at(row.cells, column.index)
@@ -16,6 +21,13 @@ pub fn key_of(row: Row, grouping: Grouping) -> Text {
 
 // The rows of the customer list that have this key, if there's a list.
 pub fn Grouping.listings(self, key: Str) -> [Frozen<Listing>] {
+  // The claims on who owns a file find the list's rows through this function.
+  claim if self is :by_customer(_, some(list)) and key != "" {
+    result == list.rows.filter(row => cell_at(row.cells, list.key_column.index) == key)
+  } else {
+    result.size == 0
+  }
+
   if self is :by_customer(_, some(list)) { list.rows_for(key) } else { [] }
 }
 
