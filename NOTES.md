@@ -21,7 +21,7 @@ In a `--multiline` column, rules 1, 4 and 10 rest on the check for joined rows. 
 ## Other rules that a user would notice
 - Without `--key`, a recipient is an email address, ignoring capitals and surrounding spaces. Two customers who share an address are then held back only if a value that's used once, such as their name, differs.
 - With `--key`, a recipient is a customer, and the rows with a blank key count as one. Each row whose address is blank, bad, or different from the customer's first valid one is named in a reason.
-- The key is written to the two lists as it is, so a spreadsheet may show 007 as 7.
+- A spreadsheet may show the key 007 in the two lists as 7. A key that could run as a formula there gets an apostrophe before it.
 - A row of the customer list that's ignored still has to be readable. A stray line break or a wrong number of cells refuses the list, since it could hide someone else's row.
 - Every value that's put into a message is required. A template makes a value optional by putting a condition around it.
 - Attachments have exact names, with no wildcards, since `C1*` would also pick up the files of customer C10.
@@ -29,7 +29,7 @@ In a `--multiline` column, rules 1, 4 and 10 rest on the check for joined rows. 
 - A subject has no limit, though one of a megabyte takes half a minute to write and reread.
 - The separator may be a comma, a semicolon, a tab or a bar, and is detected. One that splits the first row is preferred, and among those, one that gives the `--key` column, and then one that leaves an address in a cell by itself.
 - Cells and column names are trimmed, and a cell of only spaces, control characters or other invisible characters is blank. A template's column names have to match in capitals too.
-- Rows have the numbers that a spreadsheet shows. An empty line isn't a row, but a line of empty cells is, and is held back for having no address.
+- Rows have the numbers that a spreadsheet shows. An empty line isn't a row, but a line of empty cells is, and is held back for having no address, or with `--key` no customer number.
 - The whole table is refused if a row has the wrong number of cells, since nobody can tell whose row it is.
 - A name after `--multiline` or `--key` is trimmed, and is refused if two columns have it. An error about a column that has no name gives its number.
 - A column of the table can itself be named `customer.name`. That name is only refused where it's used, and if the list has a column `name` too. The name after `--key` is looked for in each file just as it's written.

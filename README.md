@@ -13,7 +13,7 @@ The table is a UTF-8 CSV file whose first row names the columns. The output fold
 - **held-back.csv**, with each recipient who got no draft, their rows and the reasons.
 - **rows.csv**, with a line for each row of the table, saying which draft covers it or that it was held back.
 
-The exit code is 0 if everyone got a draft, and 1 if someone was held back. With 2 (a mistake in the command, the table or the template) nothing is saved, and 3 means that saving failed. 101 is a crash. If only the summary is lost, to a full disk or a closed pipe, the folder is saved but the code may be 101 or 141.
+The exit code is 0 if everyone got a draft, and 1 if someone was held back. With 2 (a mistake in the command, the table, the customer list or the template) nothing is saved, and 3 means that saving failed. 101 is a crash. If only the summary is lost, to a full disk or a closed pipe, the folder is saved but the code may be 101 or 141.
 
 ### Stray quotes
 Two stray quotes on different lines are valid CSV, and join the rows between them into one cell. So a line break (CR or LF) anywhere in a cell refuses the table, even at the cell's end, or in a column that the template doesn't use. The error gives the column, and the line where the row starts.
@@ -65,11 +65,48 @@ When a comparison would take its `{{else}}` part, each cell that it compared is 
 
 A mistyped value, or one with an invisible character beside it, still takes the `{{else}}` part. With the template above, a customer whose status is "ltae" is told that everything is on its way.
 
-`To:` names the column by which rows are grouped. `Attach:` is filled in once for each row, and gives the exact name of a file that belongs to that row's recipient, or nothing. `Attach-Shared:` names a file that anyone may get, and can have conditions but no values. Both can be repeated. A message is held back if one of its files is missing, or is also named by another recipient's row.
+`To:` names the column with the address, by which rows are grouped unless there's a `--key`. `Attach:` is filled in once for each row, and gives the exact name of a file that belongs to that row's recipient, or nothing. `Attach-Shared:` names a file that anyone may get, and can have conditions but no values. Both can be repeated. A message is held back if one of its files is missing, or is also named by another recipient's row.
 
 A row names every file that its `Attach:` lines could spell from its cells, whichever way their conditions go. So the invoice of an order that hasn't shipped is still its customer's, and isn't sent to anyone else. One line's conditions can go at most 256 ways, which is eight of them side by side.
 
 The table is what says whose a file is. If Ann's row has the order number of someone who isn't in the table, she gets that invoice.
+
+## Customer numbers and a customer list
+    $ tmp/main example/numbered-orders.csv example/delivery.txt tmp/deliveries \
+        --key no --customers example/customers.csv --multiline customer.post
+    2 drafts (3 rows), 1 recipient held back (1 row)
+
+Here the table has the columns `no`, `order` and `item`, and the list has `no`, `name`, `email` and `post`. C1 and C2 get drafts. C9 is held back, since they aren't in the list. This is example/delivery.txt:
+
+    From: Acme Orders <orders@example.com>
+    To: {{customer.email}}
+    Subject: Your delivery, {{customer.name}}
+
+    {{#each}}
+    - {{order}}, {{item}}
+    {{/each}}
+
+    We'll deliver to:
+    {{customer.post}}
+
+**`--key COLUMN`** groups the rows by that column, so each customer is one recipient. It works without a list too.
+
+- Numbers are trimmed and then match exactly, so `C1` isn't `c1`, and `007` isn't `7`. Rows with a blank one are held back together.
+- All of a customer's rows need the same valid address, ignoring capitals, or the whole customer is held back.
+- Customers who share an address get separate drafts, and a file that both of them name goes to neither.
+- held-back.csv and rows.csv get a last column, `customer`. Their `recipient` is the address of the customer's first row, or empty if there's none.
+
+**`--customers FILE`** gives the list, and needs `--key`. It's read by the table's rules, with its own separator. Each file needs exactly one column with the key's name.
+
+- The list's column `name` is written `customer.name`, in the template and after `--multiline`. Plain `name` always means the table's.
+- A customer who isn't in the list is held back, and so is one who's in it more than once, even if those rows agree. Their rows still own every file that they could spell, by themselves or with any of those rows of the list.
+- A row of the list with a blank number, or with no orders, gets no draft, owns no file and is in neither report.
+- The list can never be attached, just as the table can't.
+
+There are two limits to what this catches:
+
+- **A wrong address is believed if it's the only one given for a customer,** whether it's in the list or in the table.
+- **The check for joined rows in a `--multiline` column sees nothing in a table without addresses,** since it looks for an @. There, two stray quotes in that column can put one customer's order in another's draft.
 
 ## What's proved
 The proofs are about the template as it was parsed, and don't show that a run finishes without a panic.
@@ -91,4 +128,6 @@ It's also checked on every run that the rows' numbers rise, so that each one nam
 ## What's only tested
 Besides the limits above: parsing the template and its sender's name, that sound tables and templates are accepted, and that the command uses the files, the folder and the `--multiline` columns that it was given. Whole merges and their two lists are compared with a model on generated tables. Stray quotes and separators are tried in many combinations on small tables, and so are awkward senders and addresses. Simulated kills, power cuts, disk failures and simultaneous runs test that the output folder appears whole or not at all. A script audits a large run without the email package.
 
-A table of 402,000 rows and 20,000 recipients, each with an attachment, takes about three minutes and 240 MB.
+A table of 402,000 rows and 20,000 recipients, each with an attachment, takes two or three minutes and 260 MB. A list of 100,000 customers adds a second or two.
+
+A number that has many rows in both files, such as 0 for guests, costs more if one `Attach:` line has a column from each, and both vary. Each pair of rows then owns another name, so 1,000 rows in each file take 240 MB, and 2,000 take nearly 1 GB. Such a customer is held back anyway.
