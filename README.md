@@ -111,12 +111,13 @@ There are two limits to what this catches:
 ## What's proved
 The proofs are about the template as it was parsed, and don't show that a run finishes without a panic.
 
-- **Reading.** If a table is accepted, each CSV record after the first becomes one row, in order, with its own cells. No column's name has a CR or an LF, even before it's trimmed, and nor has any cell outside the `--multiline` columns. Inside those, noticing rows that stray quotes have joined is only tested, and has the limits above. Choosing the separator and trimming the cells are only tested too.
+- **Reading.** If a table or a customer list is accepted, each CSV record after the first becomes one row, in order, with its own cells. No column's name has a CR or an LF, even before it's trimmed, and nor has any cell outside the `--multiline` columns. Inside those, noticing rows that stray quotes have joined is only tested, and has the limits above. Choosing the separator and trimming the cells are only tested too.
 - **Rows.** A message is addressed to its recipient, and its subject and text are the template's, word for word, filled from all of that recipient's rows and no others. Whether a row meets a condition is only tested.
-- **Attachments.** A message has each file that the template attaches for its rows, once, and no other. Each has the bytes that were read under its name. None has a name that another recipient's row could spell, whichever way the conditions go. A file is only read after it was found to be a plain file, and not the table. Which spellings count as one name is only tested.
+- **Customers.** With `--key`, the recipient in all of these rules is a customer: the rows that have exactly the same number. No message is written for a blank number, or unless each of the rows has the message's address, ignoring capitals. With a list, none is written unless the customer has exactly one row there. The message uses no other row of the list, and if `To:` is from the list, it goes to just the address in that row.
+- **Attachments.** A message has each file that the template attaches for its rows, once, and no other. Each has the bytes that were read under its name. None has a name that another recipient's row could spell, whichever way the conditions go, by itself or with any row of the customer list that has its number. A file is only read after it was found to be a plain file, and not the table or the customer list. Which spellings count as one name is only tested.
 - **Missing values.** No message is written if its subject, its text or the name of one of its files needs a blank cell, or a value on which its rows disagree. That includes a blank cell that would choose a comparison's `{{else}}` part, unless that part is empty. What counts as blank, and that each blank cell is listed, are only tested.
 - **Accounting.** The report has exactly one line for each row, and no others. The line has the row's recipient, and either names a draft that was made for that recipient and saved, or says truly that they were held back. Nobody is both, or gets two drafts. Every saved draft is in the report, and no two have the same name. A held recipient is listed with all of their rows, and at least one reason. After a merge, the exit code is 1 if anyone was held back, and otherwise 0. Whether each reason is the right one, and writing the report as CSV, are only tested.
-- **Nobody is held back without cause.** The only causes are a bad address, a missing or conflicting value, a control character in a subject or a file's name, a file that's contested, missing, unreadable or not allowed, a failure in Python, and a draft that reads back differently. Which addresses and characters are bad is only tested, and so is that Python writes a sound message correctly.
+- **Nobody is held back without cause.** The only causes are a blank customer number, a customer who isn't in the list exactly once, a bad address, a customer's rows having different addresses, a missing or conflicting value, a control character in a subject or a file's name, a file that's contested, missing, unreadable or not allowed, a failure in Python, and a draft that reads back differently. Which addresses and characters are bad is only tested, and so is that Python writes a sound message correctly.
 - **Headers.** No address, subject or file name reaches Python with a CR or an LF in it.
 - **Saving.** Files are only written as part of the new folder, which is never allowed to replace a full one. It's given the two lists, each draft under its name, and nothing else that hasn't passed its rereading. Passing those bytes on, through `save_draft` and `add_file` to the library that writes the folder, is only tested.
 
@@ -126,7 +127,7 @@ Nothing is proved about the Python. Each draft's bytes are parsed again, and com
 It's also checked on every run that the rows' numbers rise, so that each one names a single row.
 
 ## What's only tested
-Besides the limits above: parsing the template and its sender's name, that sound tables and templates are accepted, and that the command uses the files, the folder and the `--multiline` columns that it was given. Whole merges and their two lists are compared with a model on generated tables. Stray quotes and separators are tried in many combinations on small tables, and so are awkward senders and addresses. Simulated kills, power cuts, disk failures and simultaneous runs test that the output folder appears whole or not at all. A script audits a large run without the email package.
+Besides the limits above: parsing the template and its sender's name, that sound tables and templates are accepted, which column of which file a name means, and that the command uses the files, the folder and the `--key` and `--multiline` columns that it was given. Whole merges and their two lists are compared with models on generated tables, by address and by customer number, with and without a list. Stray quotes and separators are tried in many combinations on small tables, and so are awkward senders and addresses. Simulated kills, power cuts, disk failures and simultaneous runs test that the output folder appears whole or not at all. Two scripts audit large runs without the email package, one of them with a list of 100,000 customers.
 
 A table of 402,000 rows and 20,000 recipients, each with an attachment, takes two or three minutes and 260 MB. A list of 100,000 customers adds a second or two.
 
