@@ -7,7 +7,7 @@ None.
 1. No draft contains another recipient's row.
 2. No draft contains another recipient's attachment.
 3. A missing required value holds back that recipient's whole message.
-4. Every row of the table is accounted for exactly once, as drafted or as held back with a reason.
+4. Every row of the table is accounted for exactly once, as drafted, as held back with a reason, or with `--only` as skipped.
 5. No cell can add a mail header, or a second addressee.
 6. A draft is released only after it has been parsed again and found to say what was meant.
 7. The output folder appears whole or not at all, and never replaces or mixes with earlier drafts.
@@ -15,6 +15,8 @@ None.
 9. A blank cell never chooses what a comparison's `{{else}}` says or attaches.
 10. With `--key`, a draft covers all of one customer's rows, and has no row, list cell or file of any other customer.
 11. With `To:` from the customer list, a draft goes only to the address in that customer's one row there.
+12. With `--only`, a recipient is skipped exactly when none of their rows meets any of the conditions. A customer who isn't in the list exactly once, or has a blank number, meets every condition on the list's columns.
+13. A skipped recipient never gets a draft.
 
 In a `--multiline` column, rules 1, 4 and 10 rest on the check for joined rows. The owner has accepted its limits, which README.md gives.
 
@@ -40,6 +42,8 @@ In a `--multiline` column, rules 1, 4 and 10 rest on the check for joined rows. 
 - A row that a condition leaves out of the text still counts as covered by its recipient's draft.
 - A line break inside a `--multiline` cell is kept in the body. In a subject or a file's name, it holds the message back, as does any other control character.
 - A comparison is with fixed text. It's refused if that starts with = or any kind of quote, or has a tag in it.
+- A condition after `--only` is also refused if it couldn't be written inside an `#if` tag: if it's empty, or has a line break or `}}` in it.
+- The rows with no address, or with `--key` no customer number, are chosen or skipped together.
 - An `{{else}}` part is only empty if it has nothing in it, not even a space or another section. If a blank cell would choose it, the values that it lacks are reported too.
 - If some of a recipient's rows pass an `#if` and the others are blank, the reason given is that the rows disagree.
 - A template line that has only section tags leaves no blank line behind.
@@ -47,7 +51,7 @@ In a `--multiline` column, rules 1, 4 and 10 rest on the check for joined rows. 
 - A draft is named by its first row's number and its address. Only the user who ran the command can read the output.
 - An attachment has to be a plain file directly in the folder, and never a link, the table itself or the customer list. One that several of a recipient's rows name is attached once.
 - A file whose whole name is in quotes or in angle brackets fails its rereading, since the parser drops them, and holds the message back.
-- A file belongs to a row's recipient even if they're held back or have no address, and even if it's also on an Attach-Shared line. For this, names that differ only in capitals are one file.
+- A file belongs to a row's recipient even if they're held back, are skipped or have no address, and even if it's also on an Attach-Shared line. For this, names that differ only in capitals are one file.
 - Reasons come in stages: the customer number and its row in the list, then the address, then the values, then the files, then the rereading. A recipient is listed with all the reasons of the first stage that fails.
 - `--attachments` is required if the template attaches files, and refused if it doesn't.
 - A run that's killed leaves a hidden folder, .partial-tree-of-OUT, which the next run to the same place removes.
