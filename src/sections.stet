@@ -173,14 +173,33 @@ fn Parser.skip(edit self, kind: TokenKind, text: Str) -> Bool {
 }
 
 fn Parser.condition(self, test: Str, token: Token) -> Condition {
+  Condition.parse(test, @columns) catch e { fail token.error(e.message) }
+}
+
+pub data BadCondition { message: Text }
+
+// Parses what's written after #if, #any or --only.
+pub fn Condition.parse(test: Str, columns: [Column]) -> Condition {
+  // A tag can't hold any of these, but a command line can.
+  if unicode.trim(test) == "" or test.has('\n') or test.has('\r') or test.contains(`}}`) {
+    fail BadCondition {
+      message: "write a condition on one line and with no tags, as in status = late",
+    }
+  }
+
   (name, value) = test.cut('=')
-  column = @column(unicode.trim(name), token)
+  column = Column.named(unicode.trim(name), columns) catch e {
+    fail BadCondition { message: e.message }
+  }
+
   wanted = value else return Condition { column, equals: none }
 
   // Other template languages have these, and here they'd silently match no cell.
   equals = unicode.trim(wanted)
   if equals.starts_with("=") or starts_with_quote(equals) or equals.contains(`{{`) {
-    fail token.error("write a comparison with one = and no quotes or tags, as in #if status = late")
+    fail BadCondition {
+      message: "write a comparison with one = and no quotes or tags, as in #if status = late",
+    }
   }
 
   Condition { column, equals }

@@ -82,3 +82,20 @@ test "a plain name is the table's, and the list's columns start with customer an
     message: `the table has more than one column named "customer.town"`,
   }
 }
+
+test "a condition by itself is read, or refused, just as it is after #if" {
+  with_unnamed = sheet.columns_of(["name", "order no", "twice", "twice", ""])
+  test = each("name", " order no\u{a0}", "Name", "twice", "", " ", "name\n", `{{name}}`)
+    + each("", "=", "=Ann", " = a = b ", "==Ann", "='Ann'", `={{name}}`, "=a\nb", "=a\tb")
+  text = `{{#if ` + test + `}}{{/if}}`
+  nodes = parse_body(text.lines(), 1, with_unnamed) catch _ {
+    expect Condition.parse(test, with_unnamed) fails BadCondition { .. }
+    return
+  }
+
+  expect nodes == [:if_all(Condition.parse(test, with_unnamed), [], [])]
+}
+
+test "a condition can't have what would end its tag or its line" {
+  expect Condition.parse(each(`name = Ann}}`, "name = Ann\r"), columns) fails BadCondition { .. }
+}
