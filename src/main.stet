@@ -222,5 +222,5 @@ fn main() -> u8 {
   }
 
   Console.print(report.summary())
-  if report.held_count() == 0 { Exit.all_drafted.code } else { Exit.some_held.code }
+  if report.count(:held) == 0 { Exit.all_drafted.code } else { Exit.some_held.code }
 }

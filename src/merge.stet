@@ -118,6 +118,7 @@ spec fn is_true(entry: Entry, job: Job) -> Bool {
       :held(held) => any make_draft(_, recipient, _) failed found {
         recipient.key == key and found.reasons == held.reasons
       }
+      :skipped => false
     }
 }
 

@@ -3,18 +3,33 @@ import csv
 import ./reasons { Held }
 import ./sheet { Row }
 
-pub type Outcome = drafted(file_name: Text) | held(Held)
+pub type Outcome = drafted(file_name: Text) | held(Held) | skipped
 
 // One recipient. `key` is what their rows were grouped by, and `address` is their first row's.
 pub data Entry { key: Text, address: Text, rows: List<Row>, outcome: Outcome }
 
-// A held row has no draft.
-pub data RowLine { number: Int, key: Text, address: Text, draft: Text? }
+pub table Status | label: Str {
+  drafted        | "drafted"
+  held           | "held back"
+  skipped        | "skipped"
+}
+
+fn Outcome.status(self) -> Status {
+  match self {
+    :drafted(_) => :drafted
+    :held(_) => :held
+    :skipped => :skipped
+  }
+}
+
+// Only a drafted row has a draft.
+pub data RowLine { number: Int, key: Text, address: Text, status: Status, draft: Text? }
 
 pub type Report {
   pub readonly entries: List<Entry>,
   pub readonly row_lines: List<RowLine>,
   is_by_customer: Bool,  // The keys are customer numbers, which the lists show.
+  may_skip: Bool,        // The summary counts the skipped recipients, even if there are none.
 }
   // The two lists agree: each line says what became of a recipient who has that row.
   claim every line in @row_lines {
@@ -26,12 +41,18 @@ pub spec fn is_line_of(line: RowLine, entry: Entry) -> Bool {
     and line.address == entry.address
     and (any row in entry.rows { row.number == line.number })
     and match entry.outcome {
-      :drafted(file_name) => line.draft is some(name) and name == file_name
-      :held(_) => line.draft is none
+      :drafted(file_name) =>
+        line.status is :drafted and line.draft is some(name) and name == file_name
+      :held(_) => line.status is :held and line.draft is none
+      :skipped => line.status is :skipped and line.draft is none
     }
 }
 
-pub fn Report.of_entries(take entries: List<Entry>, is_by_customer: Bool = false) -> Report {
+pub fn Report.of_entries(
+  take entries: List<Entry>,
+  is_by_customer: Bool = false,
+  may_skip: Bool = false,
+) -> Report {
   claim result.entries == old entries
   claim every number: Int {
     result.row_lines.count(line => line.number == number)
@@ -41,32 +62,46 @@ pub fn Report.of_entries(take entries: List<Entry>, is_by_customer: Bool = false
   var row_lines = List<RowLine>()
   for entry in entries {
     draft: Text? = if entry.outcome is :drafted(file_name) { file_name } else { none }
+    status = entry.outcome.status()
     for row in entry.rows {
-      row_lines.push(RowLine { number: row.number, key: entry.key, address: entry.address, draft })
+      row_lines.push(RowLine {
+        number: row.number,
+        key: entry.key,
+        address: entry.address,
+        status,
+        draft,
+      })
     }
   }
 
   row_lines.sort_by(line => line.number)
-  Report { entries, row_lines, is_by_customer }
+  Report { entries, row_lines, is_by_customer, may_skip }
 }
 
-pub fn Report.held_count(self) -> Int { @entries.count(entry => entry.outcome is :held(_)) }
+pub fn Report.count(self, status: Status) -> Int {
+  @entries.count(entry => entry.outcome.status() == status)
+}
 
 pub fn Report.summary(self) -> Text {
-  drafts = (@entries.size - @held_count()).with_noun("draft", "drafts")
-  held = @held_count().with_noun("recipient", "recipients")
-  drafted_rows = @row_lines.count(line => line.draft is not none)
-  held_rows = @row_lines.size - drafted_rows
-  "{drafts} ({count_rows(drafted_rows)}), {held} held back ({count_rows(held_rows)})"
+  drafts = @count(:drafted).with_noun("draft", "drafts")
+  summary = "{drafts} ({@count_rows(:drafted)}), {@describe(:held)}"
+  if @may_skip { "{summary}, {@describe(:skipped)}" } else { summary }
 }
 
-fn count_rows(count: Int) -> Text { count.with_noun("row", "rows") }
+fn Report.describe(self, status: Status) -> Text {
+  recipients = @count(status).with_noun("recipient", "recipients")
+  "{recipients} {status.label} ({@count_rows(status)})"
+}
+
+fn Report.count_rows(self, status: Status) -> Text {
+  @row_lines.count(line => line.status == status).with_noun("row", "rows")
+}
 
 pub fn Report.rows_csv(self) -> Text {
   var writer = csv.Writer.for_people(',')
   @write_line(edit writer, ["row", "recipient", "status", "draft"], "customer")
   for line in @row_lines {
-    status = if line.draft is none { "held back" } else { "drafted" }
+    status = line.status.label
     @write_line(edit writer, ["{line.number}", line.address, status, line.draft else ""], line.key)
   }
 

@@ -52,3 +52,16 @@ test "customer numbers are the last column of both lists, even if those are empt
   expect lines_of(empty.held_back_csv()) == ["recipient,rows,reasons,customer"]
   expect lines_of(empty.rows_csv()) == ["row,recipient,status,draft,customer"]
 }
+
+test "a skipped recipient's rows are listed and counted, but not as held back" {
+  entries: List<Entry> = [
+    entry("ann", [2, 4], :skipped),
+    entry("bob", [3], :held(Held.because([:invalid_address]))),
+  ]
+  report = Report.of_entries(entries, may_skip: true)
+  expect report.summary()
+    == "0 drafts (0 rows), 1 recipient held back (1 row), 1 recipient skipped (2 rows)"
+  expect lines_of(report.rows_csv())[1..]
+    == ["2,ann,skipped,", "3,bob,held back,", "4,ann,skipped,"]
+  expect csv.rows(report.held_back_csv(), ',').map(line => line[0]) == ["recipient", "bob"]
+}
