@@ -327,7 +327,7 @@ fn is_met_by_any(rows: [Row], condition: Condition) -> Bool {
   rows.any(row => meets(row, condition))
 }
 
-fn meets(row: Row, condition: Condition) -> Bool {
+pub fn meets(row: Row, condition: Condition) -> Bool {
   cell = row.cell(condition.column)
   wanted = condition.equals else return cell != ""
   unicode.name_key(cell) == unicode.name_key(wanted)
