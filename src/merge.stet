@@ -1,5 +1,7 @@
-// Takes each recipient in turn from their rows to a draft, or to the reasons for holding it back.
+// Takes each recipient in turn from their rows to a draft, or to the reasons for holding it back,
+// unless they're skipped.
 import ./attachments { AttachmentFolder, was_read, was_unavailable }
+import ./choosing { is_wanted }
 import ./customers { has_one_address, is_known }
 import ./drafts { Draft }
 import ./letters { are_files_of, has_every_value, has_flaw, has_wording, is_attached }
@@ -8,11 +10,18 @@ import ./owners { Owners, is_nobody_elses }
 import ./reasons { Held }
 import ./recipients { Grouping, Recipient, key_of }
 import ./report { Entry, Report }
+import ./sections { Condition }
 import ./sheet { Sheet, cell_at }
 import ./template { Template }
 
-// `folder` is there if the template has attachments.
-pub data Job { template: Template, input: Sheet, grouping: Grouping, folder: AttachmentFolder? }
+// `folder` is there if the template has attachments. `only` has the conditions of --only.
+pub data Job {
+  template: Template,
+  input: Sheet,
+  grouping: Grouping,
+  folder: AttachmentFolder?,
+  only: List<Condition> = [],
+}
   where template.has_attachments() == (folder is not none),
     if grouping is :by_address(column) { column == template.address_column }
 
@@ -26,7 +35,7 @@ pub fn merge<E>(job: Job, save: fn(Str, Draft) fails E) -> Report {
   }
 
   // Each line is true of its row. It names a draft that was made for the row's recipient and saved,
-  // or else that recipient was held back.
+  // or else that recipient was held back or skipped. They're skipped exactly if they aren't wanted.
   claim if succeeds {
     every line in result.row_lines {
       any row in job.input.rows {
@@ -34,7 +43,12 @@ pub fn merge<E>(job: Job, save: fn(Str, Draft) fails E) -> Report {
         row.number == line.number
           and line.key == key
           and (if job.grouping is :by_address(_) { line.address.lower_ascii() == key })
-          and if line.draft is some(name) { was_saved_for(key, name) } else { was_held(key) }
+          and (line.status is :skipped) == not is_key_wanted(key, job)
+          and match line.status {
+            :drafted => line.draft is some(name) and was_saved_for(key, name)
+            :held => line.draft is none and was_held(key)
+            :skipped => line.draft is none
+          }
       }
     }
   }
@@ -56,12 +70,16 @@ pub fn merge<E>(job: Job, save: fn(Str, Draft) fails E) -> Report {
     not was_held(recipient.key) and not was_drafted(recipient.key)
   }
 
+  // A skipped recipient gets no draft, and isn't even checked.
+  claim before make_draft(_, recipient, _) { is_key_wanted(recipient.key, job) }
+
   // No two drafts are saved under one name, even on a disk that ignores capitals.
   claim before save_draft(name, _, _) {
     row_in(name) is not none
       and every save_draft(earlier, _, _) returned _ { row_in(earlier) != row_in(name) }
   }
 
+  // Those who'll be skipped own their files too, or a slip in a chosen row could send one.
   file_owners = Owners.of_rows(job.template, job.grouping, job.input.rows)
   var entries = List<Entry>()
   everyone = recipients.group(job.input.rows, job.grouping)
@@ -88,6 +106,11 @@ pub fn merge<E>(job: Job, save: fn(Str, Draft) fails E) -> Report {
     prove every done in everyone[..at] { done.rows[0].number != first.number }
     joined = job.grouping.join(first)
     (key, address) = (recipient.key, joined.cell(job.template.address_column))
+    if not choosing.is_chosen(recipient.rows, job.only, job.grouping) {
+      entries.push(Entry { key, address, rows: recipient.rows, outcome: :skipped })
+      continue
+    }
+
     draft = make_draft(job, recipient, file_owners) catch held {
       entries.push(Entry { key, address, rows: recipient.rows, outcome: :held(held) })
       continue
@@ -104,7 +127,15 @@ pub fn merge<E>(job: Job, save: fn(Str, Draft) fails E) -> Report {
     sheet.number_is_unique(job.input.rows, number)
   }
 
-  Report.of_entries(entries, is_by_customer: job.grouping is :by_customer(_, _))
+  Report.of_entries(
+    entries,
+    is_by_customer: job.grouping is :by_customer(_, _),
+    may_skip: not job.only.is_empty(),
+  )
+}
+
+spec fn is_key_wanted(key: Text, job: Job) -> Bool {
+  is_wanted(job.input.rows.filter(row => key_of(row, job.grouping) == key), job.only, job.grouping)
 }
 
 spec fn is_true(entry: Entry, job: Job) -> Bool {
@@ -113,12 +144,13 @@ spec fn is_true(entry: Entry, job: Job) -> Bool {
     and entry.address == job.grouping.join(entry.rows[0]).cell(job.template.address_column)
     and (if job.grouping is :by_address(_) { entry.address.lower_ascii() == key })
     and entry.rows == job.input.rows.filter(row => key_of(row, job.grouping) == key)
+    and (entry.outcome is :skipped) == not is_key_wanted(key, job)
     and match entry.outcome {
       :drafted(name) => was_saved_for(key, name)
       :held(held) => any make_draft(_, recipient, _) failed found {
         recipient.key == key and found.reasons == held.reasons
       }
-      :skipped => false
+      :skipped => true
     }
 }
 

@@ -82,7 +82,27 @@ const source = [
   `{{#each}}{{item}};{{/each}}{{#any status = late}}sorry{{else}}all is well{{/any}}`,
 ].join("\n")
 
-fn job_for(orders: [Order]) -> Job {
+// A condition of --only.
+table Filter | written: Str {
+  late       | "status = LATE"
+  has_file   | "file"
+  second_row | "item=item 1"
+}
+
+type Filters = List<Filter> where 1 <= it.size <= 2
+
+fn is_skipped(person: Str, orders: [Order], filters: [Filter]) -> Bool {
+  for i, order in orders {
+    if order.email.person != person { continue }
+    if filters.has(:late) and order.is_late() { return false }
+    if filters.has(:has_file) and order.slip is not some(:no_file) { return false }
+    if filters.has(:second_row) and i == 1 and order.slip is not some(:no_item) { return false }
+  }
+
+  not filters.is_empty()
+}
+
+fn job_for(orders: [Order], filters: [Filter] = []) -> Job {
   var writer = csv.Writer.for_programs(',')
   writer.write_row(["email", "topic", "item", "file", "status"])
   for i, order in orders {
@@ -95,7 +115,8 @@ fn job_for(orders: [Order]) -> Job {
   input = Sheet.parse(writer.take_text(), multiline: ["email", "topic"])
   template = Template.parse(source, input.columns())
   grouping = Grouping.by_address(template.address_column)
-  Job { template, input, grouping, folder: AttachmentFolder.open("files", "orders.csv") }
+  only = filters.map(filter => Condition.parse(filter.written, input.columns()))
+  Job { template, input, grouping, folder: AttachmentFolder.open("files", "orders.csv"), only }
 }
 
 fn should_be_drafted(person: Str, orders: [Order]) -> Bool {
@@ -131,12 +152,14 @@ fn check_draft(bytes: [u8], person: Str, orders: [Order]) {
 }
 
 // The proofs stop at the report, so this reads the two lists as they're written.
-fn check_lists(report: Report, orders: [Order]) {
+fn check_lists(report: Report, orders: [Order], filters: [Filter]) {
   var rows = List<List<Text>>(), held = Map<Text, List<Text>>()
   for i, order in orders {
     first = orders.find_where(other => other.email.person == order.email.person) else i
     address = orders[first].email.cell.trim()
-    if should_be_drafted(order.email.person, orders) {
+    if is_skipped(order.email.person, orders, filters) {
+      rows.push(["{i + 2}", address, "skipped", ""])
+    } else if should_be_drafted(order.email.person, orders) {
       rows.push(["{i + 2}", address, "drafted", "{(first + 2).zero_pad(4)}-{address}.eml"])
     } else {
       rows.push(["{i + 2}", address, "held back", ""])
@@ -151,12 +174,9 @@ fn check_lists(report: Report, orders: [Order]) {
   expect listed.all(line => line[2] != "")
 }
 
-test "a merge matches the model" (emails: Emails, slips: Slips)
-    with Fs, Disk, FileInfo, FileControl = FakeDisk.new() {
-  set_time_limit(120s)
-  orders = orders_with(emails, slips)
+fn check_merge(orders: [Order], filters: [Filter]) {
   var saved = Map<Text, List<u8>>()
-  report = merge(job_for(orders), (name, draft) => {
+  report = merge(job_for(orders, filters), (name, draft) => {
     expect not saved.has(name)
     saved[name] = draft.bytes
   })
@@ -166,14 +186,34 @@ test "a merge matches the model" (emails: Emails, slips: Slips)
   for i, line in report.row_lines {
     person = orders[i].email.person
     expect line.number == i + 2
-    expect (line.draft is not none) == should_be_drafted(person, orders)
+    expect (line.draft is not none)
+      == (should_be_drafted(person, orders) and not is_skipped(person, orders, filters))
     name = line.draft else continue
     check_draft(saved[name], person, orders)
     drafted.add(person)
   }
 
   expect saved.size == drafted.size
-  check_lists(report, orders)
+  check_lists(report, orders, filters)
+}
+
+test "a merge matches the model" (emails: Emails, slips: Slips)
+    with Fs, Disk, FileInfo, FileControl = FakeDisk.new() {
+  set_time_limit(120s)
+  check_merge(orders_with(emails, slips), [])
+}
+
+test "a merge with --only matches the model" (emails: Emails, slips: Slips, filters: Filters)
+    with Fs, Disk, FileInfo, FileControl = FakeDisk.new() {
+  set_time_limit(120s)
+  check_merge(orders_with(emails, slips), filters)
+}
+
+test "no message is written for a skipped recipient"
+    with Fs, Disk, FileInfo, FileControl = FakeDisk.new() {
+  report = merge(job_for(orders_with([], []), [:late]), (_, _) => panic("nobody is late"))
+  expect report.count(:skipped) == 2
+  expect Mime.write never called
 }
 
 test "a draft that fails its rereading isn't saved"
@@ -244,7 +284,25 @@ fn sheet_of(lines: [Line]) -> Sheet {
   Sheet.parse("no,email,value,ref\n{rows.join("")}")
 }
 
-data Shop { setup: Setup, orders: List<Line>, list: List<Line> }
+// A condition of --only. `value` is what it compares a line's value with.
+table ShopFilter | column: Str      | value: Str? | is_on_list: Bool {
+  second_order   | "value"          | "value o1"  | false
+  third_order    | "value"          | "value o2"  | false
+  third_listing  | "customer.value" | "value r2"  | true
+  listed_value   | "customer.value" | none        | true
+}
+
+type ShopFilters = List<ShopFilter> where 1 <= it.size <= 2
+
+fn ShopFilter.written(self) -> Text {
+  if @value is some(wanted) { "{@column} = {wanted}" } else { @column }
+}
+
+fn ShopFilter.is_met_by(self, line: Line) -> Bool {
+  if @value is some(wanted) { line.value == wanted } else { line.value != "" }
+}
+
+data Shop { setup: Setup, orders: List<Line>, list: List<Line>, filters: List<ShopFilter> = [] }
 
 fn Shop.job(self) -> Job {
   var lines: List<Text> = [
@@ -278,7 +336,8 @@ fn Shop.job(self) -> Job {
   }
 
   grouping = Grouping.by_customer(columns[0], list)
-  Job { template, input, grouping, folder: AttachmentFolder.open("files", "orders.csv") }
+  only = @filters.map(filter => Condition.parse(filter.written(), columns))
+  Job { template, input, grouping, folder: AttachmentFolder.open("files", "orders.csv"), only }
 }
 
 fn Shop.orders_of(self, key: Str) -> List<Line> { @orders.filter(order => order.number.key == key) }
@@ -305,6 +364,16 @@ fn Shop.address_of(self, key: Str) -> Text {
   if @listings_of(key) is [only] { only.email } else { "" }
 }
 
+fn Shop.skips(self, key: Str) -> Bool {
+  for filter in @filters {
+    lines = if filter.is_on_list { @listings_of(key) } else { @orders_of(key) }
+    if filter.is_on_list and lines.size != 1 { return false }
+    if lines.any(line => filter.is_met_by(line)) { return false }
+  }
+
+  not @filters.is_empty()
+}
+
 fn Shop.gets_draft(self, key: Str) -> Bool {
   if key == "" or (@setup is not :no_list and @listings_of(key).size != 1) { return false }
   address = @address_of(key).lower_ascii()
@@ -327,27 +396,30 @@ fn Shop.check_draft(self, bytes: [u8], key: Str) {
     == ["{body}\r\n"] + @files_of(key)
 }
 
-test "a merge by customer number matches the model" (
+fn shop_with(
   setup: Setup,
   numbers: Numbers,
   order_flaws: Flaws,
   extra: ExtraListings,
   list_flaws: Flaws,
-) with Fs, Disk, FileInfo, FileControl = FakeDisk.new() {
-  set_time_limit(120s)
-  shop = Shop {
+) -> Shop {
+  Shop {
     setup,
     orders: lines_with([Number.c1, Number.c2, Number.c1_again] + numbers, order_flaws, "o"),
     list: lines_with([Number.c2, Number.c3, Number.c1, Number.lower_c1] + extra, list_flaws, "r"),
   }
+}
 
+fn check_shop(shop: Shop) {
   var saved = Map<Text, List<u8>>()
   report = merge(shop.job(), (name, draft) => { saved[name] = draft.bytes })
 
   var rows = List<List<Text>>(), held = Map<Text, List<Text>>(), drafted = Set<Text>()
   for i, order in shop.orders {
     (key, address) = (order.number.key, shop.address_of(order.number.key))
-    if shop.gets_draft(key) {
+    if shop.skips(key) {
+      rows.push(["{i + 2}", address, "skipped", "", key])
+    } else if shop.gets_draft(key) {
       first = shop.orders.find_where(other => other.number.key == key) else i
       name = "{(first + 2).zero_pad(4)}-{address}.eml"
       rows.push(["{i + 2}", address, "drafted", name, key])
@@ -362,4 +434,30 @@ test "a merge by customer number matches the model" (
   expect csv.rows(report.rows_csv(), ',')[1..] == rows
   expect csv.rows(report.held_back_csv(), ',')[1..].map(line => (line[0], line[1], line[3]))
     == held.map((key, row_numbers) => (shop.address_of(key), row_numbers.join(" "), key))
+}
+
+test "a merge by customer number matches the model" (
+  setup: Setup,
+  numbers: Numbers,
+  order_flaws: Flaws,
+  extra: ExtraListings,
+  list_flaws: Flaws,
+) with Fs, Disk, FileInfo, FileControl = FakeDisk.new() {
+  set_time_limit(120s)
+  check_shop(shop_with(setup, numbers, order_flaws, extra, list_flaws))
+}
+
+test "a merge by customer number with --only matches the model" (
+  setup: Setup,
+  numbers: Numbers,
+  order_flaws: Flaws,
+  extra: ExtraListings,
+  list_flaws: Flaws,
+  drawn: ShopFilters,
+) with Fs, Disk, FileInfo, FileControl = FakeDisk.new() {
+  set_time_limit(120s)
+
+  // With no list, the command refuses a condition on its columns.
+  filters = drawn.filter(filter => setup is not :no_list or not filter.is_on_list)
+  check_shop(Shop { ..shop_with(setup, numbers, order_flaws, extra, list_flaws), filters })
 }
