@@ -1,5 +1,5 @@
 // mailmerge TABLE TEMPLATE OUT [--attachments FOLDER] [--multiline COLUMN]...
-//           [--key COLUMN [--customers FILE]]
+//           [--key COLUMN [--customers FILE]] [--only CONDITION]...
 //
 // Reads the inputs, and saves the drafts and the two lists as one new folder.
 import cli
@@ -13,6 +13,7 @@ import ./drafts
 import ./merge { Job }
 import ./recipients { Grouping }
 import ./report { Report }
+import ./sections { Condition }
 import ./sheet { Column, Sheet }
 import ./template { Template }
 
@@ -36,6 +37,7 @@ data Options {
   key: Text?,              // group the rows by this column of customer numbers
   customers: cli.File?,    // the customer list, whose columns are written customer.NAME
   multiline: List<Text>,   // allow line breaks in this column's cells
+  only: List<Text>,        // skip each recipient who has no row that meets one of these conditions
 }
 
 Options is cli.Cli {
@@ -45,7 +47,8 @@ Options is cli.Cli {
   attachments as "--attachments FOLDER",
   key as "--key COLUMN",
   customers as "--customers FILE",
-  multiline as "--multiline COLUMN"
+  multiline as "--multiline COLUMN",
+  only as "--only CONDITION"
 }
 
 table Exit    | code: u8 {
@@ -171,6 +174,10 @@ fn parse_with_list(table_file: CsvFile, list_file: CsvFile, key: Str, multiline:
   Tables { input, columns, grouping: :by_customer(key_column, list) }
 }
 
+fn parse_only(written: Str, columns: [Column]) -> Condition {
+  Condition.parse(written, columns) catch e { fail bad_input("--only \"{written}\": {e.message}") }
+}
+
 fn read_job(options: Options) -> Job {
   Tables { input, columns, grouping: by_customer } = read_tables(options)
   template_text = read_text(options.template_file.path())
@@ -178,13 +185,14 @@ fn read_job(options: Options) -> Job {
     fail bad_input("{options.template_file.text()}: line {e.line}: {e.message}")
   }
 
+  only = options.only.map(written => parse_only(written, columns))
   grouping = by_customer else Grouping.by_address(template.address_column)
   folder_option = options.attachments else {
     if template.has_attachments() {
       fail bad_input("the template attaches files, so name their folder with --attachments")
     }
 
-    return Job { template, input, grouping, folder: none }
+    return Job { template, input, grouping, folder: none, only }
   }
 
   if not template.has_attachments() {
@@ -196,7 +204,7 @@ fn read_job(options: Options) -> Job {
     fail bad_input(e.unquoted())
   }
 
-  Job { template, input, grouping, folder }
+  Job { template, input, grouping, folder, only }
 }
 
 fn run(options: Options) -> Report {
