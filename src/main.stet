@@ -174,7 +174,10 @@ fn parse_with_list(table_file: CsvFile, list_file: CsvFile, key: Str, multiline:
   Tables { input, columns, grouping: :by_customer(key_column, list) }
 }
 
-fn parse_only(written: Str, columns: [Column]) -> Condition {
+fn parse_only(argument: Str, columns: [Column]) -> Condition {
+  // A template has to be UTF-8 too. Other bytes would match no cell, and so skip everyone.
+  written =
+    system.raw_name_bytes(argument).into_text() else fail bad_input("--only: it isn't UTF-8 text")
   Condition.parse(written, columns) catch e { fail bad_input("--only \"{written}\": {e.message}") }
 }
 
@@ -185,7 +188,7 @@ fn read_job(options: Options) -> Job {
     fail bad_input("{options.template_file.text()}: line {e.line}: {e.message}")
   }
 
-  only = options.only.map(written => parse_only(written, columns))
+  only = options.only.map(argument => parse_only(argument, columns))
   grouping = by_customer else Grouping.by_address(template.address_column)
   folder_option = options.attachments else {
     if template.has_attachments() {

@@ -47,3 +47,11 @@ ln -f customers.csv files/invoice-1002.txt
 "$PROGRAM" numbered-orders.csv invoices.txt renamed --attachments files \
   --key no --customers customers.csv --multiline customer.post > summary || test "$?" = 1
 grep -q 'bob@example.com.*is the customer list itself' renamed/held-back.csv
+
+# A condition that was typed in Latin-1 is refused, as it would be in a template.
+code=0
+"$PROGRAM" orders.csv note.txt latin1 --attachments files \
+  --only "$(printf 'name = Ann M\374ller')" 2> error || code=$?
+test "$code" = 2
+echo "mailmerge: --only: it isn't UTF-8 text" | diff - error
+test ! -e latin1
