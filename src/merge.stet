@@ -34,8 +34,7 @@ pub fn merge<E>(job: Job, save: fn(Str, Draft) fails E) -> Report {
     }
   }
 
-  // Each line is true of its row. It names a draft that was made for the row's recipient and saved,
-  // or else that recipient was held back or skipped. They're skipped exactly if they aren't wanted.
+  // Each line has its row's recipient.
   claim if succeeds {
     every line in result.row_lines {
       any row in job.input.rows {
@@ -43,17 +42,30 @@ pub fn merge<E>(job: Job, save: fn(Str, Draft) fails E) -> Report {
         row.number == line.number
           and line.key == key
           and (if job.grouping is :by_address(_) { line.address.lower_ascii() == key })
-          and (line.status is :skipped) == not is_key_wanted(key, job)
-          and match line.status {
-            :drafted => line.draft is some(name) and was_saved_for(key, name)
-            :held => line.draft is none and was_held(key)
-            :skipped => line.draft is none
-          }
       }
     }
   }
 
-  // So is each entry, from which the held recipients are listed, and it has all of their rows.
+  // It names a draft that was made for that recipient and saved, or else they were held back or
+  // skipped.
+  claim if succeeds {
+    every line in result.row_lines {
+      match line.status {
+        :drafted => line.draft is some(name) and was_saved_for(line.key, name)
+        :held => line.draft is none and was_held(line.key)
+        :skipped => line.draft is none
+      }
+    }
+  }
+
+  // They're skipped exactly when there are conditions, and none of their rows meets any.
+  claim if succeeds {
+    every line in result.row_lines {
+      (line.status is :skipped) == not is_key_wanted(line.key, job)
+    }
+  }
+
+  // Each entry, from which the held recipients are listed, is true too, and has all of their rows.
   claim if succeeds {
     every entry in result.entries { is_true(entry, job) }
   }
