@@ -10,10 +10,10 @@ Build it with `stet build`, which needs Python 3.11 or later and a C compiler. K
 The table is a UTF-8 CSV file whose first row names the columns. The output folder has to be new or empty, and gets:
 
 - **drafts/**, with an .eml file for each recipient.
-- **held-back.csv**, with each recipient who got no draft, their rows and the reasons.
-- **rows.csv**, with a line for each row of the table, saying which draft covers it or that it was held back.
+- **held-back.csv**, with each recipient who was held back, their rows and the reasons.
+- **rows.csv**, with a line for each row of the table, saying which draft covers it or that it was held back or skipped.
 
-The exit code is 0 if everyone got a draft, and 1 if someone was held back. With 2 (a mistake in the command, the table, the customer list or the template) nothing is saved, and 3 means that saving failed. 101 is a crash. If only the summary is lost, to a full disk or a closed pipe, the folder is saved but the code may be 101 or 141.
+The exit code is 0 if nobody was held back, and 1 if someone was. With 2 (a mistake in the command, the table, the customer list or the template) nothing is saved, and 3 means that saving failed. 101 is a crash. If only the summary is lost, to a full disk or a closed pipe, the folder is saved but the code may be 101 or 141.
 
 ### Stray quotes
 Two stray quotes on different lines are valid CSV, and join the rows between them into one cell. So a line break (CR or LF) anywhere in a cell refuses the table, even at the cell's end, or in a column that the template doesn't use. The error gives the column, and the line where the row starts.
@@ -108,6 +108,21 @@ There are two limits to what this catches:
 - **A wrong address is believed if it's the only one given for a customer,** whether it's in the list or in the table.
 - **The check for joined rows in a `--multiline` column sees nothing in a table without addresses,** since it looks for an @. There, two stray quotes in that column can put one customer's order in another's draft.
 
+## Writing to only some recipients
+    $ tmp/main example/orders.csv example/note.txt tmp/reminders --attachments example/files \
+        --only status=late
+    1 draft (2 rows), 0 recipients held back (0 rows), 3 recipients skipped (3 rows)
+
+Only Ann has a late order. Her draft covers both of her rows, also the one that has shipped.
+
+**`--only CONDITION`** chooses each recipient who has at least one row that meets the condition. Repeat it for more conditions, and meeting any one is enough.
+
+- A condition is written and judged as after `#if`, as in `--only note` or `--only "customer.tier = gold"`. A blank status just isn't late, and nor is a mistyped one. A condition that a template would refuse gives exit code 2.
+- A customer who isn't in the list exactly once, or has a blank number, meets every condition on the list's columns, and so is held back.
+- Everyone who isn't chosen is skipped. They get no draft and aren't checked, so Cy's blank name and Dee's missing invoice don't matter here. They aren't in held-back.csv, and their rows have the status `skipped` in rows.csv.
+- Skipping never makes the exit code 1. If nobody is chosen, the folder is saved with no drafts.
+- A skipped recipient's files are still theirs. If a chosen recipient's message would have one of them, it's held back.
+
 ## What's proved
 The proofs are about the template as it was parsed, and don't show that a run finishes without a panic.
 
@@ -116,7 +131,8 @@ The proofs are about the template as it was parsed, and don't show that a run fi
 - **Customers.** With `--key`, the recipient in all of these rules is a customer: the rows that have exactly the same number. No message is written for a blank number, or unless each of the rows has the message's address, ignoring capitals. With a list, none is written unless the customer has exactly one row there. The message uses no other row of the list, and if `To:` is from the list, it goes to just the address in that row.
 - **Attachments.** A message has each file that the template attaches for its rows, once, and no other. Each has the bytes that were read under its name. None has a name that another recipient's row could spell, whichever way the conditions go, by itself or with any row of the customer list that has its number. A file is only read after it was found to be a plain file, and not the table or the customer list. Which spellings count as one name is only tested.
 - **Missing values.** No message is written if its subject, its text or the name of one of its files needs a blank cell, or a value on which its rows disagree. That includes a blank cell that would choose a comparison's `{{else}}` part, unless that part is empty. What counts as blank, and that each blank cell is listed, are only tested.
-- **Accounting.** The report has exactly one line for each row, and no others. The line has the row's recipient, and either names a draft that was made for that recipient and saved, or says truly that they were held back. Nobody is both, or gets two drafts. Every saved draft is in the report, and no two have the same name. A held recipient is listed with all of their rows, and at least one reason. After a merge, the exit code is 1 if anyone was held back, and otherwise 0. Whether each reason is the right one, and writing the report as CSV, are only tested.
+- **Skipping.** With `--only`, a recipient is skipped exactly when none of their rows meets any of the conditions, and without it nobody is. A condition on the list's columns is judged by the customer's one row there, and is met if they have a blank number or not just one row. No draft is made, or even tried, for a skipped recipient, and the rule on attachments still counts their rows. As in a template, whether a cell meets a condition is only tested.
+- **Accounting.** The report has exactly one line for each row, and no others. The line has the row's recipient, and either names a draft that was made for that recipient and saved, or says truly that they were held back or skipped. Nobody is two of those, or gets two drafts. Every saved draft is in the report, and no two have the same name. A held recipient is listed with all of their rows, and at least one reason. After a merge, the exit code is 1 if anyone was held back, and otherwise 0. Whether each reason is the right one, and writing the report as CSV and as a summary, are only tested.
 - **Nobody is held back without cause.** The only causes are a blank customer number, a customer who isn't in the list exactly once, a bad address, a customer's rows having different addresses, a missing or conflicting value, a control character in a subject or a file's name, a file that's contested, missing, unreadable or not allowed, a failure in Python, and a draft that reads back differently. Which addresses and characters are bad is only tested, and so is that Python writes a sound message correctly.
 - **Headers.** No address, subject or file name reaches Python with a CR or an LF in it.
 - **Saving.** Files are only written as part of the new folder, which is never allowed to replace a full one. It's given the two lists, each draft under its name, and nothing else that hasn't passed its rereading. Passing those bytes on, through `save_draft` and `add_file` to the library that writes the folder, is only tested.
@@ -127,8 +143,10 @@ Nothing is proved about the Python. Each draft's bytes are parsed again, and com
 It's also checked on every run that the rows' numbers rise, so that each one names a single row.
 
 ## What's only tested
-Besides the limits above: parsing the template and its sender's name, that sound tables and templates are accepted, which column of which file a name means, and that the command uses the files, the folder and the `--key` and `--multiline` columns that it was given. Whole merges and their two lists are compared with models on generated tables, by address and by customer number, with and without a list. Stray quotes and separators are tried in many combinations on small tables, and so are awkward senders and addresses. Simulated kills, power cuts, disk failures and simultaneous runs test that the output folder appears whole or not at all. Two scripts audit large runs without the email package, one of them with a list of 100,000 customers.
+Besides the limits above: parsing the template, its sender's name and the conditions after `--only`, that sound tables and templates are accepted, which column of which file a name means, and that the command uses the files, the folder, the `--key` and `--multiline` columns and the `--only` conditions that it was given. Whole merges and their two lists are compared with models on generated tables, by address and by customer number, with and without a list, and with and without `--only`. Stray quotes and separators are tried in many combinations on small tables, and so are awkward senders and addresses. Simulated kills, power cuts, disk failures and simultaneous runs test that the output folder appears whole or not at all. Two scripts audit large runs without the email package, one of them with a list of 100,000 customers. A third compares a large run with `--only` to one on a table of just the chosen rows.
 
 A table of 402,000 rows and 20,000 recipients, each with an attachment, takes two or three minutes and 260 MB. A list of 100,000 customers adds a second or two.
 
-A number that has many rows in both files, such as 0 for guests, costs more if one `Attach:` line has a column from each, and both vary. Each pair of rows then owns another name, so 1,000 rows in each file take 240 MB, and 2,000 take nearly 1 GB. Such a customer is held back anyway.
+With `--only` choosing 100 of those recipients, a run takes about three seconds. A skipped row is only read, tested and listed, and its files' names are spelled out to find whose they are. That last part doubles with each condition that's side by side on an `Attach:` line, so the most that are allowed take half a minute on such a table.
+
+A number that has many rows in both files, such as 0 for guests, costs more if one `Attach:` line has a column from each, and both vary. Each pair of rows then owns another name, so 1,000 rows in each file take 240 MB, and 2,000 take nearly 1 GB. Such a customer is held back or skipped anyway, and costs the same either way.

@@ -51,11 +51,11 @@ Options is cli.Cli {
   only as "--only CONDITION"
 }
 
-table Exit    | code: u8 {
-  all_drafted | 0
-  some_held   | 1
-  bad_input   | 2
-  not_saved   | 3
+table Exit  | code: u8 {
+  none_held | 0
+  some_held | 1
+  bad_input | 2
+  not_saved | 3
 }
 
 data Failure { exit: Exit, message: Text }
@@ -233,5 +233,5 @@ fn main() -> u8 {
   }
 
   Console.print(report.summary())
-  if report.count(:held) == 0 { Exit.all_drafted.code } else { Exit.some_held.code }
+  if report.count(:held) == 0 { Exit.none_held.code } else { Exit.some_held.code }
 }

@@ -21,6 +21,13 @@ mkdir again
 merge again '2 drafts (3 rows), 2 recipients held back (2 rows)'
 diff -r out again
 
+# The README's example with --only.
+"$PROGRAM" orders.csv note.txt reminders --attachments files --only status=late > summary
+echo '1 draft (2 rows), 0 recipients held back (0 rows), 3 recipients skipped (3 rows)' |
+  diff - summary
+test "$(ls reminders/drafts)" = 0002-ann@example.com.eml
+cmp out/drafts/0002-ann@example.com.eml reminders/drafts/0002-ann@example.com.eml
+
 # Dee's invoice is a link to Bob's.
 ln -s invoice-1002.txt files/invoice-1005.txt
 merge linked '2 drafts (3 rows), 2 recipients held back (2 rows)'
