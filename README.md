@@ -124,18 +124,28 @@ Only Ann has a late order. Her draft covers both of her rows, also the one that 
 - A skipped recipient's files are still theirs. If a chosen recipient's message would have one of them, it's held back.
 
 ## What's proved
-The proofs are about the template as it was parsed, and don't show that a run finishes without a panic.
+The proofs start from the template and the options as the program understood them, and don't show that a run finishes without a crash. Several of the rules depend on whether a cell is blank, and on whether a row meets a condition. Both of those are only tested.
 
-- **Reading.** If a table or a customer list is accepted, each CSV record after the first becomes one row, in order, with its own cells. No column's name has a CR or an LF, even before it's trimmed, and nor has any cell outside the `--multiline` columns. Inside those, noticing rows that stray quotes have joined is only tested, and has the limits above. Choosing the separator and trimming the cells are only tested too.
-- **Rows.** A message is addressed to its recipient, and its subject and text are the template's, word for word, filled from all of that recipient's rows and no others. Whether a row meets a condition is only tested.
-- **Customers.** With `--key`, the recipient in all of these rules is a customer: the rows that have exactly the same number. No message is written for a blank number, or unless each of the rows has the message's address, ignoring capitals. With a list, none is written unless the customer has exactly one row there. The message uses no other row of the list, and if `To:` is from the list, it goes to just the address in that row.
-- **Attachments.** A message has each file that the template attaches for its rows, once, and no other. Each has the bytes that were read under its name. None has a name that another recipient's row could spell, whichever way the conditions go, by itself or with any row of the customer list that has its number. A file is only read after it was found to be a plain file, and not the table or the customer list. Which spellings count as one name is only tested.
-- **Missing values.** No message is written if its subject, its text or the name of one of its files needs a blank cell, or a value on which its rows disagree. That includes a blank cell that would choose a comparison's `{{else}}` part, unless that part is empty. What counts as blank, and that each blank cell is listed, are only tested.
-- **Skipping.** With `--only`, a recipient is skipped exactly when none of their rows meets any of the conditions, and without it nobody is. A condition on the list's columns is judged by the customer's one row there, and is met if they have a blank number or not just one row. No draft is made, or even tried, for a skipped recipient, and the rule on attachments still counts their rows. As in a template, whether a cell meets a condition is only tested.
-- **Accounting.** The report has exactly one line for each row, and no others. The line has the row's recipient, and either names a draft that was made for that recipient and saved, or says truly that they were held back or skipped. Nobody is two of those, or gets two drafts. Every saved draft is in the report, and no two have the same name. A held recipient is listed with all of their rows, and at least one reason. After a merge, the exit code is 1 if anyone was held back, and otherwise 0. Whether each reason is the right one, and writing the report as CSV and as a summary, are only tested.
-- **Nobody is held back without cause.** The only causes are a blank customer number, a customer who isn't in the list exactly once, a bad address, a customer's rows having different addresses, a missing or conflicting value, a control character in a subject or a file's name, a file that's contested, missing, unreadable or not allowed, a failure in Python, and a draft that reads back differently. Which addresses and characters are bad is only tested, and so is that Python writes a sound message correctly.
-- **Headers.** No address, subject or file name reaches Python with a CR or an LF in it.
-- **Saving.** Files are only written as part of the new folder, which is never allowed to replace a full one. It's given the two lists, each draft under its name, and nothing else that hasn't passed its rereading. Passing those bytes on, through `save_draft` and `add_file` to the library that writes the folder, is only tested.
+- **Reading.** If a table or a customer list is accepted, each CSV record after the first becomes one row, in order, with its own cells. There's no line break in a column's name, or in a cell outside the `--multiline` columns. Inside those, noticing rows that stray quotes have joined is only tested, and has the limits above. Choosing the separator and trimming the cells are only tested too.
+- **Rows.** A message is addressed to its recipient. Its subject and text are the template's, word for word, filled from all of that recipient's rows and no others.
+- **Customers.** With `--key`, the recipient in all of these rules is a customer: the rows that have exactly the same number. A message is only written if that number isn't blank, and all of the rows have the same address, ignoring capitals. With a list, the customer also has to have exactly one row there, and the message uses no other row of the list. If `To:` is from the list, the message goes to just the address in that row.
+- **Attachments.** A message has each file that the template attaches for its rows, once, and no other. Each has the bytes that were read under its name.
+- **Other people's files.** A message never has a file that another recipient's row names, even if that recipient is held back or skipped. A row names every file that its `Attach:` lines could spell, whichever way their conditions go, and with any of that customer's rows in the list. This goes by names alone, so a copy or a hard link under another name isn't noticed. Which spellings count as one name is only tested.
+- **Files that are never attached.** A folder, a symbolic link, the table and the customer list mustn't be attached. What's proved is that each file is checked before it's read: it has to be a plain file, and not the same file on disk that the table or the list was at the start of the run. That misses a table or a list that's piped in, or saved again during the run, so keep both out of the attachments folder.
+- **Missing values.** No message is written if its subject, its text or the name of one of its files needs a blank cell, or a value on which its rows disagree. That includes a blank cell that would choose a comparison's `{{else}}` part, unless that part is empty.
+- **Skipping.** With `--only`, a recipient is skipped exactly when none of their rows meets any of the conditions. Without it, nobody is. A condition on the list's columns is judged by the customer's one row there. It counts as met if their number is blank, or isn't in the list exactly once. No draft is made, or even tried, for a skipped recipient.
+- **Accounting.** The report has exactly one line for each row, and no others. The line gives the row's recipient, and either names the draft that was saved for them, or says truly that they were held back or skipped. Each recipient has just one of those outcomes, and at most one draft. Every saved draft is in the report, and no two have the same name. A recipient who's held back is listed with all of their rows, and at least one reason. After a merge, the exit code is 1 if anyone was held back, and otherwise 0. That the reasons are right and complete is only tested, and so is writing the report out as rows.csv, held-back.csv and the summary.
+- **Nobody is held back without cause.** These are the only causes:
+  - Their customer number is blank, or isn't in the list exactly once.
+  - Their address is bad, or differs between their rows.
+  - A value is missing, or their rows disagree on it.
+  - The subject or a file's name would have a control character.
+  - A file is also named by someone else's row, or is missing, unreadable or not allowed.
+  - Python fails, or the draft reads back differently.
+
+  Which addresses and characters are bad is only tested, and so is that Python writes a sound message correctly.
+- **Headers.** No address, subject or file name is passed to Python with a line break in it, which could start another header.
+- **Saving.** Files are only written as part of the new folder, which is never allowed to replace a full one. It gets rows.csv, held-back.csv and each draft under its name, and every draft in it has passed the check below. The last steps, which hand those bytes over and write them to disk, are only tested.
 
 ## What's checked on every run
 Nothing is proved about the Python. Each draft's bytes are parsed again, and compared with the intended message. It's proved that no draft skips this check, and that one passes exactly when the parser finds no defect, and finds the intended sender, addressee, subject, text, list of headers, and attachments' names and bytes. An attachment's media type isn't compared. That the parser reports what's really in the bytes is tested on deliberately damaged drafts.
