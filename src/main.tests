@@ -1,8 +1,10 @@
 // These tests run the real main, and the real Python, on a simulated machine.
+import io
+import sim
 import ./mime { Mime }
 import server/scenarios {
-  CommandResult, check_all_or_nothing, check_concurrent, read_file, read_file_bytes, run_command,
-  write_file,
+  CommandResult, check_all_or_nothing, check_concurrent, main_host, read_file, read_file_bytes,
+  run_command, write_file,
 }
 
 const orders = """
@@ -493,6 +495,44 @@ test "an unlisted customer's file isn't sent to another, and the list isn't sent
       ",3,customer C9 isn't in the customer list,C9",
       "bob@x.test,4,c.csv is the customer list itself,C2",
     ]
+  })
+}
+
+test "a copy of the table or of the list isn't sent" with scenarios {
+  (rows, list) =
+    ("no,item,doc\nC1,Pen,copy.txt\nC2,Ink,b.txt\n", "no,email\nC1,ann@x.test\nC2,bob@x.test\n")
+  (contents, original) = each((rows, "the table"), (list, "the customer list"))
+  with_tool(() => {
+    write_inputs(rows, list, [`Attach: {{doc}}`], ["b.txt"])
+    write_file("files/copy.txt", contents)
+    expect run_command("{with_list} --attachments files")
+      == some_held("1 draft (1 row), 1 recipient held back (1 row)")
+    expect attached("out/drafts/0003-bob@x.test.eml") == ["b.txt: b.txt"]
+    expect listed("out/held-back.csv")
+      == ["ann@x.test,2,copy.txt has the same contents as {original},C1"]
+  })
+}
+
+const last_operation = 50
+
+test "the table or the list isn't sent, whenever it's edited and saved again" with scenarios {
+  (name, operation) = (each("orders", "list"), each(1..=last_operation))
+  with_tool(() => {
+    write_inputs("", "", [`Attach: {{item}}`])
+    write_file("files/orders", "no,item\nC1,{name}\n")
+    write_file("files/list", "no,email\nC1,ann@x.test\n")
+    edited = "{read_file("files/{name}") else panic("it was just written")}\n"
+    (run, saved) = sim.pause_at_file_operation(
+      operation,
+      1m,
+      () => run_command(
+        "files/orders note out --key no --customers files/list --attachments files"
+      ),
+      _ => main_host().run_function(() => io.save("files/{name}", edited)),
+    )
+
+    if operation == last_operation { expect saved is none }  // So no operation was left out.
+    expect run == some_held("0 drafts (0 rows), 1 recipient held back (1 row)")
   })
 }
 

@@ -62,3 +62,12 @@ code=0
 test "$code" = 2
 echo "mailmerge: --only: it isn't UTF-8 text" | diff - error
 test ! -e latin1
+
+# The table is piped in, and Ann's row names the file that it came from.
+printf 'email,doc\nann@x.test,t.csv\nbob@x.test,terms.txt\n' > files/t.csv
+printf 'From: s@x.test\nTo: {{email}}\nSubject: Orders\nAttach: {{doc}}\n\nHello\n' > doc.txt
+code=0
+cat files/t.csv | "$PROGRAM" /dev/stdin doc.txt from-pipe --attachments files > summary || code=$?
+test "$code" = 1
+test "$(ls from-pipe/drafts)" = 0003-bob@x.test.eml
+grep -q 'ann@x.test.*has the same contents as the table' from-pipe/held-back.csv
