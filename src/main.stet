@@ -11,6 +11,7 @@ import ./attachments { AttachmentFolder }
 import ./customers { CustomerList }
 import ./drafts
 import ./merge { Job }
+import ./mime { Message }
 import ./recipients { Grouping }
 import ./report { Report }
 import ./sections { Condition }
@@ -210,7 +211,19 @@ fn read_job(options: Options) -> Job {
   Job { template, input, grouping, folder, only }
 }
 
+spec fn is_left_out(given: cli.File, message: Message) -> Bool {
+  any io.read_text(path, _) returned text {
+    path == given.path() and every file in message.attachments { file.contents != text }
+  }
+}
+
 fn run(options: Options) -> Report {
+  // No draft has an attachment with the bytes that were read as the table or the customer list.
+  claim before drafts.Draft.of_message(message) {
+    is_left_out(options.table_file, message)
+      and if options.customers is some(list) { is_left_out(list, message) }
+  }
+
   job = read_job(options)
   save_results(options.out.path(), job) catch e {
     if e.code == "exists" {
