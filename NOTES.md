@@ -17,6 +17,7 @@ None.
 11. With `To:` from the customer list, a draft goes only to the address in that customer's one row there.
 12. With `--only`, a recipient is skipped exactly when none of their rows meets any of the conditions. A customer who isn't in the list exactly once, or has a blank number, meets every condition on the list's columns.
 13. A skipped recipient never gets a draft.
+14. No draft has an attachment with the same bytes as the table or the customer list.
 
 In a `--multiline` column, rules 1, 4 and 10 rest on the check for joined rows. The owner has accepted its limits, which README.md gives.
 
@@ -49,7 +50,7 @@ In a `--multiline` column, rules 1, 4 and 10 rest on the check for joined rows. 
 - A template line that has only section tags leaves no blank line behind.
 - Drafts are plain text, with no Cc or Bcc. They have no Date or Message-ID, which the mail program adds, so the same inputs give the same bytes.
 - A draft is named by its first row's number and its address. Only the user who ran the command can read the output.
-- An attachment has to be a plain file directly in the folder, and never a link, the table itself or the customer list. One that several of a recipient's rows name is attached once.
+- An attachment has to be a plain file directly in the folder, and never a link. The file that the table or the list was read from stays barred, even if it's renamed and edited during the run. A file that several of a recipient's rows name is attached once.
 - A file whose whole name is in quotes or in angle brackets fails its rereading, since the parser drops them, and holds the message back.
 - A file belongs to a row's recipient even if they're held back, are skipped or have no address, and even if it's also on an Attach-Shared line. For this, names that differ only in capitals are one file.
 - Reasons come in stages: the customer number and its row in the list, then the address, then the values, then the files, then the rereading. A recipient is listed with all the reasons of the first stage that fails.

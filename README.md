@@ -71,6 +71,8 @@ A row names every file that its `Attach:` lines could spell from its cells, whic
 
 The table is what says whose a file is. If Ann's row has the order number of someone who isn't in the table, she gets that invoice.
 
+The table itself is never attached, even if it was piped in, or is saved again during the run. A message is held back if one of its files has exactly the bytes that were read as the table, or is by then the file at the table's path. **An edited or converted copy isn't noticed.** That includes the original, if you convert it on its way through a pipe.
+
 ## Customer numbers and a customer list
     $ tmp/main example/numbered-orders.csv example/delivery.txt tmp/deliveries \
         --key no --customers example/customers.csv --multiline customer.post
@@ -131,7 +133,7 @@ The proofs start from the template and the options as the program understood the
 - **Customers.** With `--key`, the recipient in all of these rules is a customer: the rows that have exactly the same number. A message is only written if that number isn't blank, and all of the rows have the same address, ignoring capitals. With a list, the customer also has to have exactly one row there, and the message uses no other row of the list. If `To:` is from the list, the message goes to just the address in that row.
 - **Attachments.** A message has each file that the template attaches for its rows, once, and no other. Each has the bytes that were read under its name.
 - **Other people's files.** A message never has a file that another recipient's row names, even if that recipient is held back or skipped. A row names every file that its `Attach:` lines could spell, whichever way their conditions go, and with any of that customer's rows in the list. This goes by names alone, so a copy or a hard link under another name isn't noticed. Which spellings count as one name is only tested.
-- **Files that are never attached.** A folder, a symbolic link, the table and the customer list mustn't be attached. What's proved is that each file is checked before it's read: it has to be a plain file, and not the same file on disk that the table or the list was at the start of the run. That misses a table or a list that's piped in, or saved again during the run, so keep both out of the attachments folder.
+- **Files that are never attached.** No draft has an attachment with exactly the bytes that were read as the table or the customer list. Each file is also checked before and after it's read. It has to be a plain file, not a folder or a symbolic link, and not the file on disk that the table or the list was read from, or that's found at either's path. That this catches a table that's saved again at any moment of the run is only tested, with one save in a run.
 - **Missing values.** No message is written if its subject, its text or the name of one of its files needs a blank cell, or a value on which its rows disagree. That includes a blank cell that would choose a comparison's `{{else}}` part, unless that part is empty.
 - **Skipping.** With `--only`, a recipient is skipped exactly when none of their rows meets any of the conditions. Without it, nobody is. A condition on the list's columns is judged by the customer's one row there. It counts as met if their number is blank, or isn't in the list exactly once. No draft is made, or even tried, for a skipped recipient.
 - **Accounting.** The report has exactly one line for each row, and no others. The line gives the row's recipient, and either names the draft that was saved for them, or says truly that they were held back or skipped. Each recipient has just one of those outcomes, and at most one draft. Every saved draft is in the report, and no two have the same name. A recipient who's held back is listed with all of their rows, and at least one reason. After a merge, the exit code is 1 if anyone was held back, and otherwise 0. That the reasons are right and complete is only tested, and so is writing the report out as rows.csv, held-back.csv and the summary.

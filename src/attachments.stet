@@ -3,42 +3,46 @@ import io
 import ./headers { HeaderText }
 import ./mime { Attachment }
 import ./owners { Owners, is_nobody_elses }
-import ./reasons { Held, Reason }
+import ./reasons { Held, InputRole, Reason }
+
+// The table or the customer list. It has everyone's rows, so it's never attached.
+pub type InputFile {
+  role: InputRole,
+  path: Path,
+  pub readonly text: Text,
+  stat_when_read: io.Stat?,
+}
+
+pub fn InputFile.read(role: InputRole, path: Path) -> InputFile {
+  claim if succeeds {
+    result.path == path
+      and io.read_text(path, _) returned result.text
+      and io.stat(path) returned result.stat_when_read
+  }
+
+  InputFile { role, path, text: io.read_text(path), stat_when_read: io.stat(path) }
+}
 
 // Names are looked up in the listing, so that they have to match exactly on every kind of disk,
 // and a cell can't lead into another folder.
 pub type AttachmentFolder {
   folder: io.Folder,
   names: Set<Text>,
-  table_stat: io.Stat?,
-  list_stat: io.Stat?,
+  pub readonly inputs: List<InputFile>,
 }
 
-pub fn AttachmentFolder.open(
-  path: Path,
-  table_path: Path,
-  list_path: Path? = none,
-) -> AttachmentFolder {
+pub fn AttachmentFolder.open(path: Path, take inputs: List<InputFile>) -> AttachmentFolder {
   claim if succeeds {
     any io.Folder.list_names(_, _) returned listed {
       every name: Text { result.names.has(name) == listed.has(name) }
     }
   }
 
-  // What's kept from being attached is the table and the customer list, and not some other file.
-  claim if succeeds { io.stat(table_path) returned result.table_stat }
-  claim if succeeds {
-    if list_path is some(list) {
-      io.stat(list) returned result.list_stat
-    } else {
-      result.list_stat is none
-    }
-  }
+  claim if succeeds { identical(result.inputs, old inputs) }
 
   folder = io.Folder.open_to_read(path)
   names = Set.of(folder.list_names())
-  list_stat: io.Stat? = if list_path is some(list) { io.stat(list) } else { none }
-  AttachmentFolder { folder, names, table_stat: io.stat(table_path), list_stat }
+  AttachmentFolder { folder, names, inputs }
 }
 
 // Returns all of the named files, or fails with what's wrong with each one that can't be attached.
@@ -50,7 +54,7 @@ pub fn AttachmentFolder.pick(
 ) -> List<Attachment> fails Held {
   claim if succeeds { result.map(file => file.name) == names }
   claim if succeeds {
-    every file in result { was_read(file) }
+    every file in result { was_read(file) and not is_copy(file.contents, @inputs) }
   }
 
   claim if succeeds {
@@ -70,11 +74,7 @@ pub fn AttachmentFolder.pick(
   }
 
   // Nothing is read unless it's in the listing, and was found to be a file that may be sent.
-  claim before io.Folder.read(_, path, _) {
-    @names.has(path) and any io.Folder.stat(_, asked) returned found {
-      asked == path and is_sendable(found, @table_stat, @list_stat)
-    }
-  }
+  claim before io.Folder.read(_, path, _) { @names.has(path) and was_found_sendable(path, @inputs) }
 
   var files = List<Attachment>(), reasons = List<Reason>()
   for name in names {
@@ -110,38 +110,83 @@ fn AttachmentFolder.read(self, name: Str) -> List<u8> fails Reason {
     any io.Folder.read(_, path, _) returned contents { path == name and contents == result }
   }
 
+  claim if succeeds { not is_copy(result, @inputs) }
+
+  // Once it has been read, it's found to be a file that may be sent.
+  claim if succeeds {
+    after io.Folder.read(_, _, _) returned _ { was_found_sendable(name, @inputs) }
+  }
+
   // A file is only refused if it isn't listed, the disk fails, or it isn't one that may be sent.
   claim if fails {
     not @names.has(name)
+      or io.stat failed _
       or io.Folder.stat failed _
       or io.Folder.read failed _
-      or any io.Folder.stat(_, asked) returned found {
-        asked == name and not is_sendable(found, @table_stat, @list_stat)
+      or (any io.Folder.stat(_, asked) returned found {
+        asked == name and is_forbidden(found, @inputs)
+      })
+      or any io.Folder.read(_, path, _) returned contents {
+        path == name and is_copy(contents, @inputs)
       }
   }
 
   if not @names.has(name) { fail Reason.missing_file(name) }
 
   {
-    stat = @folder.stat(name) else fail Reason.missing_file(name)
-
-    // A link could lead to another recipient's file, and the two tables have everyone's rows.
-    if stat.kind is not :file { fail Reason.not_a_plain_file(name) }
-    if @table_stat is some(input) and input.is_same_file(stat) {
-      fail Reason.file_is_the_table(name)
+    @check_sendable(name)
+    contents = @folder.read(name)
+    @check_sendable(name)  // An input may have been saved under this name just now.
+    for input in @inputs {
+      if contents == input.text.bytes { fail Reason.file_copies_input(name, input.role) }
     }
 
-    if @list_stat is some(list) and list.is_same_file(stat) { fail Reason.file_is_the_list(name) }
-
-    @folder.read(name)
+    contents
   } catch io.Error(e) {
     fail Reason.unreadable_file(e.unquoted())
   }
 }
 
-spec fn is_sendable(found: io.Stat?, table_stat: io.Stat?, list_stat: io.Stat?) -> Bool {
-  found is some(stat)
-    and stat.kind is :file
-    and not (table_stat is some(input) and input.is_same_file(stat))
-    and not (list_stat is some(list) and list.is_same_file(stat))
+fn AttachmentFolder.check_sendable(self, name: Str) {
+  claim if succeeds { was_found_sendable(name, @inputs) }
+
+  stat = @folder.stat(name) else fail Reason.missing_file(name)
+
+  // A link could lead to another recipient's file.
+  if stat.kind is not :file { fail Reason.not_a_plain_file(name) }
+
+  // Many editors save by putting a new file in the old one's place.
+  for input in @inputs {
+    if is_same(input.stat_when_read, stat) or is_same(io.stat(input.path), stat) {
+      fail Reason.file_is_input(name, input.role)
+    }
+  }
+}
+
+fn is_same(input: io.Stat?, file: io.Stat) -> Bool {
+  input is some(stat) and stat.is_same_file(file)
+}
+
+pub spec fn is_copy(contents: [u8], inputs: [InputFile]) -> Bool {
+  any input in inputs { contents == input.text }
+}
+
+// Whether it was seen to be a plain file, and not one that an input was read from, or that's been
+// found at an input's path.
+spec fn was_found_sendable(name: Str, inputs: [InputFile]) -> Bool {
+  any io.Folder.stat(_, asked) returned found {
+    asked == name and found is some(stat) and stat.kind is :file and every input in inputs {
+      not is_same(input.stat_when_read, stat)
+        and any io.stat(path) returned now { path == input.path and not is_same(now, stat) }
+    }
+  }
+}
+
+spec fn is_forbidden(found: io.Stat?, inputs: [InputFile]) -> Bool {
+  if found is some(stat) and stat.kind is :file {
+    any input in inputs {
+      is_same(input.stat_when_read, stat)
+        or any io.stat(path) returned now { path == input.path and is_same(now, stat) }
+    }
+  }
 }

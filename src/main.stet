@@ -7,11 +7,12 @@ import file_trees
 import io
 import system
 import unicode
-import ./attachments { AttachmentFolder }
+import ./attachments { AttachmentFolder, InputFile }
 import ./customers { CustomerList }
 import ./drafts
 import ./merge { Job }
 import ./mime { Message }
+import ./reasons { InputRole }
 import ./recipients { Grouping }
 import ./report { Report }
 import ./sections { Condition }
@@ -120,10 +121,14 @@ fn add_file(edit tree: file_trees.TreeWriter, path: Str, bytes: [u8]) {
 }
 
 // The table or the customer list. Each mistake in it is reported with its name.
-data CsvFile { name: Str, text: Text }
+data CsvFile { name: Text, file: InputFile }
+
+fn CsvFile.read(role: InputRole, name: Str, path: Path) -> CsvFile {
+  CsvFile { name, file: InputFile.read(role, path) catch e { fail bad_input(e.unquoted()) } }
+}
 
 fn CsvFile.parse(self, multiline: [Text], key: Str?) -> Sheet {
-  Sheet.parse(@text, multiline, key) catch e {
+  Sheet.parse(@file.text, multiline, key) catch e {
     fail bad_input("{@name}: line {e.line}: {e.message}")
   }
 }
@@ -133,34 +138,30 @@ fn CsvFile.find_column(self, option: Str, name: Str, columns: [Column]) -> Colum
 }
 
 // `columns` has all that a template may name. `grouping` is there if --key is given.
-data Tables { input: Sheet, columns: List<Column>, grouping: Grouping? }
+data Tables { input: Sheet, columns: List<Column>, grouping: Grouping?, files: List<InputFile> }
 
 fn read_tables(options: Options) -> Tables {
   // These names are trimmed, as they are in a template.
   key = options.key.map(name => "{unicode.trim(name)}")
   multiline = options.multiline.map(name => "{unicode.trim(name)}")
 
-  table_file = CsvFile {
-    name: options.table_file.text(),
-    text: read_text(options.table_file.path()),
-  }
-
+  table_file = CsvFile.read(:input_table, options.table_file.text(), options.table_file.path())
   if options.customers is some(file) {
     name =
       key else fail bad_input("--customers needs --key, to name the column that both files have")
-    list_file = CsvFile { name: file.text(), text: read_text(file.path()) }
+    list_file = CsvFile.read(:customer_list, file.text(), file.path())
     return parse_with_list(table_file, list_file, name, multiline)
   }
 
   input = table_file.parse(multiline, key)
   columns = input.columns()
-  name = key else return Tables { input, columns, grouping: none }
+  name = key else return Tables { input, columns, grouping: none, files: [table_file.file] }
   key_column = table_file.find_column("--key", name, columns)
-  Tables { input, columns, grouping: :by_customer(key_column, none) }
+  Tables { input, columns, grouping: :by_customer(key_column, none), files: [table_file.file] }
 }
 
 fn parse_with_list(table_file: CsvFile, list_file: CsvFile, key: Str, multiline: [Text]) -> Tables {
-  table_names = sheet.peek_column_names(table_file.text, key) else []
+  table_names = sheet.peek_column_names(table_file.file.text, key) else []
   (in_table, in_list) = sheet.divide_names(multiline, table_names)
   input = table_file.parse(in_table, key)
   key_column = table_file.find_column("--key", key, input.columns())
@@ -172,7 +173,8 @@ fn parse_with_list(table_file: CsvFile, list_file: CsvFile, key: Str, multiline:
   columns = input.columns() + sheet.columns_of(listed.column_names, is_listed: true)
   for name in multiline { _ = list_file.find_column("--multiline", name, columns) }
 
-  Tables { input, columns, grouping: :by_customer(key_column, list) }
+  files: List<InputFile> = [table_file.file, list_file.file]
+  Tables { input, columns, grouping: :by_customer(key_column, list), files }
 }
 
 fn parse_only(argument: Str, columns: [Column]) -> Condition {
@@ -183,7 +185,7 @@ fn parse_only(argument: Str, columns: [Column]) -> Condition {
 }
 
 fn read_job(options: Options) -> Job {
-  Tables { input, columns, grouping: by_customer } = read_tables(options)
+  Tables { input, columns, grouping: by_customer, files } = read_tables(options)
   template_text = read_text(options.template_file.path())
   template = Template.parse(template_text, columns) catch e {
     fail bad_input("{options.template_file.text()}: line {e.line}: {e.message}")
@@ -203,8 +205,7 @@ fn read_job(options: Options) -> Job {
     fail bad_input("--attachments is given, but the template has no Attach: line")
   }
 
-  (table_path, list_path) = (options.table_file.path(), options.customers?.path())
-  folder = AttachmentFolder.open(folder_option.path(), table_path, list_path) catch e {
+  folder = AttachmentFolder.open(folder_option.path(), files) catch e {
     fail bad_input(e.unquoted())
   }
 

@@ -513,7 +513,37 @@ test "a copy of the table or of the list isn't sent" with scenarios {
   })
 }
 
-const last_operation = 50
+test "a shared file can't be a copy of the table either, but one byte makes it another file"
+    with scenarios {
+  with_attachments(() => {
+    rows = "\u{feff}{orders}"
+    write_file("orders", rows)
+    write_file("files/terms", rows)
+    expect run_command("orders attach out --attachments files")
+      == some_held("0 drafts (0 rows), 2 recipients held back (3 rows)")
+
+    write_file("files/terms", each("{rows}\n", rows.replace("pen", "Pen")))
+    expect run_command("orders attach edited --attachments files").exit_code == 0
+  })
+}
+
+test "saving the table again during a run holds back nobody who doesn't name it" with scenarios {
+  operation = each(1..=last_operation)
+  with_attachments(() => {
+    (run, saved) = sim.pause_at_file_operation(
+      operation,
+      1m,
+      () => run_command("orders attach out --attachments files"),
+      _ => main_host().run_function(() => io.save("orders", "{orders}\n")),
+    )
+
+    if operation == last_operation { expect saved is none }
+    expect run == CommandResult { stdout: "2 drafts (3 rows), 0 recipients held back (0 rows)\n" }
+  })
+}
+
+// No run in these tests has this many file operations.
+const last_operation = 150
 
 test "the table or the list isn't sent, whenever it's edited and saved again" with scenarios {
   (name, operation) = (each("orders", "list"), each(1..=last_operation))

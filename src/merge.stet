@@ -1,6 +1,6 @@
 // Takes each recipient in turn from their rows to a draft, or to the reasons for holding it back,
 // unless they're skipped.
-import ./attachments { AttachmentFolder, was_read, was_unavailable }
+import ./attachments { AttachmentFolder, is_copy, was_read, was_unavailable }
 import ./choosing { is_wanted }
 import ./customers { has_one_address, is_known }
 import ./drafts { Draft }
@@ -233,6 +233,13 @@ fn make_draft(job: Job, recipient: Recipient, file_owners: Owners) -> Draft fail
   // Each of those has the bytes that were read from the file with its name.
   claim before Draft.of_message(message) {
     every file in message.attachments { was_read(file) }
+  }
+
+  // None has the bytes of the table or the customer list.
+  claim before Draft.of_message(message) {
+    every file in message.attachments {
+      job.folder is some(folder) and not is_copy(file.contents, folder.inputs)
+    }
   }
 
   // No other recipient's row names any of its files.

@@ -116,7 +116,7 @@ fn job_for(orders: [Order], filters: [Filter] = []) -> Job {
   template = Template.parse(source, input.columns())
   grouping = Grouping.by_address(template.address_column)
   only = filters.map(filter => Condition.parse(filter.written, input.columns()))
-  Job { template, input, grouping, folder: AttachmentFolder.open("files", "orders.csv"), only }
+  Job { template, input, grouping, folder: AttachmentFolder.open("files", []), only }
 }
 
 fn should_be_drafted(person: Str, orders: [Order]) -> Bool {
@@ -337,7 +337,7 @@ fn Shop.job(self) -> Job {
 
   grouping = Grouping.by_customer(columns[0], list)
   only = @filters.map(filter => Condition.parse(filter.written(), columns))
-  Job { template, input, grouping, folder: AttachmentFolder.open("files", "orders.csv"), only }
+  Job { template, input, grouping, folder: AttachmentFolder.open("files", []), only }
 }
 
 fn Shop.orders_of(self, key: Str) -> List<Line> { @orders.filter(order => order.number.key == key) }

@@ -18,8 +18,8 @@ pub type Reason =
   | contested_file(name: Text, rival_row: Int)
   | missing_file(name: Text)
   | not_a_plain_file(name: Text)
-  | file_is_the_table(name: Text)
-  | file_is_the_list(name: Text)
+  | file_is_input(name: Text, role: InputRole)
+  | file_copies_input(name: Text, role: InputRole)
   | unreadable_file(message: Text)
   | email_package_failed(message: Text)
   | reread_differently(difference: Difference)
@@ -49,6 +49,11 @@ pub fn Held.because(reasons: [Reason]) -> Held {
   proved require reasons.size > 0
 
   Held { reasons: Set.of(reasons).keys() }
+}
+
+pub table InputRole | description: Str {
+  input_table       | "the table"
+  customer_list     | "the customer list"
 }
 
 pub table Difference | description: Str {
@@ -84,8 +89,8 @@ pub fn Reason.explanation(self) -> Text {
     :contested_file(name, row) => "\"{name}\" is also named by row {row}, which is someone else's"
     :missing_file(name) => "\"{name}\" isn't in the attachments folder"
     :not_a_plain_file(name) => "\"{name}\" is a folder, a link or a special file"
-    :file_is_the_table(name) => "\"{name}\" is the table itself"
-    :file_is_the_list(name) => "\"{name}\" is the customer list itself"
+    :file_is_input(name, role) => "\"{name}\" is {role.description} itself"
+    :file_copies_input(name, role) => "\"{name}\" has the same contents as {role.description}"
     :unreadable_file(message) => "couldn't read {message}"
     :email_package_failed(message) => "Python's email package failed: {message}"
     :reread_differently(difference) => "the draft failed its rereading: {difference.description}"
