@@ -75,6 +75,21 @@ pub type Sheet { pub readonly column_names: List<Text>, pub readonly rows: List<
   // A row only has the list's cells once it's been joined.
   claim every row in @rows { row.listing is none }
 
+  // No row is the column names in another order, as they're written or ignoring capitals.
+  claim every row in @rows { not reorders_names(row.cells, @column_names) }
+
+spec fn reorders_names(cells: [Text], names: [Text]) -> Bool {
+  is_reordering(cells.map(cell => without_bom(cell)), names.map(name => without_bom(name)))
+    or is_reordering(cells.map(cell => heading_key(cell)), names.map(name => heading_key(name)))
+}
+
+spec fn is_reordering(a: [Text], b: [Text]) -> Bool { is_permutation(a, b) and a != b }
+
+// An export that's been added to another still starts with its own byte-order mark.
+fn without_bom(cell: Str) -> Text { unicode.trim(cell.trim_prefix("\u{feff}")) }
+
+fn heading_key(cell: Str) -> Text { unicode.name_key(without_bom(cell)) }
+
 pub fn Sheet.columns(self) -> List<Column> { columns_of(@column_names) }
 
 pub spec fn Sheet.has_row(self, number: Int) -> Bool {
