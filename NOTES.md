@@ -18,6 +18,7 @@ None.
 12. With `--only`, a recipient is skipped exactly when none of their rows meets any of the conditions. A customer who isn't in the list exactly once, or has a blank number, meets every condition on the list's columns.
 13. A skipped recipient never gets a draft.
 14. No draft has an attachment with the same bytes as the table or the customer list.
+15. No accepted table or list has a row that is its column names in another order.
 
 In a `--multiline` column, rules 1, 4 and 10 rest on the check for joined rows. The owner has accepted its limits, which README.md gives.
 
@@ -26,6 +27,7 @@ In a `--multiline` column, rules 1, 4 and 10 rest on the check for joined rows. 
 - With `--key`, a recipient is a customer, and the rows with a blank key count as one. Each row whose address is blank, bad, or different from the customer's first valid one is named in a reason.
 - A spreadsheet may show the key 007 in the two lists as 7. A key that could run as a formula there gets an apostrophe before it.
 - A row of the customer list that's ignored still has to be readable. A stray line break or a wrong number of cells refuses the list, since it could hide someone else's row.
+- If two columns' names differ only in capitals, a row of names in which just those two change places is in another order.
 - Every value that's put into a message is required. A template makes a value optional by putting a condition around it.
 - Attachments have exact names, with no wildcards, since `C1*` would also pick up the files of customer C10.
 - A file that two recipients' rows name goes to nobody, and each one whose message would have had it is held back. So a line that chooses between `invoice-{{n}}` and `quote-{{n}}` holds back both the customer with invoice 7 and the one with quote 7. A column that has the file's whole name avoids that.

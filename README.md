@@ -27,6 +27,11 @@ In those columns, the table is still refused if a cell of several lines has an @
 
 That's a guess, and it can be wrong either way. Rows that are joined in a `--multiline` column go unnoticed if there's no @ between the quotes, or if they're short of cells and none has a bare address beside another cell. Then one row's text can end up in another's draft. A cell that was really meant can be refused too. Reword it, or save the table with another separator.
 
+### Two exports in one file
+Every row is read by the first row's column names. So the table is refused if a later row has those names in another order, ignoring capitals and a byte-order mark, even if `--only` would skip that row. The error gives its line. A row that repeats the names in the same order is a row like any other.
+
+**A second export with other names, or with none, isn't noticed.**
+
 ## Templates
 This is example/note.txt:
 
@@ -128,7 +133,7 @@ Only Ann has a late order. Her draft covers both of her rows, also the one that 
 ## What's proved
 The proofs start from the template and the options as the program understood them, and don't show that a run finishes without a crash. Several of the rules depend on whether a cell is blank, and on whether a row meets a condition. Both of those are only tested.
 
-- **Reading.** If a table or a customer list is accepted, each CSV record after the first becomes one row, in order, with its own cells. There's no line break in a column's name, or in a cell outside the `--multiline` columns. Inside those, noticing rows that stray quotes have joined is only tested, and has the limits above. Choosing the separator and trimming the cells are only tested too.
+- **Reading.** If a table or a customer list is accepted, each CSV record after the first becomes one row, in order, with its own cells. There's no line break in a column's name, or in a cell outside the `--multiline` columns. Inside those, noticing rows that stray quotes have joined is only tested, and has the limits above. No row is the column names in another order, though which spellings count as one name is only tested. Choosing the separator and trimming the cells are only tested too.
 - **Rows.** A message is addressed to its recipient. Its subject and text are the template's, word for word, filled from all of that recipient's rows and no others.
 - **Customers.** With `--key`, the recipient in all of these rules is a customer: the rows that have exactly the same number. A message is only written if that number isn't blank, and all of the rows have the same address, ignoring capitals. With a list, the customer also has to have exactly one row there, and the message uses no other row of the list. If `To:` is from the list, the message goes to just the address in that row.
 - **Attachments.** A message has each file that the template attaches for its rows, once, and no other. Each has the bytes that were read under its name.

@@ -78,18 +78,6 @@ pub type Sheet { pub readonly column_names: List<Text>, pub readonly rows: List<
   // No row is the column names in another order, as they're written or ignoring capitals.
   claim every row in @rows { not reorders_names(row.cells, @column_names) }
 
-spec fn reorders_names(cells: [Text], names: [Text]) -> Bool {
-  is_reordering(cells.map(cell => without_bom(cell)), names.map(name => without_bom(name)))
-    or is_reordering(cells.map(cell => heading_key(cell)), names.map(name => heading_key(name)))
-}
-
-spec fn is_reordering(a: [Text], b: [Text]) -> Bool { is_permutation(a, b) and a != b }
-
-// An export that's been added to another still starts with its own byte-order mark.
-fn without_bom(cell: Str) -> Text { unicode.trim(cell.trim_prefix("\u{feff}")) }
-
-fn heading_key(cell: Str) -> Text { unicode.name_key(without_bom(cell)) }
-
 pub fn Sheet.columns(self) -> List<Column> { columns_of(@column_names) }
 
 pub spec fn Sheet.has_row(self, number: Int) -> Bool {
@@ -157,6 +145,7 @@ pub fn Sheet.parse(text: Str, multiline: [Text] = [], key: Str? = none) -> Sheet
     }
   }
 
+  name_keys = Set.of(column_names.map(name => heading_key(name)))
   var rows = List<Row>()
   loop {
     invariant rows.size < all_records.size
@@ -170,6 +159,13 @@ pub fn Sheet.parse(text: Str, multiline: [Text] = [], key: Str? = none) -> Sheet
       fail SheetError {
         line: reader.line,
         message: "this row has {found}, but the first row has {column_names.size}",
+      }
+    }
+
+    if starts_reordered_export(cells, column_names, name_keys) {
+      fail SheetError {
+        line: reader.line,
+        message: "this row has the column names in another order. Put the columns of each export in the same order",
       }
     }
 
@@ -204,6 +200,38 @@ pub fn divide_names(names: [Text], table_names: [Text]) -> (List<Text>, List<Tex
 
   (own, listed)
 }
+
+// Whether the row starts a second export, whose cells would be read by the wrong columns' names.
+// `name_keys` rules out an ordinary row at its first cell.
+fn starts_reordered_export(cells: [Text], names: [Text], name_keys: Set<Text>) -> Bool {
+  proved require every name in names { name_keys.has(heading_key(name)) }
+  claim result == reorders_names(cells, names)
+
+  cells.all(cell => name_keys.has(heading_key(cell)))
+    and (differ_in_order(cells.map(cell => without_bom(cell)), names.map(name => without_bom(name)))
+      or differ_in_order(
+        cells.map(cell => heading_key(cell)),
+        names.map(name => heading_key(name)),
+      ))
+}
+
+fn differ_in_order(a: [Text], b: [Text]) -> Bool {
+  claim result == is_reordering(a, b)
+
+  a != b and a.sorted() == b.sorted()
+}
+
+spec fn reorders_names(cells: [Text], names: [Text]) -> Bool {
+  is_reordering(cells.map(cell => without_bom(cell)), names.map(name => without_bom(name)))
+    or is_reordering(cells.map(cell => heading_key(cell)), names.map(name => heading_key(name)))
+}
+
+spec fn is_reordering(a: [Text], b: [Text]) -> Bool { is_permutation(a, b) and a != b }
+
+// An export that's been added to another still starts with its own byte-order mark.
+fn without_bom(cell: Str) -> Text { unicode.trim(cell.trim_prefix("\u{feff}")) }
+
+fn heading_key(cell: Str) -> Text { unicode.name_key(without_bom(cell)) }
 
 spec fn is_one_line(cell: [u8]) -> Bool {
   every byte in cell { byte != '\r' and byte != '\n' }

@@ -277,14 +277,18 @@ fn has_address_beside_comma(cell: Str) -> Bool {
   })
 }
 
-test "every row that's written is read back, unless it looks like joined rows" (
+fn spells(cell: Str, name: Str) -> Bool {
+  unicode.trim(tidy(cell).trim_prefix("\u{feff}")).equals_no_case_ascii(name)
+}
+
+test "every row that's written is read back, unless it looks like joined rows or reordered names" (
   pairs: List<(Text, Text)>,
 ) {
   var writer = csv.Writer.for_programs(',')
   writer.write_row(["a", "b"])
   for (a, b) in pairs { writer.write_row([a, b]) }
   text = writer.take_text()
-  if pairs.any(((a, b)) => looks_joined(a, b)) {
+  if pairs.any(((a, b)) => looks_joined(a, b) or (spells(a, "b") and spells(b, "a"))) {
     expect parse_multiline(text) fails SheetError { .. }
     return
   }
