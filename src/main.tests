@@ -729,6 +729,32 @@ test "a name after --multiline has to fit one column of the two files" with scen
   })
 }
 
+test "a second --key isn't dropped" with scenarios {
+  with_tool(() => {
+    write_inputs(
+      "branch,no,item\nnorth,1,Pen\nsouth,1,Ink\n",
+      "branch,no,email\nnorth,1,ann@x.test\n",
+    )
+    run = run_command("orders note out --key branch --key no --customers list")
+    expect run.exit_code == 2 and run.stdout == "" and run.stderr.contains("--key was given twice")
+    expect read_file("out/rows.csv") is none
+  })
+}
+
+test "an option that takes one value can't be repeated, even with the same value" with scenarios {
+  (option, value) = each(("--key", "no"), ("--customers", "list"), ("--attachments", "files"))
+  again = "{option}{each(" ", "=")}{each(value, "other")}"
+  arguments = "{with_list} --attachments files"
+  with_tool(() => {
+    write_inputs("no,item\nC1,Pen\n", "no,email\nC1,ann@x.test\n", [`Attach: {{item}}`], ["Pen"])
+    run = run_command(each("{again} {arguments}", "{arguments} {again}"))
+    expect run.exit_code == 2
+      and run.stdout == ""
+      and run.stderr.contains("{option} was given twice")
+    expect read_file("out/rows.csv") is none
+  })
+}
+
 const statuses =
   "email,item,status\nann@x.test,Pen,paid\nbob@x.test,Ink,paid\nANN@x.test,Pad, Late \n"
 
