@@ -19,6 +19,7 @@ None.
 13. A skipped recipient never gets a draft.
 14. No draft has an attachment with the same bytes as the table or the customer list.
 15. No accepted table or list has a row that is its column names in another order.
+16. No option that the user gives is silently dropped.
 
 In a `--multiline` column, rules 1, 4 and 10 rest on the check for joined rows. The owner has accepted its limits, which README.md gives.
 

@@ -15,6 +15,8 @@ The table is a UTF-8 CSV file whose first row names the columns. The output fold
 
 The exit code is 0 if nobody was held back, and 1 if someone was. With 2 (a mistake in the command, the table, the customer list or the template) nothing is saved, and 3 means that saving failed. 101 is a crash. If only the summary is lost, to a full disk or a closed pipe, the folder is saved but the code may be 101 or 141.
 
+Only `--multiline` and `--only` can be repeated. A second `--key`, `--customers` or `--attachments` gives exit code 2, even if the values are the same.
+
 ### Stray quotes
 Two stray quotes on different lines are valid CSV, and join the rows between them into one cell. So a line break (CR or LF) anywhere in a cell refuses the table, even at the cell's end, or in a column that the template doesn't use. The error gives the column, and the line where the row starts.
 

@@ -241,7 +241,7 @@ fn main() -> u8 {
     result == if any entry in report.entries { entry.outcome is :held(_) } { 1 } else { 0 }
   }
 
-  options = cli.read<Options>("mailmerge") catch e { return cli.report(e) }
+  options = cli.read<Options>("mailmerge", reject_repeats: true) catch e { return cli.report(e) }
   report = run(options) catch failure {
     return io.report(failure.exit.code, "mailmerge: {system.unquoted_line(failure.message)}")
   }
