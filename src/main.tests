@@ -913,3 +913,18 @@ test "a condition that a template would refuse is refused after --only" with sce
     expect read_file("out/rows.csv") is none
   })
 }
+
+const one_comparison = "a condition makes just one comparison, so it can have only one ="
+
+test "two comparisons in one condition don't tell a late customer that all is paid" with scenarios {
+  condition = "status = late or status = overdue"
+  with_tool(() => {
+    write_orders("email,item,status\nann@x.test,Pen,late\nbob@x.test,Ink,paid\n")
+    expect run_command("orders note out --only '{condition}'")
+      == refusal("--only \"{condition}\": {one_comparison}")
+
+    write_file("note", note_saying([`{{#if ` + condition + `}}Please pay{{else}}All paid{{/if}}`]))
+    expect run_command("orders note out") == refusal("note: line 5: {one_comparison}")
+    expect read_file("out/rows.csv") is none
+  })
+}
