@@ -180,6 +180,9 @@ pub data BadCondition { message: Text }
 
 // Parses what's written after #if, #any or --only.
 pub fn Condition.parse(test: Str, columns: [Column]) -> Condition {
+  // A second comparison is never dropped, or taken for part of the first one's text.
+  claim if succeeds { test.count("=") <= 1 }
+
   // A tag can't hold any of these, but a command line can.
   if unicode.trim(test) == "" or test.has('\n') or test.has('\r') or test.contains(`}}`) {
     fail BadCondition {

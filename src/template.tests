@@ -66,3 +66,46 @@ test "an Attach line can go at most 256 ways" {
   chain = `{{#if name = a}}{{name}}{{else}}`.repeat(20) + `{{/if}}`.repeat(20)
   expect mistake(4, "Attach: {chain}\n") == "no mistake"
 }
+
+// Each place that can have a section, which SECTION stands for.
+const places: List<(Int, Text)> = [
+  (3, "Subject: SECTION"),
+  (4, `Attach: {{name}}SECTION` + "\n"),
+  (4, "Attach-Shared: SECTION\n"),
+  (5, "SECTION"),
+  (5, `{{#each}}SECTION{{/each}}`),
+  (5, `{{#if name}}SECTION{{/if}}`),
+  (5, `{{#any name}}{{else}}SECTION{{/any}}`),
+]
+
+table Word | text: Str | has_equals: Bool {
+  column   | "email"   | false
+  value    | "late"    | false
+  space    | " "       | false
+  or_word  | " or "    | false
+  and_word | " and "   | false
+  comma    | ","       | false
+  equals   | "="       | true
+  differs  | " != "    | true
+  double   | " == "    | true
+}
+
+type Words = List<Word> where it.size <= 6
+
+test "in any part of a template, a comparison is accepted exactly when it has no second =" (
+  words: Words,
+) {
+  condition = "name = {words.map(word => word.text).join("")}"
+  is_single = words.all(word => not word.has_equals)
+  for (line, place) in places {
+    for keyword in ["if", "any"] {
+      section = `{{#` + "{keyword} {condition}" + `}}a{{/` + keyword + `}}`
+      expect mistake(line, place.replace("SECTION", section))
+        == if is_single {
+          "no mistake"
+        } else {
+          "{line}: a condition makes just one comparison, so it can have only one ="
+        }
+    }
+  }
+}
