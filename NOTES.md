@@ -45,7 +45,7 @@ In a `--multiline` column, rules 1, 4 and 10 rest on the check for joined rows. 
 - Without `--key`, a row with a bad address is held back by itself. If it was meant for Ann, her draft is still released without it.
 - A row that a condition leaves out of the text still counts as covered by its recipient's draft.
 - A line break inside a `--multiline` cell is kept in the body. In a subject or a file's name, it holds the message back, as does any other control character.
-- A comparison is with fixed text. It's refused if that starts with = or any kind of quote, or has a tag in it.
+- A comparison is with fixed text. It's refused if that starts with any kind of quote, or has a tag in it.
 - A condition after `--only` is also refused if it couldn't be written inside an `#if` tag: if it's empty, isn't UTF-8, or has a line break or `}}` in it.
 - The rows with no address, or with `--key` no customer number, are chosen or skipped together.
 - An `{{else}}` part is only empty if it has nothing in it, not even a space or another section. If a blank cell would choose it, the values that it lacks are reported too.

@@ -66,6 +66,8 @@ This is example/note.txt:
 | `{{#any status = late}}…{{/any}}` | Either kind of test, passed by at least one of the recipient's rows, even inside `#each` or a file's name. |
 | `{{{{` | Two opening braces. |
 
+A condition makes just one comparison, so one with a second `=` gives exit code 2. **`status = late or overdue` isn't refused, and is compared with that whole text,** as `team = Research and Development` has to be. For either of two values, put a second `#if` in the `{{else}}` part, or repeat `--only`.
+
 Outside `#each`, a value or an `#if` has to come out the same for all of the recipient's rows, or the message is held back.
 
 When a comparison would take its `{{else}}` part, each cell that it compared is required, and a blank one holds the message back. That goes for the subject, the text and both kinds of attachment line, wherever the comparison is reached. An `#any` that some row passes needs nothing of the other rows. With no `{{else}}` part, or an empty one, a blank just doesn't match, so `{{#if gift = yes}}…{{/if}}` suits an optional column.
@@ -142,6 +144,7 @@ The proofs start from the template and the options as the program understood the
 - **Other people's files.** A message never has a file that another recipient's row names, even if that recipient is held back or skipped. A row names every file that its `Attach:` lines could spell, whichever way their conditions go, and with any of that customer's rows in the list. This goes by names alone, so a copy or a hard link under another name isn't noticed. Which spellings count as one name is only tested.
 - **Files that are never attached.** No draft has an attachment with exactly the bytes that were read as the table or the customer list. Each file is also checked before and after it's read. It has to be a plain file, not a folder or a symbolic link, and not the file on disk that the table or the list was read from, or that's found at either's path. That this catches a table that's saved again at any moment of the run is only tested, with one save in a run.
 - **Missing values.** No message is written if its subject, its text or the name of one of its files needs a blank cell, or a value on which its rows disagree. That includes a blank cell that would choose a comparison's `{{else}}` part, unless that part is empty.
+- **Conditions.** A condition with more than one `=` is never accepted. That each `#if`, `#any` and `--only` goes through this check is only tested.
 - **Skipping.** With `--only`, a recipient is skipped exactly when none of their rows meets any of the conditions. Without it, nobody is. A condition on the list's columns is judged by the customer's one row there. It counts as met if their number is blank, or isn't in the list exactly once. No draft is made, or even tried, for a skipped recipient.
 - **Accounting.** The report has exactly one line for each row, and no others. The line gives the row's recipient, and either names the draft that was saved for them, or says truly that they were held back or skipped. Each recipient has just one of those outcomes, and at most one draft. Every saved draft is in the report, and no two have the same name. A recipient who's held back is listed with all of their rows, and at least one reason. After a merge, the exit code is 1 if anyone was held back, and otherwise 0. That the reasons are right and complete is only tested, and so is writing the report out as rows.csv, held-back.csv and the summary.
 - **Nobody is held back without cause.** These are the only causes:

@@ -39,6 +39,12 @@ test "a comparison ignores capitals" {
   expect filled(`{{#if note = überfällig}}late{{/if}}`, ["Ann,pen,ÜBERFÄLLIG"]) == "late"
 }
 
+test "a word such as or is part of the text that's compared" {
+  template = `{{#if note = late or overdue}}!{{else}}.{{/if}}`
+  expect filled(template, ["Ann,pen,late"]) == "."
+  expect filled(template, ["Ann,pen,Late or overdue"]) == "!"
+}
+
 test "#if needs the rows to agree, and #any needs just one" {
   rows = ["Ann,pen,", "Ann,ink,late"]
   expect filled(`{{#if note = late}}!{{/if}}`, rows) == `[rows 2 and 3 disagree about "note"]`

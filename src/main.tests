@@ -895,12 +895,15 @@ test "with --only, the summary has a third part even if nobody is skipped" with 
   })
 }
 
+const one_comparison = "a condition makes just one comparison, so it can have only one ="
+
 test "a condition that a template would refuse is refused after --only" with scenarios {
   (condition, message) = each(
     ("state=late", `the table has no column named "state"`),
     ("customer.tier", `the table has no column named "customer.tier"`),
+    ("status==paid", one_comparison),
     (
-      "status==paid",
+      "status=“paid”",
       "write a comparison with one = and no quotes or tags, as in #if status = late",
     ),
     ("", "write a condition on one line and with no tags, as in status = late"),
@@ -913,8 +916,6 @@ test "a condition that a template would refuse is refused after --only" with sce
     expect read_file("out/rows.csv") is none
   })
 }
-
-const one_comparison = "a condition makes just one comparison, so it can have only one ="
 
 test "two comparisons in one condition don't tell a late customer that all is paid" with scenarios {
   condition = "status = late or status = overdue"

@@ -190,6 +190,12 @@ pub fn Condition.parse(test: Str, columns: [Column]) -> Condition {
     }
   }
 
+  if test.count("=") > 1 {
+    fail BadCondition {
+      message: "a condition makes just one comparison, so it can have only one =",
+    }
+  }
+
   (name, value) = test.cut('=')
   column = Column.named(unicode.trim(name), columns) catch e {
     fail BadCondition { message: e.message }
@@ -199,7 +205,7 @@ pub fn Condition.parse(test: Str, columns: [Column]) -> Condition {
 
   // Other template languages have these, and here they'd silently match no cell.
   equals = unicode.trim(wanted)
-  if equals.starts_with("=") or starts_with_quote(equals) or equals.contains(`{{`) {
+  if starts_with_quote(equals) or equals.contains(`{{`) {
     fail BadCondition {
       message: "write a comparison with one = and no quotes or tags, as in #if status = late",
     }

@@ -40,7 +40,9 @@ test "each mistake is reported with its line" {
   expect mistake([`{{/if}}`]) == "1: this tag is outside any section"
   expect mistake([`{{#each}}{{#if name}}{{#each}}`]) == "1: #each can't be inside another #each"
   expect mistake([`{{#if}}`]) == "1: a section starts with #each, #if COLUMN or #any COLUMN"
-  expect mistake([each(`{{#if name == Ann}}`, `{{#if name = "Ann"}}`)])
+  expect mistake([`{{#if name == Ann}}`])
+    == "1: a condition makes just one comparison, so it can have only one ="
+  expect mistake([`{{#if name = "Ann"}}`])
     == "1: write a comparison with one = and no quotes or tags, as in #if status = late"
 }
 
