@@ -929,3 +929,30 @@ test "two comparisons in one condition don't tell a late customer that all is pa
     expect read_file("out/rows.csv") is none
   })
 }
+
+const turkish_statuses =
+  "email,durum\nann@x.test,GECİKTİ\nbob@x.test,gecikti\ncy@x.test,KAPALI\ndi@x.test,İptal\n"
+
+test "a cancelled order isn't on its way because of a Turkish capital" with scenarios {
+  with_tool(() => {
+    write_file("orders", turkish_statuses)
+    write_file("note", note_saying([`{{#if durum = iptal}}Cancelled{{else}}On its way{{/if}}`]))
+    expect run_command("orders note out").exit_code == 0
+    expect body_of("out/drafts/0005-di@x.test.eml") == "Cancelled\n"
+  })
+}
+
+test "--only ignores Turkish capitals too" with scenarios {
+  with_tool(() => {
+    write_file("orders", turkish_statuses)
+    write_file("note", note_saying([`{{#if durum = gecikti}}Late{{else}}Closed{{/if}}`]))
+    expect run_command("orders note out --only durum=gecikti --only durum=kapalı")
+      == CommandResult {
+        stdout: "3 drafts (3 rows), 0 recipients held back (0 rows), 1 recipient skipped (1 row)\n",
+      }
+
+    expect body_of("out/drafts/0002-ann@x.test.eml") == "Late\n"
+    expect body_of("out/drafts/0003-bob@x.test.eml") == "Late\n"
+    expect body_of("out/drafts/0004-cy@x.test.eml") == "Closed\n"
+  })
+}
