@@ -105,6 +105,13 @@ test "a second row of names is refused exactly when its order differs, however i
   }
 }
 
+test "a second row of names is refused whichever i it's typed with" {
+  ways: List<Text> = ["i", "I", "İ", "ı"]
+  (first, second) = ("no,{each(ways)}l\n", "{each(ways)}L")
+  expect mistake("{first}NO,{second}\n") == "no mistake"
+  expect mistake("{first}{second},NO\n").starts_with("2: this row has the column names")
+}
+
 test "a name that two columns have is counted twice" {
   expect mistake("a,a,b\n{each("a,a,b", "A,a,B", "a,b,b")}\n") == "no mistake"
   expect mistake("a,a,b\na,b,a\n").starts_with("2: this row has the column names")
