@@ -28,6 +28,7 @@ In a `--multiline` column, rules 1, 4 and 10 rest on the check for joined rows. 
 - With `--key`, a recipient is a customer, and the rows with a blank key count as one. Each row whose address is blank, bad, or different from the customer's first valid one is named in a reason.
 - A spreadsheet may show the key 007 in the two lists as 7. A key that could run as a formula there gets an apostrophe before it.
 - A row of the customer list that's ignored still has to be readable. A stray line break or a wrong number of cells refuses the list, since it could hide someone else's row.
+- In looking for a second row of column names, I, İ, i and ı are one letter, as in a comparison. In a file's name, İ and ı are letters of their own.
 - If two columns' names differ only in capitals, a row of names in which just those two change places is in another order.
 - Every value that's put into a message is required. A template makes a value optional by putting a condition around it.
 - Attachments have exact names, with no wildcards, since `C1*` would also pick up the files of customer C10.

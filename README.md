@@ -72,6 +72,8 @@ Outside `#each`, a value or an `#if` has to come out the same for all of the rec
 
 When a comparison would take its `{{else}}` part, each cell that it compared is required, and a blank one holds the message back. That goes for the subject, the text and both kinds of attachment line, wherever the comparison is reached. An `#any` that some row passes needs nothing of the other rows. With no `{{else}}` part, or an empty one, a blank just doesn't match, so `{{#if gift = yes}}…{{/if}}` suits an optional column.
 
+In a comparison, I, İ, i and ı are all one letter, whatever the language. So `İptal` matches `iptal` and `KAPALI` matches `kapalı`, but `kır` also matches `kir`.
+
 A mistyped value, or one with an invisible character beside it, still takes the `{{else}}` part. With the template above, a customer whose status is "ltae" is told that everything is on its way.
 
 `To:` names the column with the address, by which rows are grouped unless there's a `--key`. `Attach:` is filled in once for each row, and gives the exact name of a file that belongs to that row's recipient, or nothing. `Attach-Shared:` names a file that anyone may get, and can have conditions but no values. Both can be repeated. A message is held back if one of its files is missing, or is also named by another recipient's row.

@@ -2,7 +2,7 @@
 //
 // A value or an {{#if}} looks at `rows`, which are those in scope: all of the recipient's, or just
 // one of them inside {{#each}} or a file's name. An {{#any}} always looks at `all_rows`.
-import unicode
+import ./capitals
 import ./reasons { Reason }
 import ./sections { Condition, Node, shows }
 import ./sheet { Column, Row }
@@ -330,7 +330,7 @@ fn is_met_by_any(rows: [Row], condition: Condition) -> Bool {
 pub fn meets(row: Row, condition: Condition) -> Bool {
   cell = row.cell(condition.column)
   wanted = condition.equals else return cell != ""
-  unicode.name_key(cell) == unicode.name_key(wanted)
+  capitals.key(cell) == wanted
 }
 
 fn disagreement(a: Row, b: Row, column: Column) -> Reason {

@@ -1,3 +1,4 @@
+import unicode
 import ./sections
 import ./sheet { Sheet }
 

@@ -1,9 +1,11 @@
 // The tags of a template, parsed into a tree: {{column}}, {{#if}}, {{#any}}, {{#each}} and
 // {{else}}.
 import unicode
+import ./capitals
 import ./sheet { Column }
 
-// Without `equals`, a condition tests that the cell isn't blank.
+// Without `equals`, a condition tests that the cell isn't blank. With it, that the cell has this
+// `capitals.key`.
 pub data Condition { column: Column, equals: Text? }
 
 pub type Node =
@@ -211,7 +213,7 @@ pub fn Condition.parse(test: Str, columns: [Column]) -> Condition {
     }
   }
 
-  Condition { column, equals }
+  Condition { column, equals: capitals.key(equals) }
 }
 
 // The first and last code point of each range.

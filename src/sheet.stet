@@ -2,6 +2,7 @@
 import csv
 import smtp
 import unicode
+import ./capitals
 
 // `number` is the one that a spreadsheet shows beside the row. The cells are trimmed.
 pub data Row {
@@ -231,7 +232,7 @@ spec fn is_reordering(a: [Text], b: [Text]) -> Bool { is_permutation(a, b) and a
 // An export that's been added to another still starts with its own byte-order mark.
 fn without_bom(cell: Str) -> Text { unicode.trim(cell.trim_prefix("\u{feff}")) }
 
-fn heading_key(cell: Str) -> Text { unicode.name_key(without_bom(cell)) }
+fn heading_key(cell: Str) -> Text { capitals.key(without_bom(cell)) }
 
 spec fn is_one_line(cell: [u8]) -> Bool {
   every byte in cell { byte != '\r' and byte != '\n' }
@@ -376,7 +377,8 @@ fn has_line_break(cell: Str) -> Bool { cell.find_in(line_breaks) is not none }
 // was pasted from a web page, becomes empty, so that it counts as missing.
 fn tidy(cell: Str) -> Text {
   if cell.chars.all(c => is_invisible(c)) { return "" }
-  unicode.trim(cell).replace("\r\n", "\n").replace("\r", "\n")
+  trimmed = unicode.trim(cell)
+  if trimmed.has('\r') { trimmed.replace("\r\n", "\n").replace("\r", "\n") } else { trimmed }
 }
 
 fn is_invisible(c: Char) -> Bool {
