@@ -203,17 +203,16 @@ pub fn divide_names(names: [Text], table_names: [Text]) -> (List<Text>, List<Tex
 }
 
 // Whether the row starts a second export, whose cells would be read by the wrong columns' names.
-// `name_keys` rules out an ordinary row at its first cell.
 fn starts_reordered_export(cells: [Text], names: [Text], name_keys: Set<Text>) -> Bool {
   proved require every name in names { name_keys.has(heading_key(name)) }
   claim result == reorders_names(cells, names)
 
-  cells.all(cell => name_keys.has(heading_key(cell)))
-    and (differ_in_order(cells.map(cell => without_bom(cell)), names.map(name => without_bom(name)))
-      or differ_in_order(
-        cells.map(cell => heading_key(cell)),
-        names.map(name => heading_key(name)),
-      ))
+  // Nearly every row is ruled out by the first cell that's tried, and ASCII ones are the quickest.
+  if cells.any(cell => cell.is_ascii() and not name_keys.has(heading_key(cell))) { return false }
+  if cells.any(cell => not name_keys.has(heading_key(cell))) { return false }
+
+  differ_in_order(cells.map(cell => without_bom(cell)), names.map(name => without_bom(name)))
+    or differ_in_order(cells.map(cell => heading_key(cell)), names.map(name => heading_key(name)))
 }
 
 fn differ_in_order(a: [Text], b: [Text]) -> Bool {
