@@ -164,6 +164,9 @@ fn AttachmentFolder.check_sendable(self, name: Str) {
 }
 
 fn is_same(input: io.Stat?, file: io.Stat) -> Bool {
+  // The claims on which files are refused compare them through this function.
+  claim result == (input is some(stat) and stat.device == file.device and stat.inode == file.inode)
+
   input is some(stat) and stat.is_same_file(file)
 }
 
