@@ -169,7 +169,7 @@ It's also checked on every run that the rows' numbers rise, so that each one nam
 ## What's only tested
 Besides the limits above: parsing the template, its sender's name and the conditions after `--only`, that sound tables and templates are accepted, that a repeated option is refused, which column of which file a name means, and that the command uses the files, the folder, the `--key` and `--multiline` columns and the `--only` conditions that it was given. Whole merges and their two lists are compared with models on generated tables, by address and by customer number, with and without a list, and with and without `--only`. Stray quotes and separators are tried in many combinations on small tables, and so are awkward senders and addresses. Simulated kills, power cuts, disk failures and simultaneous runs test that the output folder appears whole or not at all. Two scripts audit large runs without the email package, one of them with a list of 100,000 customers. A third compares a large run with `--only` to one on a table of just the chosen rows.
 
-A table of 402,000 rows and 20,000 recipients, each with an attachment, takes two or three minutes and 260 MB. A list of 100,000 customers adds a second or two.
+A table of 402,000 rows and 20,000 recipients, each with an attachment, takes two or three minutes and 270 MB. A list of 100,000 customers adds a second or two.
 
 With `--only` choosing 100 of those recipients, a run takes about three seconds. A skipped row is only read, tested and listed, and its files' names are spelled out to find whose they are. That last part doubles with each condition that's side by side on an `Attach:` line, so the most that are allowed take half a minute on such a table.
 
