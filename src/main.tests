@@ -15,18 +15,26 @@ const orders = """
 
   """
 
-const note = [
-  "From: shop@x.test",
-  `To: {{email}}`,
-  `Subject: For {{name}}`,
-  "",
-  `{{#each}}`,
-  `- {{item}}`,
-  `{{/each}}`,
-].join("\n")
+const item_list: List<Text> = [`{{#each}}`, `- {{item}}`, `{{/each}}`]
 
+// A template. `attach` and `attach_shared` have a value for each such line, and `body` has lines.
+fn note(
+  sender: Str = "Shop <s@x.test>",
+  to: Str = `{{email}}`,
+  subject: Str = "Orders",
+  attach: [Text] = [],
+  attach_shared: [Text] = [],
+  body: [Text] = item_list,
+) -> Text {
+  var lines: List<Text> = ["From: {sender}", "To: {to}", "Subject: {subject}"]
+  for name in attach { lines.push("Attach: {name}") }
+  for name in attach_shared { lines.push("Attach-Shared: {name}") }
+  "{lines.join("\n")}\n\n{body.join("\n")}\n"
+}
+
+// The machine starts with the table "orders", and a template for it named "note".
 fn with_tool(scene: fn()) {
-  scenarios.run(main, autostart: false, files: [("orders", orders), ("note", note)], scene)
+  scenarios.run(main, autostart: false, files: [("orders", orders), ("note", note())], scene)
 }
 
 // The lines of a list, after its heading. No cell in these tests has a comma, so quotes are
@@ -43,6 +51,7 @@ fn body_of(path: Str) -> Text? {
 
 test "each recipient gets a draft of their own rows" with scenarios {
   with_tool(() => {
+    write_file("note", note(sender: "shop@x.test", subject: `For {{name}}`))
     expect run_command("orders note out")
       == CommandResult { stdout: "2 drafts (3 rows), 0 recipients held back (0 rows)\n" }
     expect body_of("out/drafts/0002-ann@x.test.eml") == "- pen\n- pad\n"
@@ -75,7 +84,7 @@ test "bad input is refused, and nothing is saved" with scenarios {
   with_tool(() => {
     write_file("ragged", "{orders}eve@x.test,Eve\n")
     write_file("latin1", [0xe9])
-    write_file("typo", note.replace("item", "iten"))
+    write_file("typo", note(body: [`{{#each}}`, `- {{iten}}`, `{{/each}}`]))
     expect run_command("nothing note out") == refusal("nothing: no such file or folder")
     expect run_command("latin1 note out") == refusal("latin1: it isn't UTF-8 text")
     expect run_command("ragged note out")
@@ -114,15 +123,11 @@ fn line_break_refusal(line: Int, column: Str) -> CommandResult {
   refusal("orders: line {line}: this row has a line break in column \"{column}\". {advice}")
 }
 
-fn note_saying(lines: [Str]) -> Text {
-  "From: Shop <s@x.test>\nTo: " + `{{email}}` + "\nSubject: Orders\n\n{lines.join("\n")}\n"
-}
-
 test "line breaks are kept in the columns that --multiline names" with scenarios {
   again = each("", "--multiline item", "--multiline ' item '")
   with_tool(() => {
     write_file("orders", "email,item,ship to\nann@x.test,\"Pen\nengraved\",\"1 High St\nLeeds\"\n")
-    write_file("note", note_saying([`{{item}}`, "goes to", `{{ship to}}`]))
+    write_file("note", note(body: [`{{item}}`, "goes to", `{{ship to}}`]))
     expect run_command("orders note out --multiline 'ship to' --multiline item {again}")
       == CommandResult { stdout: "1 draft (1 row), 0 recipients held back (0 rows)\n" }
     expect body_of("out/drafts/0002-ann@x.test.eml") == "Pen\nengraved\ngoes to\n1 High St\nLeeds\n"
@@ -136,7 +141,6 @@ test "a line break is refused even at the end of a cell that the template doesn'
       "orders",
       "email,item,remark\nann@x.test,\"Pen\nengraved\",\nbob@x.test,Ink,\"fragile\n\"\n",
     )
-    write_file("note", note_saying([`{{#each}}`, `- {{item}}`, `{{/each}}`]))
     expect run_command("orders note out --multiline item") == line_break_refusal(4, "remark")
     expect read_file("out/rows.csv") is none
   })
@@ -167,7 +171,7 @@ test "a blank status doesn't tell the customer that all is well" with scenarios 
 
         """,
     )
-    write_file("note", note_saying([`{{#any status = late}}Sorry{{else}}All is well{{/any}}`]))
+    write_file("note", note(body: [`{{#any status = late}}Sorry{{else}}All is well{{/any}}`]))
     expect run_command("orders note out") == CommandResult {
       exit_code: 1,
       stdout: "2 drafts (3 rows), 1 recipient held back (2 rows)\n",
@@ -188,7 +192,7 @@ test "a blank is only missed by a comparison that's reached, and has an else par
       "orders",
       "email,item,gift,note,status\nann@x.test,Pen,,,shipped\nbob@x.test,Ink,yes,rush,\n",
     )
-    write_file("note", note_saying([`{{#each}}`, line, `{{/each}}`]))
+    write_file("note", note(body: [`{{#each}}`, line, `{{/each}}`]))
     expect run_command("orders note out")
       == CommandResult { exit_code: 1, stdout: "1 draft (1 row), 1 recipient held back (1 row)\n" }
     expect listed("out/held-back.csv") == ["bob@x.test,3,row 3 has no value for status"]
@@ -199,8 +203,7 @@ test "a blank is only missed by a comparison that's reached, and has an else par
 test "a sender's name is shown without the backslashes before its quotes" with scenarios {
   with_tool(() => {
     write_file("orders", "email,item\nann@x.test,Pen\n")
-    template = note_saying([`{{#each}}`, `- {{item}}`, `{{/each}}`])
-    write_file("note", template.replace("Shop", `"Acme \"Direct\""`))
+    write_file("note", note(sender: `"Acme \"Direct\"" <s@x.test>`))
     expect run_command("orders note out")
       == CommandResult { stdout: "1 draft (1 row), 0 recipients held back (0 rows)\n" }
     draft = read_file_bytes("out/drafts/0002-ann@x.test.eml") else panic("there's no draft")
@@ -210,7 +213,7 @@ test "a sender's name is shown without the backslashes before its quotes" with s
 
 test "a sender's name with spaces to spare holds nobody back" with scenarios {
   with_tool(() => {
-    write_file("note", note.replace("shop@x.test", "Acme  Orders <shop@x.test>"))
+    write_file("note", note(sender: "Acme  Orders <shop@x.test>"))
     expect run_command("orders note out").exit_code == 0
     expect read_file("out/drafts/0002-ann@x.test.eml")?.contains("From: Acme Orders <shop") == true
   })
@@ -218,7 +221,7 @@ test "a sender's name with spaces to spare holds nobody back" with scenarios {
 
 test "a sender's name that's already encoded is a mistake in the template" with scenarios {
   with_tool(() => {
-    write_file("note", note.replace("shop@x.test", "=?utf-8?q?M=FCller?= <shop@x.test>"))
+    write_file("note", note(sender: "=?utf-8?q?M=FCller?= <shop@x.test>"))
     expect run_command("orders note out")
       == refusal("note: line 1: From: has to be one fixed address, as in Acme <orders@example.com>")
   })
@@ -253,11 +256,15 @@ test "two runs at once don't mix their drafts" with scenarios {
   })
 }
 
+fn write_attachments(names: [Str]) {
+  for name in names { write_file("files/{name}", "about {name}") }
+}
+
 // Adds a template named "attach", and a file for each item in `orders`.
 fn with_attachments(scene: fn()) {
   with_tool(() => {
-    write_file("attach", `Attach: {{item}}` + "\nAttach-Shared: terms\n{note}")
-    for name in ["pen", "ink", "pad", "terms"] { write_file("files/{name}", "about {name}") }
+    write_file("attach", note(attach: [`{{item}}`], attach_shared: ["terms"]))
+    write_attachments(["pen", "ink", "pad", "terms"])
     scene()
   })
 }
@@ -305,7 +312,7 @@ test "a file isn't sent if it may belong to someone whose order hasn't shipped" 
       "orders",
       "email,name,item,status\nann@x.test,Ann,7,shipped\nbob@x.test,Bob,7,late\n",
     )
-    write_file("attach", `Attach: {{#if status = shipped}}invoice-{{item}}.txt{{/if}}` + "\n{note}")
+    write_file("attach", note(attach: [`{{#if status = shipped}}invoice-{{item}}.txt{{/if}}`]))
     write_file("files/invoice-7.txt", "Ann's or Bob's")
     expect run_command("orders attach out --attachments files").exit_code == 1
     expect listed("out/held-back.csv")
@@ -350,12 +357,6 @@ test "Attach lines and --attachments need each other" with scenarios {
   })
 }
 
-// A template that lists each customer's items, after these header lines.
-fn item_note(headers: [Str]) -> Text {
-  lines = [`{{#each}}`, `- {{item}}`, `{{/each}}`]
-  "From: Shop <s@x.test>\nSubject: Orders\n{headers.join("\n")}\n\n{lines.join("\n")}\n"
-}
-
 fn some_held(summary: Str) -> CommandResult {
   CommandResult { exit_code: 1, stdout: "{summary}\n" }
 }
@@ -375,7 +376,6 @@ test "with --key, one address that's out of line holds back the whole customer" 
 
         """,
     )
-    write_file("note", item_note([`To: {{email}}`]))
     expect run_command("orders note out --key {each("no", "' no '")}")
       == some_held("1 draft (2 rows), 2 recipients held back (4 rows)")
     expect body_of("out/drafts/0002-ann@x.test.eml") == "- Pen\n- Pad\n"
@@ -390,7 +390,6 @@ test "rows with no customer number are held back together, whatever their addres
     with scenarios {
   with_tool(() => {
     write_file("orders", "no,email,item\n,ann@x.test,Pen\nC1,ann@x.test,Ink\n ,bob,Pad\n")
-    write_file("note", item_note([`To: {{email}}`]))
     expect run_command("orders note out --key no")
       == some_held("1 draft (1 row), 1 recipient held back (2 rows)")
     expect listed("out/held-back.csv") == ["ann@x.test,2 4,there's no customer number,"]
@@ -403,7 +402,7 @@ test "customers who share an address share no draft and no file" with scenarios 
       "orders",
       "no,email,item\n1,a@x.test,pen\n2,a@x.test,ink\n3,a@x.test,ink\n4,a@x.test,pad\n",
     )
-    write_file("note", item_note([`To: {{email}}`, `Attach: {{item}}`]))
+    write_file("note", note(attach: [`{{item}}`]))
     expect run_command("orders note out --key no --attachments files")
       == some_held("2 drafts (2 rows), 2 recipients held back (2 rows)")
     expect attached("out/drafts/0002-a@x.test.eml") == ["pen: about pen"]
@@ -422,27 +421,22 @@ test "--key has to name one column" with scenarios {
   })
 }
 
-// Writes the table, the customer list and a template that takes its address from the list. Each of
-// the attachments has its own name in it.
-fn write_inputs(rows: Str, list: Str, headers: [Str] = [], files: [Str] = []) {
+fn write_tables(rows: Str, list: Str) {
   write_file("orders", rows)
   write_file("list", list)
-  write_file(
-    "note",
-    item_note([`To: {{customer.email}}`])
-      .replace("Subject", headers.map(line => "{line}\n").join("") + "Subject"),
-  )
-  for name in files { write_file("files/{name}", name) }
 }
+
+const listed_email = `{{customer.email}}`
 
 const with_list = "orders note out --key no --customers list"
 
 test "only a customer who's in the list just once gets a draft" with scenarios {
   with_tool(() => {
-    write_inputs(
+    write_tables(
       "no,item\n007,Pen\n7,Ink\nc1,Pad\n,Glue\n,Tape\nC2,Nails\n",
       "no,email\n007,ann@x.test\nC1,bob@x.test\n,cy@x.test\nC2,di@x.test\nC2,di@x.test\n",
     )
+    write_file("note", note(to: listed_email))
     expect run_command(with_list) == some_held("1 draft (1 row), 4 recipients held back (5 rows)")
     expect body_of("out/drafts/0002-ann@x.test.eml") == "- Pen\n"
     expect listed("out/held-back.csv") == [
@@ -458,8 +452,7 @@ test "only a customer who's in the list just once gets a draft" with scenarios {
 
 test "the list is checked before an address that's in the table" with scenarios {
   with_tool(() => {
-    write_inputs("no,email,item\nC9,nine,Pen\nC1,ann@x.test,Ink\n", "no,email\nC1,old@x.test\n")
-    write_file("note", item_note([`To: {{email}}`]))
+    write_tables("no,email,item\nC9,nine,Pen\nC1,ann@x.test,Ink\n", "no,email\nC1,old@x.test\n")
     expect run_command(with_list) == some_held("1 draft (1 row), 1 recipient held back (1 row)")
     expect body_of("out/drafts/0003-ann@x.test.eml") == "- Ink\n"
     expect listed("out/held-back.csv") == ["nine,2,customer C9 isn't in the customer list,C9"]
@@ -468,28 +461,29 @@ test "the list is checked before an address that's in the table" with scenarios 
 
 test "customers with one address in the list can still contest a file" with scenarios {
   with_tool(() => {
-    write_inputs(
+    write_tables(
       "no,order,item\nC1,1,Pen\nC2,2,Ink\nC3,2,Pad\nC4,4,Glue\n",
       "no,email\nC1,pay@x.test\nC2,pay@x.test\nC3,pay@x.test\nC4,pay@x.test\n",
-      [`Attach: inv-{{order}}.txt`],
-      ["inv-1.txt", "inv-2.txt", "inv-4.txt"],
     )
+    write_file("note", note(to: listed_email, attach: [`inv-{{order}}.txt`]))
+    write_attachments(["inv-1.txt", "inv-2.txt", "inv-4.txt"])
     expect run_command("{with_list} --attachments files")
       == some_held("2 drafts (2 rows), 2 recipients held back (2 rows)")
-    expect attached("out/drafts/0002-pay@x.test.eml") == ["inv-1.txt: inv-1.txt"]
-    expect attached("out/drafts/0005-pay@x.test.eml") == ["inv-4.txt: inv-4.txt"]
+    expect attached("out/drafts/0002-pay@x.test.eml") == ["inv-1.txt: about inv-1.txt"]
+    expect attached("out/drafts/0005-pay@x.test.eml") == ["inv-4.txt: about inv-4.txt"]
   })
 }
 
 test "an unlisted customer's file isn't sent to another, and the list isn't sent at all"
     with scenarios {
   with_tool(() => {
-    rows = "no,file,item\nC1,a.txt,Pen\nC9,a.txt,Ink\nC2,c.csv,Pad\nC3,b.txt,Glue\n"
-    write_inputs(rows, "", [`Attach: {{file}}`], ["a.txt", "b.txt"])
+    write_file("orders", "no,file,item\nC1,a.txt,Pen\nC9,a.txt,Ink\nC2,c.csv,Pad\nC3,b.txt,Glue\n")
+    write_file("note", note(to: listed_email, attach: [`{{file}}`]))
+    write_attachments(["a.txt", "b.txt"])
     write_file("files/c.csv", "no,email\nC1,ann@x.test\nC2,bob@x.test\nC3,cy@x.test\n")
     expect run_command("orders note out --key no --customers files/c.csv --attachments files")
       == some_held("1 draft (1 row), 3 recipients held back (3 rows)")
-    expect attached("out/drafts/0005-cy@x.test.eml") == ["b.txt: b.txt"]
+    expect attached("out/drafts/0005-cy@x.test.eml") == ["b.txt: about b.txt"]
     expect listed("out/held-back.csv") == [
       "ann@x.test,2,a.txt is also named by row 3, which is someone else's,C1",
       ",3,customer C9 isn't in the customer list,C9",
@@ -503,11 +497,13 @@ test "a copy of the table or of the list isn't sent" with scenarios {
     ("no,item,doc\nC1,Pen,copy.txt\nC2,Ink,b.txt\n", "no,email\nC1,ann@x.test\nC2,bob@x.test\n")
   (contents, original) = each((rows, "the table"), (list, "the customer list"))
   with_tool(() => {
-    write_inputs(rows, list, [`Attach: {{doc}}`], ["b.txt"])
+    write_tables(rows, list)
+    write_file("note", note(to: listed_email, attach: [`{{doc}}`]))
+    write_attachments(["b.txt"])
     write_file("files/copy.txt", contents)
     expect run_command("{with_list} --attachments files")
       == some_held("1 draft (1 row), 1 recipient held back (1 row)")
-    expect attached("out/drafts/0003-bob@x.test.eml") == ["b.txt: b.txt"]
+    expect attached("out/drafts/0003-bob@x.test.eml") == ["b.txt: about b.txt"]
     expect listed("out/held-back.csv")
       == ["ann@x.test,2,copy.txt has the same contents as {original},C1"]
   })
@@ -548,7 +544,7 @@ const last_operation = 150
 test "the table or the list isn't sent, whenever it's edited and saved again" with scenarios {
   (name, operation) = (each("orders", "list"), each(1..=last_operation))
   with_tool(() => {
-    write_inputs("", "", [`Attach: {{item}}`])
+    write_file("note", note(to: listed_email, attach: [`{{item}}`]))
     write_file("files/orders", "no,item\nC1,{name}\n")
     write_file("files/list", "no,email\nC1,ann@x.test\n")
     edited = "{read_file("files/{name}") else panic("it was just written")}\n"
@@ -568,7 +564,7 @@ test "the table or the list isn't sent, whenever it's edited and saved again" wi
 
 test "a customer who's listed twice owns files, and one with no orders doesn't" with scenarios {
   with_tool(() => {
-    write_inputs(
+    write_tables(
       "no,item\nC1,Pen\nC1,Ink\nC2,Pad\nC3,Glue\nC4,Tape\n",
       """
         no,email,name,ref
@@ -580,17 +576,15 @@ test "a customer who's listed twice owns files, and one with no orders doesn't" 
         C5,ed@x.test,Ed,b
 
         """,
-      files: ["a.txt", "b.txt", "c.txt", "d.txt"],
     )
-    head = ["From: Shop <s@x.test>", `To: {{customer.email}}`, "Subject: Orders"].join("\n")
-    write_file(
-      "note",
-      [head[..], `Attach: {{customer.ref}}.txt`, "", `Dear {{customer.name}}`].join("\n"),
-    )
+    write_file("note", note(to: listed_email, attach: [`{{customer.ref}}.txt`], body: [
+      `Dear {{customer.name}}`,
+    ]))
+    write_attachments(["a.txt", "b.txt", "c.txt", "d.txt"])
     expect run_command("{with_list} --attachments files")
       == some_held("1 draft (1 row), 3 recipients held back (4 rows)")
     expect text_of("out/drafts/0004-bob@x.test.eml") == "Dear Bob\n"
-    expect attached("out/drafts/0004-bob@x.test.eml") == ["b.txt: b.txt"]
+    expect attached("out/drafts/0004-bob@x.test.eml") == ["b.txt: about b.txt"]
     expect listed("out/held-back.csv") == [
       "ann@x.test,2 3,row 2 of the customer list has no value for name,C1",
       ",5,customer C3 is in rows 4 and 5 of the customer list,C3",
@@ -601,10 +595,11 @@ test "a customer who's listed twice owns files, and one with no orders doesn't" 
 
 test "the key's column settles the separator of a table with no addresses" with scenarios {
   with_tool(() => {
-    write_inputs(
+    write_tables(
       "no;item;size, color, make, year\nC1;Pen;S, red, Acme, 2020\n",
       "no,email\nC1,a@x.test\n",
     )
+    write_file("note", note(to: listed_email))
     expect run_command(with_list).exit_code == 0
     expect body_of("out/drafts/0002-a@x.test.eml") == "- Pen\n"
   })
@@ -618,7 +613,8 @@ test "a mistake in the list is refused with its file's name" with scenarios {
     ("no,email\nC1,ann@x.test\nC7\n", "line 3: this row has 1 cell, but the first row has 2"),
   )
   with_tool(() => {
-    write_inputs("no,item\nC1,Pen\n", list)
+    write_tables("no,item\nC1,Pen\n", list)
+    write_file("note", note(to: listed_email))
     expect run_command(with_list) == refusal("list: {message}")
     expect read_file("out/rows.csv") is none
   })
@@ -631,10 +627,11 @@ fn reordered_refusal(file: Str, line: Int) -> CommandResult {
 
 test "a list with a second export in another order is refused" with scenarios {
   with_tool(() => {
-    write_inputs(
+    write_tables(
       "no,item\nC1,Pen\nC2,Ink\n",
       "no,email,agent\nC1,ann@x.test,rep@y.test\nno,agent,email\nC2,rep@y.test,bob@x.test\n",
     )
+    write_file("note", note(to: listed_email))
     expect run_command(with_list) == reordered_refusal("list", 3)
     expect read_file("out/rows.csv") is none
   })
@@ -643,9 +640,10 @@ test "a list with a second export in another order is refused" with scenarios {
 test "a table with such an export is refused, even if its row of names would be skipped"
     with scenarios {
   with_tool(() => {
-    write_orders(
+    write_file(
+      "orders",
       "\u{feff}email,agent,item,status\nann@x.test,rep@y.test,Pen,late\n"
-        + "\u{feff}Agent,Email,Item,Status\nrep@y.test,bob@x.test,Ink,late\n"
+        + "\u{feff}Agent,Email,Item,Status\nrep@y.test,bob@x.test,Ink,late\n",
     )
     expect run_command("orders note out --only status=late") == reordered_refusal("orders", 3)
     expect read_file("out/rows.csv") is none
@@ -654,10 +652,11 @@ test "a table with such an export is refused, even if its row of names would be 
 
 test "a second export in the same order is read" with scenarios {
   with_tool(() => {
-    write_inputs(
+    write_tables(
       "no,item\nC1,Pen\nC2,Ink\n",
       "no,email,agent\nC1,ann@x.test,rep@y.test\nno,email,agent\nC2,bob@x.test,rep@y.test\n",
     )
+    write_file("note", note(to: listed_email))
     expect run_command(with_list)
       == CommandResult { stdout: "2 drafts (2 rows), 0 recipients held back (0 rows)\n" }
     expect body_of("out/drafts/0003-bob@x.test.eml") == "- Ink\n"
@@ -677,35 +676,41 @@ test "--customers needs --key, and a file" with scenarios {
 
 test "the list has its own separator, and its own --multiline columns" with scenarios {
   with_tool(() => {
-    write_inputs(
+    write_tables(
       "no,order,name\nC1,1,Pen\nC2,2,Ink\n C1 ,3,Pad\n",
       "name;no;email;post\nBob Ray;C2;bob@x.test;York\nCy;C3;none;\n"
         + "Ann Lee;C1;ann@x.test;\"1 High St\nLeeds\"\n;;;\n",
-      files: ["inv-1.txt", "inv-2.txt", "inv-3.txt"],
     )
-    lines = [`{{customer.name}}`, `{{customer.post}}`, `{{#each}}`, `- {{name}}`, `{{/each}}`]
-    to = `{{customer.email}}` + "\nAttach: " + `inv-{{order}}.txt`
-    write_file("note", note_saying(lines).replace(`{{email}}`, to))
+    lines: List<Text> = [
+      `{{customer.name}}`,
+      `{{customer.post}}`,
+      `{{#each}}`,
+      `- {{name}}`,
+      `{{/each}}`,
+    ]
+    write_file("note", note(to: listed_email, attach: [`inv-{{order}}.txt`], body: lines))
+    write_attachments(["inv-1.txt", "inv-2.txt", "inv-3.txt"])
     expect run_command("{with_list} --attachments files --multiline customer.post")
       == CommandResult { stdout: "2 drafts (3 rows), 0 recipients held back (0 rows)\n" }
     expect text_of("out/drafts/0002-ann@x.test.eml") == "Ann Lee\n1 High St\nLeeds\n- Pen\n- Pad\n"
     expect attached("out/drafts/0002-ann@x.test.eml")
-      == ["inv-1.txt: inv-1.txt", "inv-3.txt: inv-3.txt"]
-    expect attached("out/drafts/0003-bob@x.test.eml") == ["inv-2.txt: inv-2.txt"]
+      == ["inv-1.txt: about inv-1.txt", "inv-3.txt: about inv-3.txt"]
+    expect attached("out/drafts/0003-bob@x.test.eml") == ["inv-2.txt: about inv-2.txt"]
   })
 }
 
 test "--multiline allows line breaks in just one file's column" with scenarios {
   advice = "Look for a stray quote, or use --multiline if it's meant"
   with_tool(() => {
-    write_inputs("no,name,item\nC1,Ann,Pen\n", "no,name,email\nC1,\"Ann\nC2,Bob\",bob@x.test\n")
+    write_file("note", note(to: listed_email))
+    write_tables("no,name,item\nC1,Ann,Pen\n", "no,name,email\nC1,\"Ann\nC2,Bob\",bob@x.test\n")
     expect run_command("{with_list} --multiline name")
       == refusal("list: line 2: this row has a line break in column \"name\". {advice}")
 
-    write_inputs("no,name,item\nC1,\"Ann\nLee\",Pen\n", "no,name,email\nC1,Ann,ann@x.test\n")
+    write_tables("no,name,item\nC1,\"Ann\nLee\",Pen\n", "no,name,email\nC1,Ann,ann@x.test\n")
     expect run_command("{with_list} --multiline customer.name") == line_break_refusal(2, "name")
 
-    write_inputs("no,item\nC1,Pen\n", "no,name,email\nC1,\"Ann,ann@x.test\nC2,Bob\",bob@x.test\n")
+    write_tables("no,item\nC1,Pen\n", "no,name,email\nC1,\"Ann,ann@x.test\nC2,Bob\",bob@x.test\n")
     expect run_command("{with_list} --multiline customer.name").stderr
       .starts_with("mailmerge: list: line 2: a cell in quotes seems to hold other rows")
     expect read_file("out/rows.csv") is none
@@ -714,10 +719,11 @@ test "--multiline allows line breaks in just one file's column" with scenarios {
 
 test "a name after --multiline has to fit one column of the two files" with scenarios {
   with_tool(() => {
-    write_inputs(
+    write_tables(
       "no,item,customer.note,customer.post\nC1,Pen,\"a\nb\",\n",
       "no,email,post\nC1,ann@x.test,\n",
     )
+    write_file("note", note(to: listed_email))
     command = "{with_list} --multiline customer.note"
     expect run_command("{command} --multiline email")
       == refusal(`orders: line 1: --multiline: the table has no column named "email"`)
@@ -731,10 +737,11 @@ test "a name after --multiline has to fit one column of the two files" with scen
 
 test "a second --key isn't dropped" with scenarios {
   with_tool(() => {
-    write_inputs(
+    write_tables(
       "branch,no,item\nnorth,1,Pen\nsouth,1,Ink\n",
       "branch,no,email\nnorth,1,ann@x.test\n",
     )
+    write_file("note", note(to: listed_email))
     run = run_command("orders note out --key branch --key no --customers list")
     expect run.exit_code == 2 and run.stdout == "" and run.stderr.contains("--key was given twice")
     expect read_file("out/rows.csv") is none
@@ -746,7 +753,9 @@ test "an option that takes one value can't be repeated, even with the same value
   again = "{option}{each(" ", "=")}{each(value, "other")}"
   arguments = "{with_list} --attachments files"
   with_tool(() => {
-    write_inputs("no,item\nC1,Pen\n", "no,email\nC1,ann@x.test\n", [`Attach: {{item}}`], ["Pen"])
+    write_tables("no,item\nC1,Pen\n", "no,email\nC1,ann@x.test\n")
+    write_file("note", note(to: listed_email, attach: [`{{item}}`]))
+    write_attachments(["Pen"])
     run = run_command(each("{again} {arguments}", "{arguments} {again}"))
     expect run.exit_code == 2
       and run.stdout == ""
@@ -758,15 +767,9 @@ test "an option that takes one value can't be repeated, even with the same value
 const statuses =
   "email,item,status\nann@x.test,Pen,paid\nbob@x.test,Ink,paid\nANN@x.test,Pad, Late \n"
 
-// Writes the table, and a template that takes its address from there.
-fn write_orders(rows: Str, headers: [Str] = []) {
-  write_file("orders", rows)
-  write_file("note", item_note([`To: {{email}}`] + headers))
-}
-
 test "--only drafts all of a chosen recipient's rows, and skips the others" with scenarios {
   with_tool(() => {
-    write_orders(statuses)
+    write_file("orders", statuses)
     expect run_command("orders note out --only status=late") == CommandResult {
       stdout: "1 draft (2 rows), 0 recipients held back (0 rows), 1 recipient skipped (1 row)\n",
     }
@@ -785,7 +788,8 @@ test "--only drafts all of a chosen recipient's rows, and skips the others" with
 test "a skipped recipient's bad address, blank value or missing file doesn't matter"
     with scenarios {
   with_tool(() => {
-    write_orders(
+    write_file(
+      "orders",
       """
         email,order,item,status
         ann@x.test,1,Pen,late
@@ -795,8 +799,8 @@ test "a skipped recipient's bad address, blank value or missing file doesn't mat
         di@x.test,5,Tape,later
 
         """,
-      [`Attach: inv-{{order}}.txt`],
     )
+    write_file("note", note(attach: [`inv-{{order}}.txt`]))
     for i, text in ["one", "two", "three"] { write_file("files/inv-{i + 1}.txt", text) }
     expect run_command("orders note out --only 'status = late' --attachments files")
       == CommandResult {
@@ -810,9 +814,8 @@ test "a skipped recipient's bad address, blank value or missing file doesn't mat
 
 test "a skipped recipient's file isn't sent to a chosen one" with scenarios {
   with_attachments(() => {
-    write_orders("email,item,status\nann@x.test,ink,late\nbob@x.test,ink,paid\n", [
-      `Attach: {{item}}`,
-    ])
+    write_file("orders", "email,item,status\nann@x.test,ink,late\nbob@x.test,ink,paid\n")
+    write_file("note", note(attach: [`{{item}}`]))
     expect run_command("orders note out --only status=late --attachments files")
       == some_held("0 drafts (0 rows), 1 recipient held back (1 row), 1 recipient skipped (1 row)")
     expect listed("out/held-back.csv")
@@ -823,15 +826,18 @@ test "a skipped recipient's file isn't sent to a chosen one" with scenarios {
 test "meeting any one --only is enough, and then all of a customer's rows are checked"
     with scenarios {
   with_tool(() => {
-    write_orders("""
-      no,email,item,status,note
-      C1,pay@x.test,Pen,late,
-      C2,pay@x.test,Ink,paid,
-      C3,cy@x.test,Pad,paid,call
-      C4,di@x.test,Glue,late,
-      C4,di@x.test,,paid,
+    write_file(
+      "orders",
+      """
+        no,email,item,status,note
+        C1,pay@x.test,Pen,late,
+        C2,pay@x.test,Ink,paid,
+        C3,cy@x.test,Pad,paid,call
+        C4,di@x.test,Glue,late,
+        C4,di@x.test,,paid,
 
-      """)
+        """,
+    )
     expect run_command("orders note out --key no --only status=late --only note")
       == some_held("2 drafts (2 rows), 1 recipient held back (2 rows), 1 recipient skipped (1 row)")
     expect listed("out/rows.csv") == [
@@ -846,7 +852,7 @@ test "meeting any one --only is enough, and then all of a customer's rows are ch
 
 test "a condition on the list doesn't skip a customer who isn't in it just once" with scenarios {
   with_tool(() => {
-    write_inputs(
+    write_tables(
       "no,item\nC1,Pen\nC2,Ink\nC2,Pad\nC3,Glue\nC9,Tape\n,Nails\n",
       """
         no,email,tier
@@ -858,6 +864,7 @@ test "a condition on the list doesn't skip a customer who isn't in it just once"
 
         """,
     )
+    write_file("note", note(to: listed_email))
     expect run_command("{with_list} --only 'customer.tier = gold'")
       == some_held("1 draft (1 row), 3 recipients held back (3 rows), 1 recipient skipped (2 rows)")
     expect listed("out/rows.csv") == [
@@ -873,10 +880,11 @@ test "a condition on the list doesn't skip a customer who isn't in it just once"
 
 test "if nobody is chosen, the folder is saved with no drafts" with scenarios {
   with_tool(() => {
-    write_inputs(
+    write_tables(
       "no,item,status\nC1,Pen,paid\nC9,Ink,paid\n,Pad,paid\n",
       "no,email\nC1,ann@x.test\n",
     )
+    write_file("note", note(to: listed_email))
     expect run_command("{with_list} --only status=late") == CommandResult {
       stdout: "0 drafts (0 rows), 0 recipients held back (0 rows), 3 recipients skipped (3 rows)\n",
     }
@@ -888,7 +896,7 @@ test "if nobody is chosen, the folder is saved with no drafts" with scenarios {
 
 test "with --only, the summary has a third part even if nobody is skipped" with scenarios {
   with_tool(() => {
-    write_orders("email,item,status\nann@x.test,Pen,late\n,Ink,late\n")
+    write_file("orders", "email,item,status\nann@x.test,Pen,late\n,Ink,late\n")
     expect run_command("orders note out --only status=late")
       == some_held("1 draft (1 row), 1 recipient held back (1 row), 0 recipients skipped (0 rows)")
     expect body_of("out/drafts/0002-ann@x.test.eml") == "- Pen\n"
@@ -910,7 +918,7 @@ test "a condition that a template would refuse is refused after --only" with sce
   )
   earlier = each("", "--only status=late")
   with_tool(() => {
-    write_orders(statuses)
+    write_file("orders", statuses)
     expect run_command("orders note out {earlier} --only '{condition}'")
       == refusal("--only \"{condition}\": {message}")
     expect read_file("out/rows.csv") is none
@@ -920,11 +928,11 @@ test "a condition that a template would refuse is refused after --only" with sce
 test "two comparisons in one condition don't tell a late customer that all is paid" with scenarios {
   condition = "status = late or status = overdue"
   with_tool(() => {
-    write_orders("email,item,status\nann@x.test,Pen,late\nbob@x.test,Ink,paid\n")
+    write_file("orders", "email,item,status\nann@x.test,Pen,late\nbob@x.test,Ink,paid\n")
     expect run_command("orders note out --only '{condition}'")
       == refusal("--only \"{condition}\": {one_comparison}")
 
-    write_file("note", note_saying([`{{#if ` + condition + `}}Please pay{{else}}All paid{{/if}}`]))
+    write_file("note", note(body: [`{{#if ` + condition + `}}Please pay{{else}}All paid{{/if}}`]))
     expect run_command("orders note out") == refusal("note: line 5: {one_comparison}")
     expect read_file("out/rows.csv") is none
   })
@@ -936,7 +944,7 @@ const turkish_statuses =
 test "a cancelled order isn't on its way because of a Turkish capital" with scenarios {
   with_tool(() => {
     write_file("orders", turkish_statuses)
-    write_file("note", note_saying([`{{#if durum = iptal}}Cancelled{{else}}On its way{{/if}}`]))
+    write_file("note", note(body: [`{{#if durum = iptal}}Cancelled{{else}}On its way{{/if}}`]))
     expect run_command("orders note out").exit_code == 0
     expect body_of("out/drafts/0005-di@x.test.eml") == "Cancelled\n"
   })
@@ -945,7 +953,7 @@ test "a cancelled order isn't on its way because of a Turkish capital" with scen
 test "--only ignores Turkish capitals too" with scenarios {
   with_tool(() => {
     write_file("orders", turkish_statuses)
-    write_file("note", note_saying([`{{#if durum = gecikti}}Late{{else}}Closed{{/if}}`]))
+    write_file("note", note(body: [`{{#if durum = gecikti}}Late{{else}}Closed{{/if}}`]))
     expect run_command("orders note out --only durum=gecikti --only durum=kapalı")
       == CommandResult {
         stdout: "3 drafts (3 rows), 0 recipients held back (0 rows), 1 recipient skipped (1 row)\n",

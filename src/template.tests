@@ -18,6 +18,13 @@ test "a template has headers and a body, with any line endings" {
   }
 }
 
+test "the header lines can come in any order" {
+  headers: List<Text> = [good[0], good[1], good[2], `Attach: {{name}}`, "Attach-Shared: terms"]
+  var moved = copy headers
+  moved.swap(each(0..5), each(0..5))
+  expect Template.parse(moved.join("\n"), columns) == Template.parse(headers.join("\n"), columns)
+}
+
 // Returns what's wrong with the good template once this line of it is replaced.
 fn mistake(line: Int, replacement: Str) -> Text {
   var lines = copy good
