@@ -44,16 +44,24 @@ fn listed(path: Str) -> List<Text> {
   text.replace("\"", "").lines()[1..].map(line => "{line}")
 }
 
+// A draft's text. If there are attachments, that's the first of its parts.
 fn body_of(path: Str) -> Text? {
   draft = try read_file(path)
-  (try draft.cut_text("\r\n\r\n").1).replace("\r\n", "\n")
+  part = draft.split_text("\r\n--=_next_part").get(1) else draft
+  (try part.cut_text("\r\n\r\n").1).replace("\r\n", "\n")
+}
+
+fn none_held(summary: Str) -> CommandResult { CommandResult { stdout: "{summary}\n" } }
+
+fn some_held(summary: Str) -> CommandResult {
+  CommandResult { exit_code: 1, stdout: "{summary}\n" }
 }
 
 test "each recipient gets a draft of their own rows" with scenarios {
   with_tool(() => {
     write_file("note", note(sender: "shop@x.test", subject: `For {{name}}`))
     expect run_command("orders note out")
-      == CommandResult { stdout: "2 drafts (3 rows), 0 recipients held back (0 rows)\n" }
+      == none_held("2 drafts (3 rows), 0 recipients held back (0 rows)")
     expect body_of("out/drafts/0002-ann@x.test.eml") == "- pen\n- pad\n"
     expect body_of("out/drafts/0003-bob@x.test.eml") == "- ink\n"
     expect listed("out/held-back.csv").is_empty()
@@ -69,7 +77,7 @@ test "one missing value holds back that recipient, and nobody else" with scenari
   with_tool(() => {
     write_file("orders", orders.replace("pad", ""))
     expect run_command("orders note out")
-      == CommandResult { exit_code: 1, stdout: "1 draft (1 row), 1 recipient held back (2 rows)\n" }
+      == some_held("1 draft (1 row), 1 recipient held back (2 rows)")
     expect read_file("out/drafts/0002-ann@x.test.eml") is none
     expect body_of("out/drafts/0003-bob@x.test.eml") == "- ink\n"
     expect listed("out/held-back.csv") == ["ann@x.test,2 4,row 4 has no value for item"]
@@ -129,7 +137,7 @@ test "line breaks are kept in the columns that --multiline names" with scenarios
     write_file("orders", "email,item,ship to\nann@x.test,\"Pen\nengraved\",\"1 High St\nLeeds\"\n")
     write_file("note", note(body: [`{{item}}`, "goes to", `{{ship to}}`]))
     expect run_command("orders note out --multiline 'ship to' --multiline item {again}")
-      == CommandResult { stdout: "1 draft (1 row), 0 recipients held back (0 rows)\n" }
+      == none_held("1 draft (1 row), 0 recipients held back (0 rows)")
     expect body_of("out/drafts/0002-ann@x.test.eml") == "Pen\nengraved\ngoes to\n1 High St\nLeeds\n"
   })
 }
@@ -172,11 +180,8 @@ test "a blank status doesn't tell the customer that all is well" with scenarios 
         """,
     )
     write_file("note", note(body: [`{{#any status = late}}Sorry{{else}}All is well{{/any}}`]))
-    expect run_command("orders note out") == CommandResult {
-      exit_code: 1,
-      stdout: "2 drafts (3 rows), 1 recipient held back (2 rows)\n",
-    }
-
+    expect run_command("orders note out")
+      == some_held("2 drafts (3 rows), 1 recipient held back (2 rows)")
     expect listed("out/held-back.csv") == ["ann@x.test,2 3,row 3 has no value for status"]
     expect body_of("out/drafts/0004-bob@x.test.eml") == "Sorry\n"
     expect body_of("out/drafts/0006-cy@x.test.eml") == "All is well\n"
@@ -194,7 +199,7 @@ test "a blank is only missed by a comparison that's reached, and has an else par
     )
     write_file("note", note(body: [`{{#each}}`, line, `{{/each}}`]))
     expect run_command("orders note out")
-      == CommandResult { exit_code: 1, stdout: "1 draft (1 row), 1 recipient held back (1 row)\n" }
+      == some_held("1 draft (1 row), 1 recipient held back (1 row)")
     expect listed("out/held-back.csv") == ["bob@x.test,3,row 3 has no value for status"]
     expect body_of("out/drafts/0002-ann@x.test.eml") == "Pen: no note, sent\n"
   })
@@ -205,7 +210,7 @@ test "a sender's name is shown without the backslashes before its quotes" with s
     write_file("orders", "email,item\nann@x.test,Pen\n")
     write_file("note", note(sender: `"Acme \"Direct\"" <s@x.test>`))
     expect run_command("orders note out")
-      == CommandResult { stdout: "1 draft (1 row), 0 recipients held back (0 rows)\n" }
+      == none_held("1 draft (1 row), 0 recipients held back (0 rows)")
     draft = read_file_bytes("out/drafts/0002-ann@x.test.eml") else panic("there's no draft")
     expect Mime.parse(draft).senders.map(sender => sender.name) == [`Acme "Direct"`]
   })
@@ -272,12 +277,6 @@ fn with_attachments(scene: fn()) {
 fn attached(path: Str) -> List<Text> {
   parts = Mime.parse(read_file_bytes(path) else panic("there's no {path}")).parts
   parts.filter_map(part => part.file_name.map(name => "{name}: {part.contents.utf8_lossy()}"))
-}
-
-// The text of a draft that has attachments.
-fn text_of(path: Str) -> Text {
-  parts = Mime.parse(read_file_bytes(path) else panic("there's no {path}")).parts
-  parts[1].contents.utf8_lossy().replace("\r\n", "\n")
 }
 
 test "each draft has its own files, and the shared ones" with scenarios {
@@ -355,10 +354,6 @@ test "Attach lines and --attachments need each other" with scenarios {
     expect run_command("orders attach out --attachments nothing")
       == refusal("nothing: no such file or folder")
   })
-}
-
-fn some_held(summary: Str) -> CommandResult {
-  CommandResult { exit_code: 1, stdout: "{summary}\n" }
 }
 
 test "with --key, one address that's out of line holds back the whole customer" with scenarios {
@@ -534,7 +529,7 @@ test "saving the table again during a run holds back nobody who doesn't name it"
     )
 
     if operation == last_operation { expect saved is none }
-    expect run == CommandResult { stdout: "2 drafts (3 rows), 0 recipients held back (0 rows)\n" }
+    expect run == none_held("2 drafts (3 rows), 0 recipients held back (0 rows)")
   })
 }
 
@@ -583,7 +578,7 @@ test "a customer who's listed twice owns files, and one with no orders doesn't" 
     write_attachments(["a.txt", "b.txt", "c.txt", "d.txt"])
     expect run_command("{with_list} --attachments files")
       == some_held("1 draft (1 row), 3 recipients held back (4 rows)")
-    expect text_of("out/drafts/0004-bob@x.test.eml") == "Dear Bob\n"
+    expect body_of("out/drafts/0004-bob@x.test.eml") == "Dear Bob\n"
     expect attached("out/drafts/0004-bob@x.test.eml") == ["b.txt: about b.txt"]
     expect listed("out/held-back.csv") == [
       "ann@x.test,2 3,row 2 of the customer list has no value for name,C1",
@@ -657,8 +652,7 @@ test "a second export in the same order is read" with scenarios {
       "no,email,agent\nC1,ann@x.test,rep@y.test\nno,email,agent\nC2,bob@x.test,rep@y.test\n",
     )
     write_file("note", note(to: listed_email))
-    expect run_command(with_list)
-      == CommandResult { stdout: "2 drafts (2 rows), 0 recipients held back (0 rows)\n" }
+    expect run_command(with_list) == none_held("2 drafts (2 rows), 0 recipients held back (0 rows)")
     expect body_of("out/drafts/0003-bob@x.test.eml") == "- Ink\n"
   })
 }
@@ -691,8 +685,8 @@ test "the list has its own separator, and its own --multiline columns" with scen
     write_file("note", note(to: listed_email, attach: [`inv-{{order}}.txt`], body: lines))
     write_attachments(["inv-1.txt", "inv-2.txt", "inv-3.txt"])
     expect run_command("{with_list} --attachments files --multiline customer.post")
-      == CommandResult { stdout: "2 drafts (3 rows), 0 recipients held back (0 rows)\n" }
-    expect text_of("out/drafts/0002-ann@x.test.eml") == "Ann Lee\n1 High St\nLeeds\n- Pen\n- Pad\n"
+      == none_held("2 drafts (3 rows), 0 recipients held back (0 rows)")
+    expect body_of("out/drafts/0002-ann@x.test.eml") == "Ann Lee\n1 High St\nLeeds\n- Pen\n- Pad\n"
     expect attached("out/drafts/0002-ann@x.test.eml")
       == ["inv-1.txt: about inv-1.txt", "inv-3.txt: about inv-3.txt"]
     expect attached("out/drafts/0003-bob@x.test.eml") == ["inv-2.txt: about inv-2.txt"]
@@ -770,10 +764,8 @@ const statuses =
 test "--only drafts all of a chosen recipient's rows, and skips the others" with scenarios {
   with_tool(() => {
     write_file("orders", statuses)
-    expect run_command("orders note out --only status=late") == CommandResult {
-      stdout: "1 draft (2 rows), 0 recipients held back (0 rows), 1 recipient skipped (1 row)\n",
-    }
-
+    expect run_command("orders note out --only status=late")
+      == none_held("1 draft (2 rows), 0 recipients held back (0 rows), 1 recipient skipped (1 row)")
     expect body_of("out/drafts/0002-ann@x.test.eml") == "- Pen\n- Pad\n"
     expect read_file("out/drafts/0003-bob@x.test.eml") is none
     expect listed("out/held-back.csv").is_empty()
@@ -802,11 +794,9 @@ test "a skipped recipient's bad address, blank value or missing file doesn't mat
     )
     write_file("note", note(attach: [`inv-{{order}}.txt`]))
     for i, text in ["one", "two", "three"] { write_file("files/inv-{i + 1}.txt", text) }
-    expect run_command("orders note out --only 'status = late' --attachments files")
-      == CommandResult {
-        stdout: "1 draft (1 row), 0 recipients held back (0 rows), 3 recipients skipped (4 rows)\n",
-      }
-
+    expect run_command("orders note out --only 'status = late' --attachments files") == none_held(
+      "1 draft (1 row), 0 recipients held back (0 rows), 3 recipients skipped (4 rows)"
+    )
     expect attached("out/drafts/0002-ann@x.test.eml") == ["inv-1.txt: one"]
     expect listed("out/held-back.csv").is_empty()
   })
@@ -885,10 +875,9 @@ test "if nobody is chosen, the folder is saved with no drafts" with scenarios {
       "no,email\nC1,ann@x.test\n",
     )
     write_file("note", note(to: listed_email))
-    expect run_command("{with_list} --only status=late") == CommandResult {
-      stdout: "0 drafts (0 rows), 0 recipients held back (0 rows), 3 recipients skipped (3 rows)\n",
-    }
-
+    expect run_command("{with_list} --only status=late") == none_held(
+      "0 drafts (0 rows), 0 recipients held back (0 rows), 3 recipients skipped (3 rows)"
+    )
     expect listed("out/held-back.csv").is_empty()
     expect listed("out/rows.csv") == ["2,ann@x.test,skipped,,C1", "3,,skipped,,C9", "4,,skipped,,"]
   })
@@ -954,11 +943,9 @@ test "--only ignores Turkish capitals too" with scenarios {
   with_tool(() => {
     write_file("orders", turkish_statuses)
     write_file("note", note(body: [`{{#if durum = gecikti}}Late{{else}}Closed{{/if}}`]))
-    expect run_command("orders note out --only durum=gecikti --only durum=kapalı")
-      == CommandResult {
-        stdout: "3 drafts (3 rows), 0 recipients held back (0 rows), 1 recipient skipped (1 row)\n",
-      }
-
+    expect run_command("orders note out --only durum=gecikti --only durum=kapalı") == none_held(
+      "3 drafts (3 rows), 0 recipients held back (0 rows), 1 recipient skipped (1 row)"
+    )
     expect body_of("out/drafts/0002-ann@x.test.eml") == "Late\n"
     expect body_of("out/drafts/0003-bob@x.test.eml") == "Late\n"
     expect body_of("out/drafts/0004-cy@x.test.eml") == "Closed\n"
