@@ -1,60 +1,20 @@
 // These tests run the real main, and the real Python, on a simulated machine.
 import io
 import sim
-import ./mime { Mime }
 import server/scenarios {
-  CommandResult, check_all_or_nothing, check_concurrent, main_host, read_file, read_file_bytes,
-  run_command, write_file,
+  check_all_or_nothing, check_concurrent, main_host, read_file, read_file_bytes, run_command,
+  write_file,
+}
+import ./mime { Mime }
+import ./end_to_end/helpers {
+  attached, body_of, listed, listed_email, none_held, note, orders, refusal, some_held,
+  with_attachments, with_list, write_attachments, write_tables,
 }
 
-const orders = """
-  email,name,item
-  ann@x.test,Ann,pen
-  bob@x.test,Bob,ink
-  ann@x.test,Ann,pad
-
-  """
-
-const item_list: List<Text> = [`{{#each}}`, `- {{item}}`, `{{/each}}`]
-
-// A template. `attach` and `attach_shared` have a value for each such line, and `body` has lines.
-fn note(
-  sender: Str = "Shop <s@x.test>",
-  to: Str = `{{email}}`,
-  subject: Str = "Orders",
-  attach: [Text] = [],
-  attach_shared: [Text] = [],
-  body: [Text] = item_list,
-) -> Text {
-  var lines: List<Text> = ["From: {sender}", "To: {to}", "Subject: {subject}"]
-  for name in attach { lines.push("Attach: {name}") }
-  for name in attach_shared { lines.push("Attach-Shared: {name}") }
-  "{lines.join("\n")}\n\n{body.join("\n")}\n"
-}
-
-// The machine starts with the table "orders", and a template for it named "note".
-fn with_tool(scene: fn()) {
+// The machine starts with the table "orders", and a template for it named "note". This helper is
+// here since no other file can name main.
+pub fn with_tool(scene: fn()) {
   scenarios.run(main, autostart: false, files: [("orders", orders), ("note", note())], scene)
-}
-
-// The lines of a list, after its heading. No cell in these tests has a comma, so quotes are
-// dropped.
-fn listed(path: Str) -> List<Text> {
-  text = read_file(path) else panic("there's no {path}")
-  text.replace("\"", "").lines()[1..].map(line => "{line}")
-}
-
-// A draft's text. If there are attachments, that's the first of its parts.
-fn body_of(path: Str) -> Text? {
-  draft = try read_file(path)
-  part = draft.split_text("\r\n--=_next_part").get(1) else draft
-  (try part.cut_text("\r\n\r\n").1).replace("\r\n", "\n")
-}
-
-fn none_held(summary: Str) -> CommandResult { CommandResult { stdout: "{summary}\n" } }
-
-fn some_held(summary: Str) -> CommandResult {
-  CommandResult { exit_code: 1, stdout: "{summary}\n" }
 }
 
 test "each recipient gets a draft of their own rows" with scenarios {
@@ -84,10 +44,6 @@ test "one missing value holds back that recipient, and nobody else" with scenari
   })
 }
 
-fn refusal(message: Str) -> CommandResult {
-  CommandResult { exit_code: 2, stderr: "mailmerge: {message}\n" }
-}
-
 test "bad input is refused, and nothing is saved" with scenarios {
   with_tool(() => {
     write_file("ragged", "{orders}eve@x.test,Eve\n")
@@ -99,68 +55,6 @@ test "bad input is refused, and nothing is saved" with scenarios {
       == refusal("ragged: line 5: this row has 2 cells, but the first row has 3")
     expect run_command("orders typo out")
       == refusal(`typo: line 6: the table has no column named "iten"`)
-    expect read_file("out/rows.csv") is none
-  })
-}
-
-test "a table in which stray quotes have joined two rows is refused" with scenarios {
-  joined = each(
-    orders.replace("pen", `"Ruler, steel`).replace("ink", `Nails 6"`),
-    "email,item\nann@x.test,\"Ruler\nbob@x.test,Nails 6\"\n",
-  )
-  with_tool(() => {
-    write_file("orders", joined)
-    expect run_command("orders note out") == line_break_refusal(2, "item")
-    expect run_command("orders note out --multiline item") == refusal(
-      "orders: line 2: a cell in quotes seems to hold other rows of the table. Look for a stray quote"
-    )
-    expect read_file("out/rows.csv") is none
-  })
-}
-
-test "stray quotes can't put a row that has no address in someone else's draft" with scenarios {
-  with_tool(() => {
-    write_file("orders", "email,name,item\nann@x.test,Ann,\"Ruler\n,Bob,Nails 6\"\n")
-    expect run_command("orders note out") == line_break_refusal(2, "item")
-    expect read_file("out/rows.csv") is none
-  })
-}
-
-fn line_break_refusal(line: Int, column: Str) -> CommandResult {
-  advice = "Look for a stray quote, or use --multiline if it's meant"
-  refusal("orders: line {line}: this row has a line break in column \"{column}\". {advice}")
-}
-
-test "line breaks are kept in the columns that --multiline names" with scenarios {
-  again = each("", "--multiline item", "--multiline ' item '")
-  with_tool(() => {
-    write_file("orders", "email,item,ship to\nann@x.test,\"Pen\nengraved\",\"1 High St\nLeeds\"\n")
-    write_file("note", note(body: [`{{item}}`, "goes to", `{{ship to}}`]))
-    expect run_command("orders note out --multiline 'ship to' --multiline item {again}")
-      == none_held("1 draft (1 row), 0 recipients held back (0 rows)")
-    expect body_of("out/drafts/0002-ann@x.test.eml") == "Pen\nengraved\ngoes to\n1 High St\nLeeds\n"
-  })
-}
-
-test "a line break is refused even at the end of a cell that the template doesn't use"
-    with scenarios {
-  with_tool(() => {
-    write_file(
-      "orders",
-      "email,item,remark\nann@x.test,\"Pen\nengraved\",\nbob@x.test,Ink,\"fragile\n\"\n",
-    )
-    expect run_command("orders note out --multiline item") == line_break_refusal(4, "remark")
-    expect read_file("out/rows.csv") is none
-  })
-}
-
-test "--multiline has to name one column, as a template does" with scenarios {
-  with_tool(() => {
-    write_file("twice", "email,name,item,note,note\nann@x.test,Ann,pen,,\n")
-    expect run_command("orders note out --multiline Item")
-      == refusal(`orders: line 1: --multiline: the table has no column named "Item"`)
-    expect run_command("twice note out --multiline note")
-      == refusal(`twice: line 1: --multiline: the table has more than one column named "note"`)
     expect read_file("out/rows.csv") is none
   })
 }
@@ -259,24 +153,6 @@ test "two runs at once don't mix their drafts" with scenarios {
     write_file("others", orders.replace("bob", "eve").replace("pen", "cap"))
     check_concurrent("orders note out", "others note out", busy: ["busy"])
   })
-}
-
-fn write_attachments(names: [Str]) {
-  for name in names { write_file("files/{name}", "about {name}") }
-}
-
-// Adds a template named "attach", and a file for each item in `orders`.
-fn with_attachments(scene: fn()) {
-  with_tool(() => {
-    write_file("attach", note(attach: [`{{item}}`], attach_shared: ["terms"]))
-    write_attachments(["pen", "ink", "pad", "terms"])
-    scene()
-  })
-}
-
-fn attached(path: Str) -> List<Text> {
-  parts = Mime.parse(read_file_bytes(path) else panic("there's no {path}")).parts
-  parts.filter_map(part => part.file_name.map(name => "{name}: {part.contents.utf8_lossy()}"))
 }
 
 test "each draft has its own files, and the shared ones" with scenarios {
@@ -415,15 +291,6 @@ test "--key has to name one column" with scenarios {
     expect read_file("out/rows.csv") is none
   })
 }
-
-fn write_tables(rows: Str, list: Str) {
-  write_file("orders", rows)
-  write_file("list", list)
-}
-
-const listed_email = `{{customer.email}}`
-
-const with_list = "orders note out --key no --customers list"
 
 test "only a customer who's in the list just once gets a draft" with scenarios {
   with_tool(() => {
@@ -615,48 +482,6 @@ test "a mistake in the list is refused with its file's name" with scenarios {
   })
 }
 
-fn reordered_refusal(file: Str, line: Int) -> CommandResult {
-  advice = "Put the columns of each export in the same order"
-  refusal("{file}: line {line}: this row has the column names in another order. {advice}")
-}
-
-test "a list with a second export in another order is refused" with scenarios {
-  with_tool(() => {
-    write_tables(
-      "no,item\nC1,Pen\nC2,Ink\n",
-      "no,email,agent\nC1,ann@x.test,rep@y.test\nno,agent,email\nC2,rep@y.test,bob@x.test\n",
-    )
-    write_file("note", note(to: listed_email))
-    expect run_command(with_list) == reordered_refusal("list", 3)
-    expect read_file("out/rows.csv") is none
-  })
-}
-
-test "a table with such an export is refused, even if its row of names would be skipped"
-    with scenarios {
-  with_tool(() => {
-    write_file(
-      "orders",
-      "\u{feff}email,agent,item,status\nann@x.test,rep@y.test,Pen,late\n"
-        + "\u{feff}Agent,Email,Item,Status\nrep@y.test,bob@x.test,Ink,late\n",
-    )
-    expect run_command("orders note out --only status=late") == reordered_refusal("orders", 3)
-    expect read_file("out/rows.csv") is none
-  })
-}
-
-test "a second export in the same order is read" with scenarios {
-  with_tool(() => {
-    write_tables(
-      "no,item\nC1,Pen\nC2,Ink\n",
-      "no,email,agent\nC1,ann@x.test,rep@y.test\nno,email,agent\nC2,bob@x.test,rep@y.test\n",
-    )
-    write_file("note", note(to: listed_email))
-    expect run_command(with_list) == none_held("2 drafts (2 rows), 0 recipients held back (0 rows)")
-    expect body_of("out/drafts/0003-bob@x.test.eml") == "- Ink\n"
-  })
-}
-
 test "--customers needs --key, and a file" with scenarios {
   with_tool(() => {
     expect run_command("orders note out --key name --customers list")
@@ -665,67 +490,6 @@ test "--customers needs --key, and a file" with scenarios {
     expect run_command("orders note out --customers list")
       == refusal("--customers needs --key, to name the column that both files have")
     expect read_file("out/rows.csv") is none
-  })
-}
-
-test "the list has its own separator, and its own --multiline columns" with scenarios {
-  with_tool(() => {
-    write_tables(
-      "no,order,name\nC1,1,Pen\nC2,2,Ink\n C1 ,3,Pad\n",
-      "name;no;email;post\nBob Ray;C2;bob@x.test;York\nCy;C3;none;\n"
-        + "Ann Lee;C1;ann@x.test;\"1 High St\nLeeds\"\n;;;\n",
-    )
-    lines: List<Text> = [
-      `{{customer.name}}`,
-      `{{customer.post}}`,
-      `{{#each}}`,
-      `- {{name}}`,
-      `{{/each}}`,
-    ]
-    write_file("note", note(to: listed_email, attach: [`inv-{{order}}.txt`], body: lines))
-    write_attachments(["inv-1.txt", "inv-2.txt", "inv-3.txt"])
-    expect run_command("{with_list} --attachments files --multiline customer.post")
-      == none_held("2 drafts (3 rows), 0 recipients held back (0 rows)")
-    expect body_of("out/drafts/0002-ann@x.test.eml") == "Ann Lee\n1 High St\nLeeds\n- Pen\n- Pad\n"
-    expect attached("out/drafts/0002-ann@x.test.eml")
-      == ["inv-1.txt: about inv-1.txt", "inv-3.txt: about inv-3.txt"]
-    expect attached("out/drafts/0003-bob@x.test.eml") == ["inv-2.txt: about inv-2.txt"]
-  })
-}
-
-test "--multiline allows line breaks in just one file's column" with scenarios {
-  advice = "Look for a stray quote, or use --multiline if it's meant"
-  with_tool(() => {
-    write_file("note", note(to: listed_email))
-    write_tables("no,name,item\nC1,Ann,Pen\n", "no,name,email\nC1,\"Ann\nC2,Bob\",bob@x.test\n")
-    expect run_command("{with_list} --multiline name")
-      == refusal("list: line 2: this row has a line break in column \"name\". {advice}")
-
-    write_tables("no,name,item\nC1,\"Ann\nLee\",Pen\n", "no,name,email\nC1,Ann,ann@x.test\n")
-    expect run_command("{with_list} --multiline customer.name") == line_break_refusal(2, "name")
-
-    write_tables("no,item\nC1,Pen\n", "no,name,email\nC1,\"Ann,ann@x.test\nC2,Bob\",bob@x.test\n")
-    expect run_command("{with_list} --multiline customer.name").stderr
-      .starts_with("mailmerge: list: line 2: a cell in quotes seems to hold other rows")
-    expect read_file("out/rows.csv") is none
-  })
-}
-
-test "a name after --multiline has to fit one column of the two files" with scenarios {
-  with_tool(() => {
-    write_tables(
-      "no,item,customer.note,customer.post\nC1,Pen,\"a\nb\",\n",
-      "no,email,post\nC1,ann@x.test,\n",
-    )
-    write_file("note", note(to: listed_email))
-    command = "{with_list} --multiline customer.note"
-    expect run_command("{command} --multiline email")
-      == refusal(`orders: line 1: --multiline: the table has no column named "email"`)
-    expect run_command("{command} --multiline customer.item")
-      == refusal(`list: line 1: --multiline: the table has no column named "item"`)
-    expect run_command("{command} --multiline customer.post")
-      == refusal(`list: --multiline: the table has more than one column named "customer.post"`)
-    expect run_command(command).exit_code == 0
   })
 }
 
