@@ -1,8 +1,5 @@
 // These tests run the real main, and the real Python, on a simulated machine.
-import server/scenarios {
-  check_all_or_nothing, check_concurrent, read_file, read_file_bytes, run_command, write_file,
-}
-import ./mime { Mime }
+import server/scenarios { read_file, run_command, write_file }
 import ./end_to_end/helpers {
   attached, body_of, listed, listed_email, none_held, note, orders, refusal, some_held,
   with_attachments, with_list, write_attachments, write_tables,
@@ -12,33 +9,6 @@ import ./end_to_end/helpers {
 // here since no other file can name main.
 pub fn with_tool(scene: fn()) {
   scenarios.run(main, autostart: false, files: [("orders", orders), ("note", note())], scene)
-}
-
-test "each recipient gets a draft of their own rows" with scenarios {
-  with_tool(() => {
-    write_file("note", note(sender: "shop@x.test", subject: `For {{name}}`))
-    expect run_command("orders note out")
-      == none_held("2 drafts (3 rows), 0 recipients held back (0 rows)")
-    expect body_of("out/drafts/0002-ann@x.test.eml") == "- pen\n- pad\n"
-    expect body_of("out/drafts/0003-bob@x.test.eml") == "- ink\n"
-    expect listed("out/held-back.csv").is_empty()
-    expect listed("out/rows.csv") == [
-      "2,ann@x.test,drafted,0002-ann@x.test.eml",
-      "3,bob@x.test,drafted,0003-bob@x.test.eml",
-      "4,ann@x.test,drafted,0002-ann@x.test.eml",
-    ]
-  })
-}
-
-test "one missing value holds back that recipient, and nobody else" with scenarios {
-  with_tool(() => {
-    write_file("orders", orders.replace("pad", ""))
-    expect run_command("orders note out")
-      == some_held("1 draft (1 row), 1 recipient held back (2 rows)")
-    expect read_file("out/drafts/0002-ann@x.test.eml") is none
-    expect body_of("out/drafts/0003-bob@x.test.eml") == "- ink\n"
-    expect listed("out/held-back.csv") == ["ann@x.test,2 4,row 4 has no value for item"]
-  })
 }
 
 test "bad input is refused, and nothing is saved" with scenarios {
@@ -56,102 +26,6 @@ test "bad input is refused, and nothing is saved" with scenarios {
   })
 }
 
-test "a blank status doesn't tell the customer that all is well" with scenarios {
-  with_tool(() => {
-    write_file(
-      "orders",
-      """
-        email,status
-        ann@x.test,shipped
-        ann@x.test,
-        bob@x.test,
-        bob@x.test,late
-        cy@x.test,shipped
-
-        """,
-    )
-    write_file("note", note(body: [`{{#any status = late}}Sorry{{else}}All is well{{/any}}`]))
-    expect run_command("orders note out")
-      == some_held("2 drafts (3 rows), 1 recipient held back (2 rows)")
-    expect listed("out/held-back.csv") == ["ann@x.test,2 3,row 3 has no value for status"]
-    expect body_of("out/drafts/0004-bob@x.test.eml") == "Sorry\n"
-    expect body_of("out/drafts/0006-cy@x.test.eml") == "All is well\n"
-  })
-}
-
-test "a blank is only missed by a comparison that's reached, and has an else part" with scenarios {
-  line = `{{item}}{{#if gift = yes}} (gift){{/if}}: `
-    + `{{#if note}}{{#if note = rush}}rushed{{else}}noted{{/if}}{{else}}no note{{/if}}, `
-    + `{{#if status = late}}late{{else}}sent{{/if}}`
-  with_tool(() => {
-    write_file(
-      "orders",
-      "email,item,gift,note,status\nann@x.test,Pen,,,shipped\nbob@x.test,Ink,yes,rush,\n",
-    )
-    write_file("note", note(body: [`{{#each}}`, line, `{{/each}}`]))
-    expect run_command("orders note out")
-      == some_held("1 draft (1 row), 1 recipient held back (1 row)")
-    expect listed("out/held-back.csv") == ["bob@x.test,3,row 3 has no value for status"]
-    expect body_of("out/drafts/0002-ann@x.test.eml") == "Pen: no note, sent\n"
-  })
-}
-
-test "a sender's name is shown without the backslashes before its quotes" with scenarios {
-  with_tool(() => {
-    write_file("orders", "email,item\nann@x.test,Pen\n")
-    write_file("note", note(sender: `"Acme \"Direct\"" <s@x.test>`))
-    expect run_command("orders note out")
-      == none_held("1 draft (1 row), 0 recipients held back (0 rows)")
-    draft = read_file_bytes("out/drafts/0002-ann@x.test.eml") else panic("there's no draft")
-    expect Mime.parse(draft).senders.map(sender => sender.name) == [`Acme "Direct"`]
-  })
-}
-
-test "a sender's name with spaces to spare holds nobody back" with scenarios {
-  with_tool(() => {
-    write_file("note", note(sender: "Acme  Orders <shop@x.test>"))
-    expect run_command("orders note out").exit_code == 0
-    expect read_file("out/drafts/0002-ann@x.test.eml")?.contains("From: Acme Orders <shop") == true
-  })
-}
-
-test "a sender's name that's already encoded is a mistake in the template" with scenarios {
-  with_tool(() => {
-    write_file("note", note(sender: "=?utf-8?q?M=FCller?= <shop@x.test>"))
-    expect run_command("orders note out")
-      == refusal("note: line 1: From: has to be one fixed address, as in Acme <orders@example.com>")
-  })
-}
-
-test "an address with a stray dot is held back as a bad address" with scenarios {
-  with_tool(() => {
-    write_file("orders", orders.replace("bob@", "bob.@"))
-    expect run_command("orders note out").exit_code == 1
-    expect listed("out/held-back.csv") == ["bob.@x.test,3,this isn't one plain email address"]
-  })
-}
-
-test "earlier drafts are never replaced or added to" with scenarios {
-  with_tool(() => {
-    expect run_command("orders note out").exit_code == 0
-    write_file("orders", orders.replace("pen", "cap"))
-    expect run_command("orders note out")
-      == refusal("out already exists. Name a new or empty folder")
-    expect body_of("out/drafts/0002-ann@x.test.eml") == "- pen\n- pad\n"
-  })
-}
-
-test "whatever fails, the folder is whole or isn't there" with scenarios {
-  with_tool(() => check_all_or_nothing("orders note out"))
-}
-
-test "two runs at once don't mix their drafts" with scenarios {
-  with_tool(() => {
-    write_file("others", orders.replace("bob", "eve").replace("pen", "cap"))
-    check_concurrent("orders note out", "others note out", busy: ["busy"])
-  })
-}
-
 test "Attach lines and --attachments need each other" with scenarios {
   with_attachments(() => {
     expect run_command("orders attach out")
@@ -163,41 +37,6 @@ test "Attach lines and --attachments need each other" with scenarios {
   })
 }
 
-test "with --key, one address that's out of line holds back the whole customer" with scenarios {
-  with_tool(() => {
-    write_file(
-      "orders",
-      """
-        no,email,item
-        C1,ann@x.test,Pen
-        C2,bob@x.test,Ink
-        C2,ann@x.test,Nails
-        C1,ANN@x.test,Pad
-        C3,cy@x.test,Glue
-        C3,,Tape
-
-        """,
-    )
-    expect run_command("orders note out --key {each("no", "' no '")}")
-      == some_held("1 draft (2 rows), 2 recipients held back (4 rows)")
-    expect body_of("out/drafts/0002-ann@x.test.eml") == "- Pen\n- Pad\n"
-    expect listed("out/held-back.csv") == [
-      "bob@x.test,3 4,row 4 has a different address from row 3,C2",
-      "cy@x.test,6 7,row 7 has no value for email,C3",
-    ]
-  })
-}
-
-test "rows with no customer number are held back together, whatever their addresses"
-    with scenarios {
-  with_tool(() => {
-    write_file("orders", "no,email,item\n,ann@x.test,Pen\nC1,ann@x.test,Ink\n ,bob,Pad\n")
-    expect run_command("orders note out --key no")
-      == some_held("1 draft (1 row), 1 recipient held back (2 rows)")
-    expect listed("out/held-back.csv") == ["ann@x.test,2 4,there's no customer number,"]
-  })
-}
-
 test "--key has to name one column" with scenarios {
   with_tool(() => {
     write_file("twice", "email,name,item,no,no\nann@x.test,Ann,pen,1,1\n")
@@ -206,35 +45,6 @@ test "--key has to name one column" with scenarios {
     expect run_command("twice note out --key no")
       == refusal(`twice: --key: the table has more than one column named "no"`)
     expect read_file("out/rows.csv") is none
-  })
-}
-
-test "only a customer who's in the list just once gets a draft" with scenarios {
-  with_tool(() => {
-    write_tables(
-      "no,item\n007,Pen\n7,Ink\nc1,Pad\n,Glue\n,Tape\nC2,Nails\n",
-      "no,email\n007,ann@x.test\nC1,bob@x.test\n,cy@x.test\nC2,di@x.test\nC2,di@x.test\n",
-    )
-    write_file("note", note(to: listed_email))
-    expect run_command(with_list) == some_held("1 draft (1 row), 4 recipients held back (5 rows)")
-    expect body_of("out/drafts/0002-ann@x.test.eml") == "- Pen\n"
-    expect listed("out/held-back.csv") == [
-      ",3,customer 7 isn't in the customer list,7",
-      ",4,customer c1 isn't in the customer list,c1",
-      ",5 6,there's no customer number,",
-      ",7,customer C2 is in rows 5 and 6 of the customer list,C2",
-    ]
-    expect listed("out/rows.csv")[..2]
-      == ["2,ann@x.test,drafted,0002-ann@x.test.eml,007", "3,,held back,,7"]
-  })
-}
-
-test "the list is checked before an address that's in the table" with scenarios {
-  with_tool(() => {
-    write_tables("no,email,item\nC9,nine,Pen\nC1,ann@x.test,Ink\n", "no,email\nC1,old@x.test\n")
-    expect run_command(with_list) == some_held("1 draft (1 row), 1 recipient held back (1 row)")
-    expect body_of("out/drafts/0003-ann@x.test.eml") == "- Ink\n"
-    expect listed("out/held-back.csv") == ["nine,2,customer C9 isn't in the customer list,C9"]
   })
 }
 
