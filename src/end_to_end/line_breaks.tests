@@ -2,8 +2,8 @@
 import server/scenarios { CommandResult, read_file, run_command, write_file }
 import ../main { with_tool }
 import ./helpers {
-  attached, body_of, listed_email, none_held, note, orders, refusal, with_list, write_attachments,
-  write_tables,
+  attached, body_of, listed_email, none_held, note, orders, refusal, some_held, with_list,
+  write_attachments, write_tables,
 }
 
 fn line_break_refusal(line: Int, column: Str) -> CommandResult {
@@ -54,6 +54,20 @@ test "line breaks are kept in the columns that --multiline names" with scenarios
     expect run_command("orders note out --multiline 'ship to' --multiline item {again}")
       == none_held("1 draft (1 row), 0 recipients held back (0 rows)")
     expect body_of("out/drafts/0002-ann@x.test.eml") == "Pen\nengraved\ngoes to\n1 High St\nLeeds\n"
+  })
+}
+
+test "a line break that --multiline allows still can't add a header" with scenarios {
+  with_tool(() => {
+    write_file(
+      "orders",
+      "email,name,item\nann@x.test,\"Ann\nBcc: eve@x.test\",Pen\nbob@x.test,Bob,Ink\n",
+    )
+    write_file("note", note(subject: `For {{name}}`))
+    expect run_command("orders note out --multiline name")
+      == some_held("1 draft (1 row), 1 recipient held back (1 row)")
+    expect read_file("out/drafts/0002-ann@x.test.eml") is none
+    expect body_of("out/drafts/0003-bob@x.test.eml") == "- Ink\n"
   })
 }
 
@@ -126,5 +140,27 @@ test "a name after --multiline has to fit one column of the two files" with scen
     expect run_command("{command} --multiline customer.post")
       == refusal(`list: --multiline: the table has more than one column named "customer.post"`)
     expect run_command(command).exit_code == 0
+  })
+}
+
+test "--multiline can name a column of the table that looks like one of the list's" with scenarios {
+  with_tool(() => {
+    write_tables(
+      "no;customer.note;size, color, make, year\nC1;\"Ring\ntwice\";S, red, Acme, 2020\n",
+      "no,email\nC1,ann@x.test\n",
+    )
+    write_file("note", note(to: listed_email, body: [`{{customer.note}}`]))
+    expect run_command("{with_list} --multiline customer.note")
+      == none_held("1 draft (1 row), 0 recipients held back (0 rows)")
+    expect body_of("out/drafts/0002-ann@x.test.eml") == "Ring\ntwice\n"
+  })
+}
+
+test "--multiline can't name a column that both files have" with scenarios {
+  with_tool(() => {
+    write_tables("no,item,customer.post\nC1,Pen,York\n", "no,email,post\nC1,ann@x.test,Leeds\n")
+    write_file("note", note(to: listed_email))
+    expect run_command("{with_list} --multiline customer.post")
+      == refusal(`list: --multiline: the table has more than one column named "customer.post"`)
   })
 }

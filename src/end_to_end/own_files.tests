@@ -2,8 +2,8 @@
 import server/scenarios { read_file, run_command, write_file }
 import ../main { with_tool }
 import ./helpers {
-  attached, body_of, listed, listed_email, note, orders, some_held, with_attachments, with_list,
-  write_attachments, write_tables,
+  attached, body_of, listed, listed_email, none_held, note, orders, some_held, with_attachments,
+  with_list, write_attachments, write_tables,
 }
 
 test "each draft has its own files, and the shared ones" with scenarios {
@@ -12,6 +12,23 @@ test "each draft has its own files, and the shared ones" with scenarios {
     expect attached("out/drafts/0002-ann@x.test.eml")
       == ["pen: about pen", "pad: about pad", "terms: about terms"]
     expect attached("out/drafts/0003-bob@x.test.eml") == ["ink: about ink", "terms: about terms"]
+  })
+}
+
+test "a shared file's condition is judged for each row" with scenarios {
+  choice = `{{#if country = DE}}agb.txt{{else}}terms.txt{{/if}}`
+  with_tool(() => {
+    write_file(
+      "orders",
+      "email,item,country\nann@x.test,Pen,DE\nbob@x.test,Ink,de\nann@x.test,Pad,UK\n",
+    )
+    write_file("note", note(attach_shared: [choice]))
+    write_attachments(["agb.txt", "terms.txt"])
+    expect run_command("orders note out --attachments files")
+      == none_held("2 drafts (3 rows), 0 recipients held back (0 rows)")
+    expect attached("out/drafts/0002-ann@x.test.eml")
+      == ["agb.txt: about agb.txt", "terms.txt: about terms.txt"]
+    expect attached("out/drafts/0003-bob@x.test.eml") == ["agb.txt: about agb.txt"]
   })
 }
 
@@ -60,6 +77,28 @@ test "a file isn't sent if it may belong to someone whose order hasn't shipped" 
     expect listed("out/held-back.csv")
       == ["ann@x.test,2,invoice-7.txt is also named by row 3, which is someone else's"]
     expect attached("out/drafts/0003-bob@x.test.eml").is_empty()
+  })
+}
+
+test "a file isn't sent if someone else's row spells its name in other capitals" with scenarios {
+  with_tool(() => {
+    write_file(
+      "orders",
+      """
+        email,item,order,status
+        ann@x.test,Pen,a7,shipped
+        ann@x.test,Pad,a8,late
+        bob@x.test,Ink,A7,late
+
+        """,
+    )
+    write_file("note", note(attach: [`{{#if status = shipped}}inv-{{order}}.txt{{/if}}`]))
+    write_attachments(["inv-a7.txt"])
+    expect run_command("orders note out --attachments files")
+      == some_held("1 draft (1 row), 1 recipient held back (2 rows)")
+    expect listed("out/held-back.csv")
+      == ["ann@x.test,2 3,inv-a7.txt is also named by row 4, which is someone else's"]
+    expect attached("out/drafts/0004-bob@x.test.eml").is_empty()
   })
 }
 
@@ -146,6 +185,24 @@ test "a customer who's listed twice owns files, and one with no orders doesn't" 
       "ann@x.test,2 3,row 2 of the customer list has no value for name,C1",
       ",5,customer C3 is in rows 4 and 5 of the customer list,C3",
       "di@x.test,6,d.txt is also named by row 5, which is someone else's,C4",
+    ]
+  })
+}
+
+test "a customer who's listed twice owns what any order spells with either row" with scenarios {
+  with_tool(() => {
+    write_tables(
+      "no,item,order\nC1,Pen,2\nC2,Ink,1\nC2,Pad,2\nC3,Glue,4\n",
+      "no,email,ref\nC1,ann@x.test,b\nC2,bob@x.test,a\nC2,bob@x.test,b\nC3,cy@x.test,c\n",
+    )
+    write_file("note", note(to: listed_email, attach: [`{{customer.ref}}-{{order}}.txt`]))
+    write_attachments(["b-2.txt", "c-4.txt"])
+    expect run_command("{with_list} --attachments files")
+      == some_held("1 draft (1 row), 2 recipients held back (3 rows)")
+    expect attached("out/drafts/0005-cy@x.test.eml") == ["c-4.txt: about c-4.txt"]
+    expect listed("out/held-back.csv") == [
+      "ann@x.test,2,b-2.txt is also named by row 4, which is someone else's,C1",
+      ",3 4,customer C2 is in rows 3 and 4 of the customer list,C2",
     ]
   })
 }

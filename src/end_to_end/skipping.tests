@@ -24,6 +24,18 @@ test "--only drafts all of a chosen recipient's rows, and skips the others" with
   })
 }
 
+test "a comparison with nothing chooses those who have a blank cell" with scenarios {
+  with_tool(() => {
+    write_file(
+      "orders",
+      "email,item,note\nann@x.test,Pen,call\nbob@x.test,Ink,call\nann@x.test,Pad,\n",
+    )
+    expect run_command("orders note out --only note=")
+      == none_held("1 draft (2 rows), 0 recipients held back (0 rows), 1 recipient skipped (1 row)")
+    expect body_of("out/drafts/0002-ann@x.test.eml") == "- Pen\n- Pad\n"
+  })
+}
+
 test "a skipped recipient's bad address, blank value or missing file doesn't matter"
     with scenarios {
   with_tool(() => {
