@@ -1,8 +1,8 @@
 // Which recipients --only chooses. Everyone else is skipped.
 import ./filling { meets }
 import ./recipients { Grouping, key_of }
+import ./rows { Row, cell_at }
 import ./sections { Condition }
-import ./sheet { Row, cell_at }
 
 // `rows` are one recipient's. With no conditions, everyone is chosen.
 pub fn is_chosen(rows: [Row], conditions: [Condition], grouping: Grouping) -> Bool {

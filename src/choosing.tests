@@ -1,3 +1,4 @@
+import ./columns { columns_of }
 import ./customers { CustomerList }
 import ./sheet { Sheet }
 
@@ -6,7 +7,7 @@ const customer_list = "no,tier\nC1,Gold\nC2,\nC3,basic\nC4,basic\nC4,basic\n,bas
 // Returns the numbers of the chosen customers. Each row is a number, a status and a note.
 fn chosen(tests: [Str], rows: [Str]) -> List<Text> {
   (input, listed) = (Sheet.parse("no,status,note\n{rows.join("\n")}"), Sheet.parse(customer_list))
-  columns = input.columns() + sheet.columns_of(listed.column_names, is_listed: true)
+  columns = input.columns() + columns_of(listed.column_names, is_listed: true)
   conditions = tests.map(written => Condition.parse(written, columns))
   grouping = Grouping.by_customer(columns[0], CustomerList(listed.rows, columns[0]))
   recipients.group(input.rows, grouping)

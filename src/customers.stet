@@ -1,7 +1,8 @@
 // The customer list, and what has to be true of a customer before a letter is composed for them.
+import ./columns { Column }
 import ./headers { Address }
 import ./reasons { Held, Reason }
-import ./sheet { Column, Listing, Row, cell_at }
+import ./rows { Listing, Row, cell_at }
 
 // The rows are frozen so that all of a customer's orders can share one.
 pub type CustomerList {

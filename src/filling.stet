@@ -3,9 +3,10 @@
 // A value or an {{#if}} looks at `rows`, which are those in scope: all of the recipient's, or just
 // one of them inside {{#each}} or a file's name. An {{#any}} always looks at `all_rows`.
 import ./capitals
+import ./columns { Column }
 import ./reasons { Reason }
+import ./rows { Row }
 import ./sections { Condition, Node, shows }
-import ./sheet { Column, Row }
 
 // All of one recipient's rows. An {{#any}} may be asked once for each of them, so its answer is
 // kept.

@@ -1,4 +1,5 @@
 import unicode
+import ./columns { columns_of }
 import ./sections
 import ./sheet { Sheet }
 
@@ -41,7 +42,7 @@ test "a comparison ignores capitals" {
 }
 
 fn is_match(cell: Str, wanted: Str) -> Bool {
-  condition = Condition.parse("note = {wanted}", sheet.columns_of(["note"]))
+  condition = Condition.parse("note = {wanted}", columns_of(["note"]))
   meets(Row { number: 2, cells: [cell] }, condition)
 }
 

@@ -3,8 +3,8 @@ import unicode
 import ./filling { AllRows, can_fill, fill, wording }
 import ./headers { Address, HeaderText }
 import ./reasons { Held, Reason }
+import ./rows { Row }
 import ./sections { Node }
-import ./sheet { Row }
 import ./template { FilePattern, Template }
 
 pub data Letter { to: Address, subject: HeaderText, body: Text, file_names: List<HeaderText> }

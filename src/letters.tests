@@ -1,4 +1,6 @@
-import ./sheet { Listing, Sheet }
+import ./columns { columns_of }
+import ./rows { Listing }
+import ./sheet { Sheet }
 
 // Each row is an address, a name and an item.
 fn letter(body: Str, rows: [Str], more_headers: [Str] = []) -> Letter {
@@ -93,7 +95,7 @@ test "a cell that has only a control character is a missing value" {
 fn listed_letter(ending: Str, cells: [Text]) -> Letter {
   input = Sheet.parse("no,name\nC1,pen\nC1,ink")
   listing = Frozen.of(Listing { number: 5, cells })
-  columns = input.columns() + sheet.columns_of(["email", "name", "level"], is_listed: true)
+  columns = input.columns() + columns_of(["email", "name", "level"], is_listed: true)
   source = ["From: shop@x.test", `To: {{customer.email}}`, "Subject: Hi{ending}"].join("\n")
   compose(Template.parse(source, columns), input.rows.map(row => row.joined(listing)))
 }

@@ -8,6 +8,7 @@ import io
 import system
 import unicode
 import ./attachments { AttachmentFolder, InputFile }
+import ./columns { Column, columns_of, divide_names }
 import ./customers { CustomerList }
 import ./drafts
 import ./merge { Job }
@@ -16,7 +17,7 @@ import ./reasons { InputRole }
 import ./recipients { Grouping }
 import ./report { Report }
 import ./sections { Condition }
-import ./sheet { Column, Sheet }
+import ./sheet { Sheet }
 import ./template { Template }
 
 // The only thing that's written is one new folder, which never takes the place of earlier drafts.
@@ -162,7 +163,7 @@ fn read_tables(options: Options) -> Tables {
 
 fn parse_with_list(table_file: CsvFile, list_file: CsvFile, key: Str, multiline: [Text]) -> Tables {
   table_names = sheet.peek_column_names(table_file.file.text, key) else []
-  (in_table, in_list) = sheet.divide_names(multiline, table_names)
+  (in_table, in_list) = divide_names(multiline, table_names)
   input = table_file.parse(in_table, key)
   key_column = table_file.find_column("--key", key, input.columns())
 
@@ -170,7 +171,7 @@ fn parse_with_list(table_file: CsvFile, list_file: CsvFile, key: Str, multiline:
   list = CustomerList(listed.rows, list_file.find_column("--key", key, listed.columns()))
 
   // One name may still fit a column in each file.
-  columns = input.columns() + sheet.columns_of(listed.column_names, is_listed: true)
+  columns = input.columns() + columns_of(listed.column_names, is_listed: true)
   for name in multiline { _ = list_file.find_column("--multiline", name, columns) }
 
   files: List<InputFile> = [table_file.file, list_file.file]

@@ -10,8 +10,9 @@ import ./owners { Owners, is_nobody_elses }
 import ./reasons { Held }
 import ./recipients { Grouping, Recipient, key_of }
 import ./report { Entry, Report }
+import ./rows { cell_at }
 import ./sections { Condition }
-import ./sheet { Sheet, cell_at }
+import ./sheet { Sheet }
 import ./template { Template }
 
 // `folder` is there if the template has attachments. `only` has the conditions of --only.

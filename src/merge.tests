@@ -2,6 +2,7 @@
 import csv
 import io
 import system { FakeDisk }
+import ./columns { columns_of }
 import ./customers { CustomerList }
 import ./mime { Mime }
 
@@ -327,7 +328,7 @@ fn Shop.job(self) -> Job {
   }
 
   (input, listed) = (sheet_of(@orders), sheet_of(@list))
-  columns = input.columns() + sheet.columns_of(listed.column_names, is_listed: true)
+  columns = input.columns() + columns_of(listed.column_names, is_listed: true)
   template = Template.parse("{lines.join("\n")}\n\n" + `{{#each}}{{value}};{{/each}}`, columns)
   list: CustomerList? = if @setup is :no_list {
     none

@@ -3,11 +3,12 @@
 // is sent, and not whose it is, so they're ignored here. With a customer list, a row also names
 // what it would with any of the list's rows that has its key.
 import unicode
+import ./columns { Column }
 import ./filling { could_say, fill_every_way, say_the_same }
 import ./letters { can_name_files, is_named }
 import ./recipients { Grouping, Recipient, key_of }
+import ./rows { Listing, Row, cell_at }
 import ./sections
-import ./sheet { Column, Listing, Row, cell_at }
 import ./template { FilePattern, Template }
 
 // Names that differ only in capitals, or in how an accent is stored, are one file on many disks.

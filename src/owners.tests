@@ -1,3 +1,4 @@
+import ./columns { columns_of }
 import ./customers { CustomerList }
 import ./sheet { Sheet }
 
@@ -55,7 +56,7 @@ test "a file that no row names can be shared" {
 fn rivals_of_c1(names: [Str], patterns: [Str], rows: [Str], listed: [Str]) -> List<Int?> {
   (input, list) =
     (Sheet.parse("no,order\n{rows.join("\n")}"), Sheet.parse("no,ref\n{listed.join("\n")}"))
-  columns = input.columns() + sheet.columns_of(list.column_names, is_listed: true)
+  columns = input.columns() + columns_of(list.column_names, is_listed: true)
   head = ["From: shop@x.test", `To: {{no}}`, "Subject: Hi"].join("\n")
   template = Template.parse("{head}\nAttach: {patterns.join("\nAttach: ")}", columns)
   grouping = Grouping.by_customer(columns[0], CustomerList(list.rows, columns[0]))

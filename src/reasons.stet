@@ -1,5 +1,6 @@
 // Why a recipient's message is held back. Rows are named by their numbers.
-import ./sheet { Column, Row }
+import ./columns { Column }
+import ./rows { Row }
 
 pub type Reason =
   | no_customer_number

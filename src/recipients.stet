@@ -1,6 +1,7 @@
 // Groups the table's rows by the address or the customer that they're for.
+import ./columns { Column }
 import ./customers { CustomerList }
-import ./sheet { Column, Listing, Row, cell_at }
+import ./rows { Listing, Row, cell_at }
 
 pub type Grouping =
   | by_address(address_column: Column)

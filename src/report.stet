@@ -1,7 +1,7 @@
 // What became of each recipient and each row, and the two lists that say so.
 import csv
 import ./reasons { Held }
-import ./sheet { Row }
+import ./rows { Row }
 
 pub type Outcome = drafted(file_name: Text) | held(Held) | skipped
 

@@ -2,7 +2,7 @@
 // {{else}}.
 import unicode
 import ./capitals
-import ./sheet { Column }
+import ./columns { Column }
 
 // Without `equals`, a condition tests that the cell isn't blank. With it, that the cell has this
 // `capitals.key`.

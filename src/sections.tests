@@ -1,31 +1,33 @@
-const columns = sheet.columns_of(["name", "order no", "twice", "twice"])
+import ./columns { columns_of }
+
+const known = columns_of(["name", "order no", "twice", "twice"])
 const name = Column { name: "name", index: 0 }
 const order = Column { name: "order no", index: 1 }
 
-fn parse(text: Str) -> List<Node> { parse_body(text.lines(), 1, columns) }
+fn parse(text: Str) -> List<Node> { parse_body(text.lines(), 1, known) }
 
 test "values and text alternate" {
   expect parse(`Hi {{ name }}!`) == [:text("Hi "), :value(name), :text("!"), :text("\n")]
 }
 
 test "four braces stand for two" {
-  expect parse_header(`{{{{name}}`, 1, columns) == [:text(`{{`), :text(`name}}`)]
+  expect parse_header(`{{{{name}}`, 1, known) == [:text(`{{`), :text(`name}}`)]
 }
 
 test "sections nest" {
   text = `{{#each}}{{#if order no = 7}}a{{else}}b{{/if}}{{/each}}{{#any name}}c{{/any}}`
-  expect parse_header(text, 1, columns) == [
+  expect parse_header(text, 1, known) == [
     :each_row([:if_all(Condition { column: order, equals: "7" }, [:text("a")], [:text("b")])]),
     :if_any(Condition { column: name, equals: none }, [:text("c")], []),
   ]
 }
 
 test "a line of section tags disappears, but a blank line stays" {
-  expect parse_body([` {{#each}} `, "", `{{/each}}`], 1, columns) == [:each_row([:text("\n")])]
+  expect parse_body([` {{#each}} `, "", `{{/each}}`], 1, known) == [:each_row([:text("\n")])]
 }
 
 fn mistake(lines: [Str]) -> Text {
-  _ = parse_body(lines, 1, columns) catch e { return "{e.line}: {e.message}" }
+  _ = parse_body(lines, 1, known) catch e { return "{e.line}: {e.message}" }
   "no mistake"
 }
 
@@ -71,8 +73,8 @@ test "any mix of tags is parsed or refused" (pieces: List<Piece>) {
 }
 
 test "a plain name is the table's, and the list's columns start with customer and a dot" {
-  both = sheet.columns_of(["name", "customer.ref", "customer.town"])
-    + sheet.columns_of(["town", "name", "email"], is_listed: true)
+  both = columns_of(["name", "customer.ref", "customer.town"])
+    + columns_of(["town", "name", "email"], is_listed: true)
   expect parse_header(`{{name}}{{customer.name}}{{customer.ref}}`, 1, both) == [
     :value(name),
     :value(Column { name: "name", index: 1, is_listed: true }),
@@ -86,7 +88,7 @@ test "a plain name is the table's, and the list's columns start with customer an
 }
 
 test "a condition by itself is read, or refused, just as it is after #if" {
-  with_unnamed = sheet.columns_of(["name", "order no", "twice", "twice", ""])
+  with_unnamed = columns_of(["name", "order no", "twice", "twice", ""])
   test = each("name", " order no\u{a0}", "Name", "twice", "", " ", "name\n", `{{name}}`)
     + each("", "=", "=Ann", " = a = b ", "==Ann", "='Ann'", `={{name}}`, "=a\nb", "=a\tb")
   text = `{{#if ` + test + `}}{{/if}}`
@@ -99,5 +101,5 @@ test "a condition by itself is read, or refused, just as it is after #if" {
 }
 
 test "a condition can't have what would end its tag or its line" {
-  expect Condition.parse(each(`name = Ann}}`, "name = Ann\r"), columns) fails BadCondition { .. }
+  expect Condition.parse(each(`name = Ann}}`, "name = Ann\r"), known) fails BadCondition { .. }
 }

@@ -1,71 +1,10 @@
-// The input table: a CSV file whose first row names the columns.
+// Reads the table or the customer list: a CSV file whose first row names the columns.
 import csv
 import smtp
 import unicode
 import ./capitals
-
-// `number` is the one that a spreadsheet shows beside the row. The cells are trimmed.
-pub data Row {
-  number: Size,
-  cells: List<Text>,
-  listing: Frozen<Listing>? = none,  // what this row is joined with
-}
-
-// A row of the customer list.
-pub data Listing { number: Size, cells: List<Text> }
-
-// `name` and `index` are those in the column's own file, which is the customer list if `is_listed`.
-pub data Column { name: Text, index: Size, is_listed: Bool = false }
-
-const list_prefix = "customer."
-
-fn Column.full_name(self) -> Text {
-  if @is_listed { "{list_prefix}{@name}" } else { @name }
-}
-
-pub fn columns_of(names: [Text], is_listed: Bool = false) -> List<Column> {
-  List.filled_by(names.size, index => Column { name: names[index], index, is_listed })
-}
-
-pub data BadColumnName { message: Text }
-
-// Finds the one column that has just this name.
-pub fn Column.named(name: Str, columns: [Column]) -> Column {
-  found = columns.first_where(column => column.full_name() == name)
-    else fail BadColumnName { message: "the table has no column named \"{name}\"" }
-  if columns.count(column => column.full_name() == name) > 1 {
-    fail BadColumnName { message: "the table has more than one column named \"{name}\"" }
-  }
-
-  found
-}
-
-// A row has an empty cell for any column that it doesn't reach.
-pub fn Row.cell(self, column: Column) -> Str {
-  // The other claims all read cells through this function.
-  claim every i, written in @cells {
-    if i == column.index and not column.is_listed { result == written }
-  }
-
-  claim if column.is_listed {
-    if @listing is some(listing) {
-      every i, written in listing.cells {
-        if i == column.index { result == written }
-      }
-    } else {
-      result == ""
-    }
-  }
-
-  if not column.is_listed { return cell_at(@cells, column.index) }
-  if @listing is some(listing) { cell_at(listing.cells, column.index) } else { "" }
-}
-
-pub fn cell_at(cells: [Text], index: Size) -> Str {
-  if index < cells.size { cells[index] } else { "" }
-}
-
-pub fn Row.joined(self, listing: Frozen<Listing>) -> Row { Row { ..self, listing } }
+import ./columns { Column, columns_of }
+import ./rows { Row }
 
 pub type Sheet { pub readonly column_names: List<Text>, pub readonly rows: List<Row> }
   // No two rows have the same number, so a report can name a row by it.
@@ -185,21 +124,6 @@ pub fn peek_column_names(text: Str, key: Str) -> List<Text>? {
   separator = find_separator(text, key)
   var reader = csv.reader(text, separator)
   next_cells(edit reader, separator) catch _ { none }
-}
-
-// Divides names as a template writes them into the table's own, and the customer list's without
-// their prefix.
-pub fn divide_names(names: [Text], table_names: [Text]) -> (List<Text>, List<Text>) {
-  var own = List<Text>(), listed = List<Text>()
-  for name in names {
-    if not table_names.has(name) and name.strip_prefix(list_prefix) is some(plain) {
-      listed.push(plain)
-    } else {
-      own.push(name)
-    }
-  }
-
-  (own, listed)
 }
 
 // Whether the row starts a second export, whose cells would be read by the wrong columns' names.

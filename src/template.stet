@@ -1,8 +1,8 @@
 // A template file: header lines, a blank line and the body.
 import unicode
+import ./columns { Column }
 import ./headers { HeaderText, Mailbox }
 import ./sections { Node, TemplateError }
-import ./sheet { Column }
 
 // Spells out a file's name from one row, or nothing if that row needs no file.
 pub type FilePattern = List<Node>

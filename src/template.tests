@@ -1,4 +1,6 @@
-const columns = sheet.columns_of(["name", "email"])
+import ./columns { columns_of }
+
+const known = columns_of(["name", "email"])
 
 const good: List<Text> = [
   "From: Acme <shop@x.test>",
@@ -10,7 +12,7 @@ const good: List<Text> = [
 
 test "a template has headers and a body, with any line endings" {
   text = "{each("", "\u{feff}")}{good.join(each("\n", "\r\n", "\r"))}"
-  expect Template.parse(text, columns) == Template {
+  expect Template.parse(text, known) == Template {
     sender: Mailbox { name: "Acme", address: "shop@x.test" },
     address_column: Column { name: "email", index: 1 },
     subject: [:text("Re: hi")],
@@ -22,14 +24,14 @@ test "the header lines can come in any order" {
   headers: List<Text> = [good[0], good[1], good[2], `Attach: {{name}}`, "Attach-Shared: terms"]
   var moved = copy headers
   moved.swap(each(0..5), each(0..5))
-  expect Template.parse(moved.join("\n"), columns) == Template.parse(headers.join("\n"), columns)
+  expect Template.parse(moved.join("\n"), known) == Template.parse(headers.join("\n"), known)
 }
 
 // Returns what's wrong with the good template once this line of it is replaced.
 fn mistake(line: Int, replacement: Str) -> Text {
   var lines = copy good
   lines[line - 1] = replacement
-  _ = Template.parse(lines.join("\n"), columns) catch e { return "{e.line}: {e.message}" }
+  _ = Template.parse(lines.join("\n"), known) catch e { return "{e.line}: {e.message}" }
   "no mistake"
 }
 
@@ -41,7 +43,7 @@ test "only the known headers are allowed" {
 test "each header is there once" {
   expect mistake(3, "") == "1: there's no Subject: line"
   expect mistake(4, `To: {{name}}` + "\n") == "4: there can be only one To: line"
-  expect Template.parse("", columns) fails TemplateError { line: 1, .. }
+  expect Template.parse("", known) fails TemplateError { line: 1, .. }
 }
 
 test "the sender is fixed, and the addressee is a column" {
