@@ -162,7 +162,7 @@ fn read_tables(options: Options) -> Tables {
 }
 
 fn parse_with_list(table_file: CsvFile, list_file: CsvFile, key: Str, multiline: [Text]) -> Tables {
-  table_names = sheet.peek_column_names(table_file.file.text, key) else []
+  table_names = sheet.peek_column_names(table_file.file.text, key)
   (in_table, in_list) = divide_names(multiline, table_names)
   input = table_file.parse(in_table, key)
   key_column = table_file.find_column("--key", key, input.columns())

@@ -1,10 +1,11 @@
 // Reads the table or the customer list: a CSV file whose first row names the columns.
 import csv
-import smtp
 import unicode
 import ./capitals
+import ./cells { is_just_an_address, tidy }
 import ./columns { Column, columns_of }
 import ./rows { Row }
+import ./separators { find_separator, first_row }
 
 pub type Sheet { pub readonly column_names: List<Text>, pub readonly rows: List<Row> }
   // No two rows have the same number, so a report can name a row by it.
@@ -119,11 +120,9 @@ pub fn Sheet.parse(text: Str, multiline: [Text] = [], key: Str? = none) -> Sheet
   Sheet { column_names, rows }
 }
 
-// The column names that `Sheet.parse` will find, or none if it will refuse the first row.
-pub fn peek_column_names(text: Str, key: Str) -> List<Text>? {
-  separator = find_separator(text, key)
-  var reader = csv.reader(text, separator)
-  next_cells(edit reader, separator) catch _ { none }
+// The column names that `Sheet.parse` will find, if it finds any.
+pub fn peek_column_names(text: Str, key: Str) -> List<Text> {
+  first_row(text, find_separator(text, key))
 }
 
 // Whether the row starts a second export, whose cells would be read by the wrong columns' names.
@@ -171,43 +170,6 @@ spec fn is_tidied(cells: [Text], record: [List<u8>]) -> Bool {
   cells.size == record.size and every i, cell in cells {
     any written: Text { written == record[i] and cell == tidy(written) }
   }
-}
-
-// The library's guess allows for a title above the column names, so the lines of a quoted cell can
-// pass for a table with another separator. Here the first row is always the column names.
-// If several separators split it, a wrong one leaves each address joined to its neighbor. A table
-// with customer numbers may have no addresses, but there a wrong one hides the key's column.
-fn find_separator(text: Str, key: Str?) -> csv.Separator {
-  guess = csv.guess_separator(text)
-  candidates: List<csv.Separator> = [guess, ',', ';', '\t', '|']
-  var fitting = candidates.filter(separator => first_row(text, separator).size > 1)
-  if key is some(name) {
-    with_key = fitting.filter(separator => first_row(text, separator).has(name))
-    if not with_key.is_empty() { fitting = with_key }
-  }
-
-  fitting.first_where(separator => finds_address(text, separator)) else fitting.first() else guess
-}
-
-fn first_row(text: Str, separator: csv.Separator) -> List<Text> {
-  var reader = csv.reader(text, separator)
-  has_row = reader.next() catch _ { false }
-  if has_row { reader.row.map(cell => tidy(cell)) } else { [] }
-}
-
-fn finds_address(text: Str, separator: csv.Separator) -> Bool {
-  var reader = csv.reader(text, separator)
-  loop {
-    has_row = reader.next() catch _ { false }
-    if not has_row { return false }
-
-    // An address may have a bar in it, but here that's more likely to be the separator.
-    if reader.row.any(cell => is_just_an_address(cell) and not cell.has('|')) { return true }
-  }
-}
-
-fn is_just_an_address(cell: Str) -> Bool {
-  smtp.Address.parse_international(cell.trim()) is not none
 }
 
 fn next_cells(edit reader: csv.Reader, separator: csv.Separator) -> List<Text>? {
@@ -295,15 +257,3 @@ fn looks_like_row(line: Str, separator: csv.Separator) -> Bool {
 const line_breaks = ascii_set("\r\n")
 
 fn has_line_break(cell: Str) -> Bool { cell.find_in(line_breaks) is not none }
-
-// Trims a cell and ends its lines with LF. One that shows nothing, such as a zero-width space that
-// was pasted from a web page, becomes empty, so that it counts as missing.
-fn tidy(cell: Str) -> Text {
-  if cell.chars.all(c => is_invisible(c)) { return "" }
-  trimmed = unicode.trim(cell)
-  if trimmed.has('\r') { trimmed.replace("\r\n", "\n").replace("\r", "\n") } else { trimmed }
-}
-
-fn is_invisible(c: Char) -> Bool {
-  c.is_space() or unicode.is_default_ignorable(c) or unicode.category(c) is :control | :format
-}

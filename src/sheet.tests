@@ -1,3 +1,5 @@
+import smtp
+
 test "rows have the numbers that a spreadsheet shows" {
   sheet = Sheet.parse("email,note\r\na@x.test,\"two\r\nlines\"\r\n\r\nb@x.test,\r\n", ["note"])
   expect sheet.column_names == ["email", "note"]
@@ -5,73 +7,6 @@ test "rows have the numbers that a spreadsheet shows" {
     Row { number: 2, cells: ["a@x.test", "two\nlines"] },
     Row { number: 4, cells: ["b@x.test", ""] },
   ]
-}
-
-test "the separator is detected, and a byte-order mark is skipped" {
-  separator = each(",", ";", "\t")
-  sheet = Sheet.parse("\u{feff}email{separator}name\na@x.test{separator}Ann\n")
-  expect sheet.column_names == ["email", "name"]
-  expect sheet.rows == [Row { number: 2, cells: ["a@x.test", "Ann"] }]
-}
-
-test "other separators in a quoted cell don't change the table's" {
-  separator = each(",", ";", "|")
-  sheet = Sheet.parse("a{separator}b\n{separator}\"\t\n\t\n\ta\"\n", ["b"])
-  expect sheet.rows == [Row { number: 2, cells: ["", "a"] }]
-}
-
-test "commas in a column's name and in its cells don't change the table's separator" {
-  sheet = Sheet.parse("email;Street, town, postcode\nann@x.test;1 High St, Leeds, LS1\n")
-  expect sheet.column_names == ["email", "Street, town, postcode"]
-}
-
-test "a table with addresses is read as it was written, whatever other separators it has" {
-  separators: List<csv.Separator> = [',', ';', '\t', '|']
-  (separator, other, address_at) = (each(separators), each(separators), each(0..2))
-  for in_name in 0..4 {
-    for in_cell in 0..4 {
-      var names: List<Text> = ["{"a{Char(other)}".repeat(in_name)}a"]
-      var cells: List<Text> = ["{"b{Char(other)}".repeat(in_cell)}b"]
-      names.insert(address_at, "email")
-      cells.insert(address_at, "ann@x.test")
-      var writer = csv.Writer.for_programs(separator)
-      for row in [names, cells, cells] { writer.write_row(row) }
-      sheet = Sheet.parse(writer.take_text())
-      expect sheet.column_names == names and sheet.rows.map(row => row.cells) == [cells, cells]
-    }
-  }
-}
-
-test "a table with no addresses is read as it was written, if its key is given" {
-  separators: List<csv.Separator> = [',', ';', '\t', '|']
-  (separator, other, key_at) = (each(separators), each(separators), each(0..2))
-  for count in 0..4 {
-    var names: List<Text> = ["{"a{Char(other)}".repeat(count)}a"]
-    var cells: List<Text> = ["{"b{Char(other)}".repeat(count)}b"]
-    names.insert(key_at, "no")
-    cells.insert(key_at, "C1")
-    var writer = csv.Writer.for_programs(separator)
-    for row in [names, cells, cells] { writer.write_row(row) }
-    text = writer.take_text()
-    sheet = Sheet.parse(text, key: "no")
-    expect sheet.column_names == names and sheet.rows.map(row => row.cells) == [cells, cells]
-    expect peek_column_names(text, "no") == names
-  }
-}
-
-test "cells are trimmed, and one that shows nothing is empty" {
-  sheet = Sheet.parse("a, b ,c\n\u{a0}Ann , \u{200b} ,\"x\ry\"\n", ["c"])
-  expect sheet.column_names == ["a", "b", "c"]
-  expect sheet.rows[0].cells == ["Ann", "", "x\ny"]
-}
-
-test "a cell is empty unless it has a letter, a mark, a number, a sign or an unknown character" {
-  for code in 0..=0x10ffff {
-    c = Char.of(u32(code)) else continue
-    kind = unicode.category(c).label
-    is_drawn = not kind.starts_with("Z") and kind is not "Cc" | "Cf"
-    expect (tidy(" {c}") != "") == (is_drawn and not unicode.is_default_ignorable(c))
-  }
 }
 
 test "a damaged table is refused, with its line" {
