@@ -1,10 +1,9 @@
 // Reads the table or the customer list: a CSV file whose first row names the columns.
 import csv
-import unicode
-import ./capitals
 import ./cells { is_just_an_address, tidy }
 import ./columns { Column, columns_of }
 import ./rows { Row }
+import ./second_exports { heading_key, reorders_names, starts_reordered_export }
 import ./separators { find_separator, first_row }
 
 pub type Sheet { pub readonly column_names: List<Text>, pub readonly rows: List<Row> }
@@ -124,37 +123,6 @@ pub fn Sheet.parse(text: Str, multiline: [Text] = [], key: Str? = none) -> Sheet
 pub fn peek_column_names(text: Str, key: Str) -> List<Text> {
   first_row(text, find_separator(text, key))
 }
-
-// Whether the row starts a second export, whose cells would be read by the wrong columns' names.
-fn starts_reordered_export(cells: [Text], names: [Text], name_keys: Set<Text>) -> Bool {
-  proved require every name in names { name_keys.has(heading_key(name)) }
-  claim result == reorders_names(cells, names)
-
-  // Nearly every row is ruled out by the first cell that's tried, and ASCII ones are the quickest.
-  if cells.any(cell => cell.is_ascii() and not name_keys.has(heading_key(cell))) { return false }
-  if cells.any(cell => not name_keys.has(heading_key(cell))) { return false }
-
-  differ_in_order(cells.map(cell => without_bom(cell)), names.map(name => without_bom(name)))
-    or differ_in_order(cells.map(cell => heading_key(cell)), names.map(name => heading_key(name)))
-}
-
-fn differ_in_order(a: [Text], b: [Text]) -> Bool {
-  claim result == is_reordering(a, b)
-
-  a != b and a.sorted() == b.sorted()
-}
-
-spec fn reorders_names(cells: [Text], names: [Text]) -> Bool {
-  is_reordering(cells.map(cell => without_bom(cell)), names.map(name => without_bom(name)))
-    or is_reordering(cells.map(cell => heading_key(cell)), names.map(name => heading_key(name)))
-}
-
-spec fn is_reordering(a: [Text], b: [Text]) -> Bool { is_permutation(a, b) and a != b }
-
-// An export that's been added to another still starts with its own byte-order mark.
-fn without_bom(cell: Str) -> Text { unicode.trim(cell.trim_prefix("\u{feff}")) }
-
-fn heading_key(cell: Str) -> Text { capitals.key(without_bom(cell)) }
 
 spec fn is_one_line(cell: [u8]) -> Bool {
   every byte in cell { byte != '\r' and byte != '\n' }
