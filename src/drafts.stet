@@ -1,5 +1,6 @@
 // Turns a message into the bytes of a draft. Nothing can be proved about the Python that writes
 // them, so they're parsed again and compared here, and there's no other way to make a Draft.
+import ./line_breaks { has_no_line_break }
 import ./mime { Attachment, Message, Mime, Parsed, ParsedMailbox, Part }
 import ./reasons { Difference, Reason }
 
@@ -35,10 +36,6 @@ pub fn Draft.of_message(message: Message) -> Draft fails Reason {
   parsed = Mime.parse(bytes) catch e { fail Reason.email_package_failed(e.message) }
   if find_difference(message, parsed) is some(found) { fail Reason.reread_differently(found) }
   Draft { bytes }
-}
-
-spec fn has_no_line_break(text: Str) -> Bool {
-  every byte in text.bytes { byte != '\r' and byte != '\n' }
 }
 
 spec fn is_intended_header(name: Str) -> Bool {

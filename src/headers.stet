@@ -2,16 +2,17 @@
 import smtp
 import unicode
 
-// Text with no control characters. That covers everything that Python takes for a line break.
-pub type HeaderText = Text where is_one_line(it)
+// Text with no control characters, counting Unicode's line and paragraph separators. That covers
+// everything that Python takes for a line break.
+pub type HeaderText = Text where has_no_control_char(it)
 
-fn is_one_line(text: Str) -> Bool {
+fn has_no_control_char(text: Str) -> Bool {
   text.bytes.all(byte => byte >= ' ')
     and not text.chars.any(c => c is '\u{7f}'..='\u{9f}' | '\u{2028}' | '\u{2029}')
 }
 
 // One bare address, such as ann@example.com.
-pub type Address = Text where is_one_line(it), is_address(it)
+pub type Address = Text where has_no_control_char(it), is_address(it)
 
 // The standard allows ann@example, and ann.@example.com if it's in quotes, but in a customer list
 // those are slips.

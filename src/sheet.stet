@@ -2,6 +2,7 @@
 import csv
 import ./cells { is_just_an_address, tidy }
 import ./columns { Column, columns_of }
+import ./line_breaks { cr_or_lf, has_line_break, has_no_line_break }
 import ./rows { Row }
 import ./second_exports { heading_key, reorders_names, starts_reordered_export }
 import ./separators { find_separator, first_row }
@@ -56,14 +57,14 @@ pub fn Sheet.parse(text: Str, multiline: [Text] = [], key: Str? = none) -> Sheet
   // there's none, even in the part that's trimmed off.
   claim if succeeds and multiline.size == 0 {
     every record in csv.table_of(csv.without_bom(text, true), find_separator(text, key)) {
-      every cell in record { is_one_line(cell) }
+      every cell in record { has_no_line_break(cell) }
     }
   }
 
   // If they were, they're only in the named columns, and never in a column's name.
   claim if succeeds {
     records = csv.table_of(csv.without_bom(text, true), find_separator(text, key))
-    (every name in records[0] { is_one_line(name) })
+    (every name in records[0] { has_no_line_break(name) })
       and every record in records { breaks_only_in(multiline, record, result.column_names) }
   }
 
@@ -124,13 +125,9 @@ pub fn peek_column_names(text: Str, key: Str) -> List<Text> {
   first_row(text, find_separator(text, key))
 }
 
-spec fn is_one_line(cell: [u8]) -> Bool {
-  every byte in cell { byte != '\r' and byte != '\n' }
-}
-
 spec fn breaks_only_in(multiline: [Text], record: [List<u8>], column_names: [Text]) -> Bool {
   every index, cell in record {
-    is_one_line(cell) or (index < column_names.size and multiline.has(column_names[index]))
+    has_no_line_break(cell) or (index < column_names.size and multiline.has(column_names[index]))
   }
 }
 
@@ -174,7 +171,7 @@ fn check_line_breaks(
 ) {
   claim if succeeds {
     every index, cell in reader.row {
-      is_one_line(cell) or (index < column_names.size and multiline.has(column_names[index]))
+      has_no_line_break(cell) or (index < column_names.size and multiline.has(column_names[index]))
     }
   }
 
@@ -206,7 +203,7 @@ fn hides_rows(cells: [Text], separator: csv.Separator) -> Bool {
   for index, cell in cells {
     if not has_line_break(cell) or not cell.has('@') { continue }
 
-    lines = cell.split_in(line_breaks).list()
+    lines = cell.split_in(cr_or_lf).list()
     if lines.any(line => looks_like_row(line, separator)) { return true }
 
     widths = lines.map(line => line.split(separator).count())
@@ -221,7 +218,3 @@ fn hides_rows(cells: [Text], separator: csv.Separator) -> Bool {
 fn looks_like_row(line: Str, separator: csv.Separator) -> Bool {
   line.has(separator) and line.split(separator).any(cell => is_just_an_address(cell))
 }
-
-const line_breaks = ascii_set("\r\n")
-
-fn has_line_break(cell: Str) -> Bool { cell.find_in(line_breaks) is not none }
