@@ -1,11 +1,12 @@
 // Reads the table or the customer list: a CSV file whose first row names the columns.
 import csv
-import ./cells { is_just_an_address, tidy }
+import ./cells { tidy }
 import ./columns { Column, columns_of }
-import ./line_breaks { cr_or_lf, has_line_break, has_no_line_break }
+import ./line_breaks { has_line_break, has_no_line_break }
 import ./rows { Row }
 import ./second_exports { heading_key, reorders_names, starts_reordered_export }
 import ./separators { find_separator, first_row }
+import ./stray_quotes { hides_rows }
 
 pub type Sheet { pub readonly column_names: List<Text>, pub readonly rows: List<Row> }
   // No two rows have the same number, so a report can name a row by it.
@@ -193,28 +194,4 @@ fn check_line_breaks(
       message: "a cell in quotes seems to hold other rows of the table. Look for a stray quote",
     }
   }
-}
-
-// Two stray quotes in one column, such as ditto marks, are valid CSV. They join the rows between
-// them into one, which would put one customer's order in another's draft. The cell that they make
-// starts with the rest of one row, ends with the start of another, and has an address among those.
-// Either row may have separators to spare, as in `Ruler, steel`, and the address may be mistyped.
-fn hides_rows(cells: [Text], separator: csv.Separator) -> Bool {
-  for index, cell in cells {
-    if not has_line_break(cell) or not cell.has('@') { continue }
-
-    lines = cell.split_in(cr_or_lf).list()
-    if lines.any(line => looks_like_row(line, separator)) { return true }
-
-    widths = lines.map(line => line.split(separator).count())
-    if widths[0] >= cells.size - index and widths[widths.size - 1] >= index + 1 { return true }
-  }
-
-  false
-}
-
-// Whether the line would be several cells, and one of them just an address. That gives a row away
-// even if it's short of cells.
-fn looks_like_row(line: Str, separator: csv.Separator) -> Bool {
-  line.has(separator) and line.split(separator).any(cell => is_just_an_address(cell))
 }
