@@ -54,15 +54,8 @@ pub fn Sheet.parse(text: Str, multiline: [Text] = [], key: Str? = none) -> Sheet
     every row in result.rows { row.cells.size == result.column_names.size }
   }
 
-  // Only a line break in a cell can make a record of several lines. Unless they were asked for,
-  // there's none, even in the part that's trimmed off.
-  claim if succeeds and multiline.size == 0 {
-    every record in csv.table_of(csv.without_bom(text, true), find_separator(text, key)) {
-      every cell in record { has_no_line_break(cell) }
-    }
-  }
-
-  // If they were, they're only in the named columns, and never in a column's name.
+  // Only a line break in a cell can make a record of several lines. There's none in a column's name
+  // or outside the `multiline` columns, even in the part of a cell that's trimmed off.
   claim if succeeds {
     records = csv.table_of(csv.without_bom(text, true), find_separator(text, key))
     (every name in records[0] { has_no_line_break(name) })
