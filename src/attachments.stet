@@ -8,19 +8,20 @@ import ./reasons { Held, InputRole, Reason }
 // The table or the customer list. It has everyone's rows, so it's never attached.
 pub type InputFile {
   role: InputRole,
+  pub readonly name: Text,  // as the command line gives it, for errors
   path: Path,
   pub readonly text: Text,
   stat_when_read: io.Stat?,
 }
 
-pub fn InputFile.read(role: InputRole, path: Path) -> InputFile {
+pub fn InputFile.read(role: InputRole, name: Str, path: Path) -> InputFile {
   claim if succeeds {
     result.path == path
       and io.read_text(path, _) returned result.text
       and io.stat(path) returned result.stat_when_read
   }
 
-  InputFile { role, path, text: io.read_text(path), stat_when_read: io.stat(path) }
+  InputFile { role, name, path, text: io.read_text(path), stat_when_read: io.stat(path) }
 }
 
 // Names are looked up in the listing, so that they have to match exactly on every kind of disk,

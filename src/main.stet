@@ -121,21 +121,18 @@ fn add_file(edit tree: file_trees.TreeWriter, path: Str, bytes: [u8]) {
   tree.add_file(path, add => add(bytes))
 }
 
-// The table or the customer list. Each mistake in it is reported with its name.
-data CsvFile { name: Text, file: InputFile }
-
-fn CsvFile.read(role: InputRole, name: Str, path: Path) -> CsvFile {
-  CsvFile { name, file: InputFile.read(role, path) catch e { fail bad_input(e.unquoted()) } }
+fn read_input(role: InputRole, given: cli.File) -> InputFile {
+  InputFile.read(role, given.text(), given.path()) catch e { fail bad_input(e.unquoted()) }
 }
 
-fn CsvFile.parse(self, multiline: [Text], key: Str?) -> Sheet {
-  Sheet.parse(@file.text, multiline, key) catch e {
-    fail bad_input("{@name}: line {e.line}: {e.message}")
+fn parse_sheet(file: InputFile, multiline: [Text], key: Str?) -> Sheet {
+  Sheet.parse(file.text, multiline, key) catch e {
+    fail bad_input("{file.name}: line {e.line}: {e.message}")
   }
 }
 
-fn CsvFile.find_column(self, option: Str, name: Str, columns: [Column]) -> Column {
-  Column.named(name, columns) catch e { fail bad_input("{@name}: {option}: {e.message}") }
+fn find_column(file: InputFile, option: Str, name: Str, columns: [Column]) -> Column {
+  Column.named(name, columns) catch e { fail bad_input("{file.name}: {option}: {e.message}") }
 }
 
 // `columns` has all that a template may name. `grouping` is there if --key is given.
@@ -146,35 +143,40 @@ fn read_tables(options: Options) -> Tables {
   key = options.key.map(name => "{unicode.trim(name)}")
   multiline = options.multiline.map(name => "{unicode.trim(name)}")
 
-  table_file = CsvFile.read(:input_table, options.table_file.text(), options.table_file.path())
+  table_file = read_input(:input_table, options.table_file)
   if options.customers is some(file) {
     name =
       key else fail bad_input("--customers needs --key, to name the column that both files have")
-    list_file = CsvFile.read(:customer_list, file.text(), file.path())
+    list_file = read_input(:customer_list, file)
     return parse_with_list(table_file, list_file, name, multiline)
   }
 
-  input = table_file.parse(multiline, key)
+  input = parse_sheet(table_file, multiline, key)
   columns = input.columns()
-  name = key else return Tables { input, columns, grouping: none, files: [table_file.file] }
-  key_column = table_file.find_column("--key", name, columns)
-  Tables { input, columns, grouping: :by_customer(key_column, none), files: [table_file.file] }
+  name = key else return Tables { input, columns, grouping: none, files: [table_file] }
+  key_column = find_column(table_file, "--key", name, columns)
+  Tables { input, columns, grouping: :by_customer(key_column, none), files: [table_file] }
 }
 
-fn parse_with_list(table_file: CsvFile, list_file: CsvFile, key: Str, multiline: [Text]) -> Tables {
-  table_names = sheet.peek_column_names(table_file.file.text, key)
+fn parse_with_list(
+  table_file: InputFile,
+  list_file: InputFile,
+  key: Str,
+  multiline: [Text],
+) -> Tables {
+  table_names = sheet.peek_column_names(table_file.text, key)
   (in_table, in_list) = divide_names(multiline, table_names)
-  input = table_file.parse(in_table, key)
-  key_column = table_file.find_column("--key", key, input.columns())
+  input = parse_sheet(table_file, in_table, key)
+  key_column = find_column(table_file, "--key", key, input.columns())
 
-  listed = list_file.parse(in_list, key)
-  list = CustomerList(listed.rows, list_file.find_column("--key", key, listed.columns()))
+  listed = parse_sheet(list_file, in_list, key)
+  list = CustomerList(listed.rows, find_column(list_file, "--key", key, listed.columns()))
 
   // One name may still fit a column in each file.
   columns = input.columns() + columns_of(listed.column_names, is_listed: true)
-  for name in multiline { _ = list_file.find_column("--multiline", name, columns) }
+  for name in multiline { _ = find_column(list_file, "--multiline", name, columns) }
 
-  files: List<InputFile> = [table_file.file, list_file.file]
+  files: List<InputFile> = [table_file, list_file]
   Tables { input, columns, grouping: :by_customer(key_column, list), files }
 }
 

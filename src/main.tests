@@ -42,6 +42,39 @@ test "a mistake in the list is refused with its file's name" with scenarios {
   })
 }
 
+test "of several mistakes, the first in this order is reported" with scenarios {
+  (good_rows, good_list) = ("no,customer.post\n", "no,post\n")
+  (rows, list, multiline, message) = each(
+    ("a,b\n1\n", "", "c", `orders: line 1: --multiline: the table has no column named "c"`),
+    ("a,b\n1\n", "", "a", "orders: line 2: this row has 1 cell, but the first row has 2"),
+    ("a,b\n", "", "customer.c", `orders: --key: the table has no column named "no"`),
+    (
+      good_rows,
+      "a,b\n1\n",
+      "customer.c",
+      `list: line 1: --multiline: the table has no column named "c"`,
+    ),
+    (
+      good_rows,
+      "a,post\n1\n",
+      "customer.post",
+      "list: line 2: this row has 1 cell, but the first row has 2",
+    ),
+    (good_rows, "a,post\n", "customer.post", `list: --key: the table has no column named "no"`),
+    (
+      good_rows,
+      good_list,
+      "customer.post",
+      `list: --multiline: the table has more than one column named "customer.post"`,
+    ),
+    (good_rows, good_list, "no", `note: line 2: the table has no column named "email"`),
+  )
+  with_tool(() => {
+    write_tables(rows, list)
+    expect run_command("{with_list} --multiline {multiline}") == refusal(message)
+  })
+}
+
 test "--key has to name one column" with scenarios {
   with_tool(() => {
     write_file("twice", "email,name,item,no,no\nann@x.test,Ann,pen,1,1\n")
