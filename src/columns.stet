@@ -20,11 +20,13 @@ pub data BadColumnName { message: Text }
 pub fn Column.named(name: Str, columns: [Column]) -> Column {
   found = columns.first_where(column => column.full_name() == name)
     else fail BadColumnName { message: "the table has no column named \"{name}\"" }
-  if columns.count(column => column.full_name() == name) > 1 {
-    fail BadColumnName { message: "the table has more than one column named \"{name}\"" }
-  }
+  if columns.count(column => column.full_name() == name) > 1 { fail ambiguous(name) }
 
   found
+}
+
+fn ambiguous(name: Str) -> BadColumnName {
+  BadColumnName { message: "the table has more than one column named \"{name}\"" }
 }
 
 // Divides names as a template writes them into the table's own, and the customer list's without
@@ -40,4 +42,12 @@ pub fn divide_names(names: [Text], table_names: [Text]) -> (List<Text>, List<Tex
   }
 
   (own, listed)
+}
+
+// The table may have its own column `customer.post`. If the list has `post` too, the name fits
+// both.
+pub fn check_not_listed(table_names: [Text], list_columns: [Column]) {
+  for name in table_names {
+    if list_columns.any(column => column.full_name() == name) { fail ambiguous(name) }
+  }
 }

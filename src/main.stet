@@ -8,8 +8,7 @@ import io
 import system
 import unicode
 import ./attachments { AttachmentFolder, InputFile }
-import ./columns { Column, columns_of, divide_names }
-import ./customers { CustomerList }
+import ./columns { Column }
 import ./drafts
 import ./merge { Job }
 import ./mime { Message }
@@ -17,7 +16,7 @@ import ./reasons { InputRole }
 import ./recipients { Grouping }
 import ./report { Report }
 import ./sections { Condition }
-import ./sheet { Sheet }
+import ./tables { Tables }
 import ./template { Template }
 
 // The only thing that's written is one new folder, which never takes the place of earlier drafts.
@@ -125,59 +124,20 @@ fn read_input(role: InputRole, given: cli.File) -> InputFile {
   InputFile.read(role, given.text(), given.path()) catch e { fail bad_input(e.unquoted()) }
 }
 
-fn parse_sheet(file: InputFile, multiline: [Text], key: Str?) -> Sheet {
-  Sheet.parse(file.text, multiline, key) catch e {
-    fail bad_input("{file.name}: line {e.line}: {e.message}")
+fn read_list(options: Options) -> InputFile? {
+  given = try options.customers
+  if options.key is none {
+    fail bad_input("--customers needs --key, to name the column that both files have")
   }
+
+  read_input(:customer_list, given)
 }
 
-fn find_column(file: InputFile, option: Str, name: Str, columns: [Column]) -> Column {
-  Column.named(name, columns) catch e { fail bad_input("{file.name}: {option}: {e.message}") }
-}
-
-// `columns` has all that a template may name. `grouping` is there if --key is given.
-data Tables { input: Sheet, columns: List<Column>, grouping: Grouping?, files: List<InputFile> }
-
-fn read_tables(options: Options) -> Tables {
+fn parse_tables(options: Options, table_file: InputFile, list_file: InputFile?) -> Tables {
   // These names are trimmed, as they are in a template.
   key = options.key.map(name => "{unicode.trim(name)}")
   multiline = options.multiline.map(name => "{unicode.trim(name)}")
-
-  table_file = read_input(:input_table, options.table_file)
-  if options.customers is some(file) {
-    name =
-      key else fail bad_input("--customers needs --key, to name the column that both files have")
-    list_file = read_input(:customer_list, file)
-    return parse_with_list(table_file, list_file, name, multiline)
-  }
-
-  input = parse_sheet(table_file, multiline, key)
-  columns = input.columns()
-  name = key else return Tables { input, columns, grouping: none, files: [table_file] }
-  key_column = find_column(table_file, "--key", name, columns)
-  Tables { input, columns, grouping: :by_customer(key_column, none), files: [table_file] }
-}
-
-fn parse_with_list(
-  table_file: InputFile,
-  list_file: InputFile,
-  key: Str,
-  multiline: [Text],
-) -> Tables {
-  table_names = sheet.peek_column_names(table_file.text, key)
-  (in_table, in_list) = divide_names(multiline, table_names)
-  input = parse_sheet(table_file, in_table, key)
-  key_column = find_column(table_file, "--key", key, input.columns())
-
-  listed = parse_sheet(list_file, in_list, key)
-  list = CustomerList(listed.rows, find_column(list_file, "--key", key, listed.columns()))
-
-  // One name may still fit a column in each file.
-  columns = input.columns() + columns_of(listed.column_names, is_listed: true)
-  for name in multiline { _ = find_column(list_file, "--multiline", name, columns) }
-
-  files: List<InputFile> = [table_file, list_file]
-  Tables { input, columns, grouping: :by_customer(key_column, list), files }
+  Tables.parse(table_file, list_file, key, multiline) catch e { fail bad_input(e.message) }
 }
 
 fn parse_only(argument: Str, columns: [Column]) -> Condition {
@@ -188,14 +148,22 @@ fn parse_only(argument: Str, columns: [Column]) -> Condition {
 }
 
 fn read_job(options: Options) -> Job {
-  Tables { input, columns, grouping: by_customer, files } = read_tables(options)
+  table_file = read_input(:input_table, options.table_file)
+  list_file = read_list(options)
+  Tables { input, columns, key_column, list } = parse_tables(options, table_file, list_file)
+
   template_text = read_text(options.template_file.path())
   template = Template.parse(template_text, columns) catch e {
     fail bad_input("{options.template_file.text()}: line {e.line}: {e.message}")
   }
 
   only = options.only.map(argument => parse_only(argument, columns))
-  grouping = by_customer else Grouping.by_address(template.address_column)
+  grouping: Grouping = if key_column is some(column) {
+    :by_customer(column, list)
+  } else {
+    :by_address(template.address_column)
+  }
+
   folder_option = options.attachments else {
     if template.has_attachments() {
       fail bad_input("the template attaches files, so name their folder with --attachments")
@@ -208,7 +176,9 @@ fn read_job(options: Options) -> Job {
     fail bad_input("--attachments is given, but the template has no Attach: line")
   }
 
-  folder = AttachmentFolder.open(folder_option.path(), files) catch e {
+  var inputs: List<InputFile> = [table_file]
+  if list_file is some(file) { inputs.push(file) }
+  folder = AttachmentFolder.open(folder_option.path(), inputs) catch e {
     fail bad_input(e.unquoted())
   }
 

@@ -115,7 +115,7 @@ pub fn Sheet.parse(text: Str, multiline: [Text] = [], key: Str? = none) -> Sheet
 }
 
 // The column names that `Sheet.parse` will find, if it finds any.
-pub fn peek_column_names(text: Str, key: Str) -> List<Text> {
+pub fn peek_column_names(text: Str, key: Str?) -> List<Text> {
   first_row(text, find_separator(text, key))
 }
 
