@@ -1,15 +1,11 @@
-import ./columns { columns_of }
-import ./customers { CustomerList }
-import ./sheet { Sheet }
+import ./tables { by_number }
 
 const customer_list = "no,tier\nC1,Gold\nC2,\nC3,basic\nC4,basic\nC4,basic\n,basic\n"
 
 // Returns the numbers of the chosen customers. Each row is a number, a status and a note.
 fn chosen(tests: [Str], rows: [Str]) -> List<Text> {
-  (input, listed) = (Sheet.parse("no,status,note\n{rows.join("\n")}"), Sheet.parse(customer_list))
-  columns = input.columns() + columns_of(listed.column_names, is_listed: true)
+  (input, columns, grouping) = by_number("no,status,note\n{rows.join("\n")}", customer_list)
   conditions = tests.map(written => Condition.parse(written, columns))
-  grouping = Grouping.by_customer(columns[0], CustomerList(listed.rows, columns[0]))
   recipients.group(input.rows, grouping)
     .filter(customer => is_chosen(customer.rows, conditions, grouping))
     .map(customer => customer.key)

@@ -2,9 +2,8 @@
 import csv
 import io
 import system { FakeDisk }
-import ./columns { columns_of }
-import ./customers { CustomerList }
 import ./mime { Mime }
+import ./tables { by_number }
 
 // Few values, so that rows often share a recipient or a file. `person` is who the cell stands for.
 table Email  | cell: Str                     | person: Str | is_valid: Bool {
@@ -280,9 +279,9 @@ fn lines_with(numbers: [Number], flaws: [(u8, Flaw)], letter: Str) -> List<Line>
   lines
 }
 
-fn sheet_of(lines: [Line]) -> Sheet {
+fn csv_of(lines: [Line]) -> Text {
   rows = lines.map(line => "{line.number.cell},{line.email},{line.value},{line.reference}\n")
-  Sheet.parse("no,email,value,ref\n{rows.join("")}")
+  "no,email,value,ref\n{rows.join("")}"
 }
 
 // A condition of --only. `value` is what it compares a line's value with.
@@ -327,16 +326,9 @@ fn Shop.job(self) -> Job {
     for name in @files_named_by(order) { io.save("files/{name}", name) }
   }
 
-  (input, listed) = (sheet_of(@orders), sheet_of(@list))
-  columns = input.columns() + columns_of(listed.column_names, is_listed: true)
+  list: Text? = if @setup is :no_list { none } else { csv_of(@list) }
+  (input, columns, grouping) = by_number(csv_of(@orders), list)
   template = Template.parse("{lines.join("\n")}\n\n" + `{{#each}}{{value}};{{/each}}`, columns)
-  list: CustomerList? = if @setup is :no_list {
-    none
-  } else {
-    CustomerList(listed.rows, columns[0])
-  }
-
-  grouping = Grouping.by_customer(columns[0], list)
   only = @filters.map(filter => Condition.parse(filter.written(), columns))
   Job { template, input, grouping, folder: AttachmentFolder.open("files", []), only }
 }

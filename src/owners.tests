@@ -1,6 +1,5 @@
-import ./columns { columns_of }
-import ./customers { CustomerList }
 import ./sheet { Sheet }
+import ./tables { by_number }
 
 // Each row is an address and an order.
 fn rival(name: Str, recipient: Str, rows: [Str], pattern: Str = `{{order}}.pdf`) -> Int? {
@@ -54,12 +53,10 @@ test "a file that no row names can be shared" {
 
 // Each row is a customer and an order, and each row of the list is a customer and a reference.
 fn rivals_of_c1(names: [Str], patterns: [Str], rows: [Str], listed: [Str]) -> List<Int?> {
-  (input, list) =
-    (Sheet.parse("no,order\n{rows.join("\n")}"), Sheet.parse("no,ref\n{listed.join("\n")}"))
-  columns = input.columns() + columns_of(list.column_names, is_listed: true)
+  (input, columns, grouping) =
+    by_number("no,order\n{rows.join("\n")}", "no,ref\n{listed.join("\n")}")
   head = ["From: shop@x.test", `To: {{no}}`, "Subject: Hi"].join("\n")
   template = Template.parse("{head}\nAttach: {patterns.join("\nAttach: ")}", columns)
-  grouping = Grouping.by_customer(columns[0], CustomerList(list.rows, columns[0]))
   file_owners = Owners.of_rows(template, grouping, input.rows)
   names.map(name => file_owners.find_rival(name, "C1"))
 }
