@@ -225,15 +225,15 @@ pub fn fill_every_way(nodes: [Node], row: Row) -> List<Text> {
       could_say(nodes[..at], row, text) == any found in texts { found == text }
     }
 
-    texts = join_every_way(texts, fill_node_every_way(node, row))
+    texts = add_each_ending(texts, fill_node_every_way(node, row))
   }
 
   texts
 }
 
-fn join_every_way(starts: [Text], endings: [Text]) -> List<Text> {
+fn add_each_ending(starts: [Text], endings: [Text]) -> List<Text> {
   claim every text: List<u8> {
-    (any found in result { found == text }) == is_join(text, starts, endings)
+    (any found in result { found == text }) == is_start_and_ending(text, starts, endings)
   }
 
   var texts = List<Text>()
@@ -248,7 +248,7 @@ fn join_every_way(starts: [Text], endings: [Text]) -> List<Text> {
   texts
 }
 
-spec fn is_join(text: [u8], starts: [Text], endings: [Text]) -> Bool {
+spec fn is_start_and_ending(text: [u8], starts: [Text], endings: [Text]) -> Bool {
   any cut in 0..=text.size {
     (any start in starts { start == text[..cut] })
       and any ending in endings { ending == text[cut..] }

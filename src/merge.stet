@@ -68,7 +68,7 @@ pub fn merge<E>(job: Job, save: fn(Str, Draft) fails E) -> Report {
 
   // Each entry, from which the held recipients are listed, is true too, and has all of their rows.
   claim if succeeds {
-    every entry in result.entries { is_true(entry, job) }
+    every entry in result.entries { is_true_entry(entry, job) }
   }
 
   // Nothing is saved that the report doesn't list.
@@ -106,7 +106,7 @@ pub fn merge<E>(job: Job, save: fn(Str, Draft) fails E) -> Report {
       any done in everyone[..at] { row_in(name) == done.rows[0].number }
     }
 
-    invariant every entry in entries { is_true(entry, job) }
+    invariant every entry in entries { is_true_entry(entry, job) }
     invariant every save_draft(name, _, _) returned _ {
       any entry in entries { entry.outcome is :drafted(listed) and listed == name }
     }
@@ -151,7 +151,7 @@ spec fn is_key_wanted(key: Text, job: Job) -> Bool {
   is_wanted(job.input.rows.filter(row => key_of(row, job.grouping) == key), job.only, job.grouping)
 }
 
-spec fn is_true(entry: Entry, job: Job) -> Bool {
+spec fn is_true_entry(entry: Entry, job: Job) -> Bool {
   key = entry.key
   entry.rows.size > 0
     and entry.address == job.grouping.join(entry.rows[0]).cell(job.template.address_column)

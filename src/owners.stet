@@ -2,6 +2,8 @@
 // even if that recipient is held back or has no address. The line's conditions only say when a file
 // is sent, and not whose it is, so they're ignored here. With a customer list, a row also names
 // what it would with any of the list's rows that has its key.
+//
+// Here `key` is always a recipient's, and `folded` is a file's name after `fold_name`.
 import unicode
 import ./columns { Column }
 import ./filling { could_say, fill_every_way, say_the_same }
@@ -12,13 +14,13 @@ import ./sections
 import ./template { FilePattern, Template }
 
 // Names that differ only in capitals, or in how an accent is stored, are one file on many disks.
-fn file_key(name: Str) -> Text { unicode.name_key(name) }
+fn fold_name(name: Str) -> Text { unicode.name_key(name) }
 
-fn keys_of_own_files(template: Template, row: Row) -> List<Text> {
-  claim every key: Text { result.has(key) == could_name(template, row, key) }
+fn folded_names_of(template: Template, row: Row) -> List<Text> {
+  claim every folded: Text { result.has(folded) == could_name(template, row, folded) }
 
   names = template.own_files.flat_map(pattern => fill_every_way(pattern, row))
-  names.map(name => file_key(unicode.trim(name)))
+  names.map(name => fold_name(unicode.trim(name)))
 }
 
 // The first recipient to name a file, and the first row of anyone else's that names it too.
@@ -30,50 +32,57 @@ pub type Owners {
   pub readonly rows: [Row],
   by_file: Map<Text, Claimants>,
 }
-  claim every row in @rows { is_row_recorded(@by_file, @template, @grouping, row) }
-  claim every key, found in @by_file { is_true(found, key, @template, @grouping, @rows) }
+  claim every row in @rows { is_recorded_with_list(@by_file, @template, @grouping, row) }
+  claim every folded, found in @by_file {
+    has_real_claimants(found, folded, @template, @grouping, @rows)
+  }
 
-spec fn is_row_recorded(
+// Whether it has each file that the row could name, by itself or with one of its rows in the list.
+spec fn is_recorded_with_list(
   by_file: Map<Text, Claimants>,
   template: Template,
   grouping: Grouping,
   row: Row,
 ) -> Bool {
-  every key: Text {
-    if could_own(template, grouping, row, key) { is_recorded(by_file, key, key_of(row, grouping)) }
+  every folded: Text {
+    if could_own(template, grouping, row, folded) {
+      is_recorded(by_file, folded, key_of(row, grouping))
+    }
   }
 }
 
-spec fn are_names_recorded(
+// Whether it has each file that the row could name as it is, with no look at the list.
+spec fn is_recorded_by_itself(
   by_file: Map<Text, Claimants>,
   template: Template,
   grouping: Grouping,
   row: Row,
 ) -> Bool {
-  every key: Text {
-    if could_name(template, row, key) { is_recorded(by_file, key, key_of(row, grouping)) }
+  every folded: Text {
+    if could_name(template, row, folded) { is_recorded(by_file, folded, key_of(row, grouping)) }
   }
 }
 
-spec fn is_recorded(by_file: Map<Text, Claimants>, key: Text, recipient: Text) -> Bool {
-  by_file.get(key) is some(found) and (found.recipient == recipient or found.rival_row is not none)
+spec fn is_recorded(by_file: Map<Text, Claimants>, folded: Text, recipient: Text) -> Bool {
+  by_file.get(folded) is some(found)
+    and (found.recipient == recipient or found.rival_row is not none)
 }
 
 // Whether the rows that are given as evidence really do name the file.
-spec fn is_true(
+spec fn has_real_claimants(
   found: Claimants,
-  key: Text,
+  folded: Text,
   template: Template,
   grouping: Grouping,
   rows: [Row],
 ) -> Bool {
   (any row in rows {
     row.number == found.row
-      and could_own(template, grouping, row, key)
+      and could_own(template, grouping, row, folded)
       and key_of(row, grouping) == found.recipient
   })
     and if found.rival_row is some(number) {
-      is_rival(number, key, found.recipient, template, grouping, rows)
+      is_rival(number, folded, found.recipient, template, grouping, rows)
     }
 }
 
@@ -82,18 +91,26 @@ pub fn Owners.of_rows(template: Template, grouping: Grouping, rows: [Row]) -> Ow
     and identical(result.grouping, grouping)
     and result.rows == rows
 
+  // The first pass takes each row by itself, in the table's order. It's all that a row gets if
+  // there's no list, or its customer isn't in it, since there's then nothing to pair it with.
   var by_file = Map<Text, Claimants>()
   record(edit by_file, template, grouping, rows, proof_only(rows))
+
+  // The first pass can't spell a name that has one of the list's cells. The second finds those, by
+  // pairing each customer's rows with each of their rows in the list.
   if grouping is :by_customer(_, some(_)) {
     everyone = recipients.group(rows, grouping)
     for at, customer in everyone {
-      invariant every key, found in by_file { is_true(found, key, template, grouping, rows) }
-      invariant every row in rows { are_names_recorded(by_file, template, grouping, row) }
-      invariant every done in everyone[..at] {
-        every row in done.rows { is_row_recorded(by_file, template, grouping, row) }
+      invariant every folded, found in by_file {
+        has_real_claimants(found, folded, template, grouping, rows)
       }
 
-      joined = join_every_way(template, customer.rows, grouping.listings(customer.key))
+      invariant every row in rows { is_recorded_by_itself(by_file, template, grouping, row) }
+      invariant every done in everyone[..at] {
+        every row in done.rows { is_recorded_with_list(by_file, template, grouping, row) }
+      }
+
+      joined = pair_with_listings(template, customer.rows, grouping.listings(customer.key))
       prove every row in customer.rows { rows.has(row) and key_of(row, grouping) == customer.key }
       prove every row in joined { stands_for_one_of(rows, row, template, grouping) } by {
         pair_stands_for_its_row(row, customer, template, grouping, rows)
@@ -114,37 +131,55 @@ fn record(
   naming: [Row],
   rows: ProofOnly<[Row]>,
 ) {
-  proved require every key, found in by_file { is_true(found, key, template, grouping, rows) }
+  proved require every folded, found in by_file {
+    has_real_claimants(found, folded, template, grouping, rows)
+  }
+
   proved require every row in naming { stands_for_one_of(rows, row, template, grouping) }
-  claim every key, found in by_file { is_true(found, key, template, grouping, rows) }
-  claim every row in naming { are_names_recorded(by_file, template, grouping, row) }
+  claim every folded, found in by_file {
+    has_real_claimants(found, folded, template, grouping, rows)
+  }
+
+  claim every row in naming { is_recorded_by_itself(by_file, template, grouping, row) }
   claim keeps_records(by_file, old by_file)
 
   for at, row in naming {
-    invariant every done in naming[..at] { are_names_recorded(by_file, template, grouping, done) }
-    invariant every key, found in by_file { is_true(found, key, template, grouping, rows) }
+    invariant every done in naming[..at] {
+      is_recorded_by_itself(by_file, template, grouping, done)
+    }
+
+    invariant every folded, found in by_file {
+      has_real_claimants(found, folded, template, grouping, rows)
+    }
+
     invariant keeps_records(by_file, old by_file)
 
     recipient = key_of(row, grouping)
-    keys = keys_of_own_files(template, row)
-    for key_at, key in keys {
-      invariant every done in naming[..at] { are_names_recorded(by_file, template, grouping, done) }
-      invariant every done in keys[..key_at] { is_recorded(by_file, done, recipient) }
-      invariant every other, found in by_file { is_true(found, other, template, grouping, rows) }
+    names = folded_names_of(template, row)
+    for name_at, folded in names {
+      invariant every done in naming[..at] {
+        is_recorded_by_itself(by_file, template, grouping, done)
+      }
+
+      invariant every done in names[..name_at] { is_recorded(by_file, done, recipient) }
+      invariant every other, found in by_file {
+        has_real_claimants(found, other, template, grouping, rows)
+      }
+
       invariant keeps_records(by_file, old by_file)
 
-      prove keys.has(key) and could_name(template, row, key)
+      prove names.has(folded) and could_name(template, row, folded)
       edit found =
-        by_file.get_or_insert(key, Claimants { recipient, row: row.number, rival_row: none })
+        by_file.get_or_insert(folded, Claimants { recipient, row: row.number, rival_row: none })
       if found.recipient != recipient and found.rival_row is none { found.rival_row = row.number }
     }
   }
 }
 
 spec fn keeps_records(by_file: Map<Text, Claimants>, earlier: Map<Text, Claimants>) -> Bool {
-  every key: Text {
+  every folded: Text {
     every recipient: Text {
-      if is_recorded(earlier, key, recipient) { is_recorded(by_file, key, recipient) }
+      if is_recorded(earlier, folded, recipient) { is_recorded(by_file, folded, recipient) }
     }
   }
 }
@@ -158,8 +193,8 @@ spec fn stands_for_one_of(
   any row in rows {
     row.number == naming.number
       and key_of(row, grouping) == key_of(naming, grouping)
-      and every key: Text {
-        if could_name(template, naming, key) { could_own(template, grouping, row, key) }
+      and every folded: Text {
+        if could_name(template, naming, folded) { could_own(template, grouping, row, folded) }
       }
   }
 }
@@ -179,13 +214,13 @@ proof fn pair_stands_for_its_row(
 
 // Joins a customer's rows with each of their rows in the list, but leaves out the pairs that would
 // name no more files. A number such as 0 may have thousands of rows in both.
-fn join_every_way(template: Template, rows: [Row], listings: [Frozen<Listing>]) -> List<Row> {
+fn pair_with_listings(template: Template, rows: [Row], listings: [Frozen<Listing>]) -> List<Row> {
   claim every joined in result { is_pair_of(joined, rows, listings) }
   claim every row in rows {
     every listing in listings {
-      every key: Text {
-        if could_name(template, row.joined(listing), key) {
-          any joined in result { could_name(template, joined, key) }
+      every folded: Text {
+        if could_name(template, row.joined(listing), folded) {
+          any joined in result { could_name(template, joined, folded) }
         }
       }
     }
@@ -310,7 +345,7 @@ pub fn Owners.find_rival(self, name: Str, recipient: Str) -> Int? {
     not is_nobody_elses(name, recipient, @template, @grouping, @rows)
   }
 
-  found = try @by_file.get(file_key(name))
+  found = try @by_file.get(fold_name(name))
   if found.recipient == recipient { found.rival_row } else { found.row }
 }
 
@@ -359,7 +394,7 @@ pub proof fn is_never_sent_to_both(
 
 spec fn is_rival(
   number: Int,
-  key: Text,
+  folded: Text,
   recipient: Str,
   template: Template,
   grouping: Grouping,
@@ -367,25 +402,25 @@ spec fn is_rival(
 ) -> Bool {
   any row in rows {
     row.number == number
-      and could_own(template, grouping, row, key)
+      and could_own(template, grouping, row, folded)
       and key_of(row, grouping) != recipient
   }
 }
 
 // Whether the row could name the file by itself, or with any row of the list that has its key.
-spec fn could_own(template: Template, grouping: Grouping, row: Row, key: Text) -> Bool {
-  could_name(template, row, key) or any listing in grouping.listings(key_of(row, grouping)) {
-    could_name(template, row.joined(listing), key)
+spec fn could_own(template: Template, grouping: Grouping, row: Row, folded: Text) -> Bool {
+  could_name(template, row, folded) or any listing in grouping.listings(key_of(row, grouping)) {
+    could_name(template, row.joined(listing), folded)
   }
 }
 
-// Whether an Attach line could spell a name with this key from the row, whatever its conditions.
-spec fn could_name(template: Template, row: Row, key: Text) -> Bool {
+// Whether an Attach line could spell this folded name from the row, whatever its conditions.
+spec fn could_name(template: Template, row: Row, folded: Text) -> Bool {
   opaque
 
   any pattern in template.own_files {
     any text: Text {
-      could_say(pattern, row, text) and unicode.name_key(unicode.trim(text)) == key
+      could_say(pattern, row, text) and unicode.name_key(unicode.trim(text)) == folded
     }
   }
 }
