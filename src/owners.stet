@@ -6,22 +6,13 @@
 // Here `key` is always a recipient's, and `folded` is a file's name after `fold_name`.
 import unicode
 import ./columns { Column }
-import ./filling { could_say, fill_every_way, say_the_same }
+import ./filling { wording }
 import ./letters { can_name_files, is_named }
 import ./recipients { Grouping, Recipient, key_of }
 import ./rows { Listing, Row, cell_at }
 import ./sections
+import ./spellings { could_name, could_say, fold_name, folded_names_of, say_the_same }
 import ./template { FilePattern, Template }
-
-// Names that differ only in capitals, or in how an accent is stored, are one file on many disks.
-fn fold_name(name: Str) -> Text { unicode.name_key(name) }
-
-fn folded_names_of(template: Template, row: Row) -> List<Text> {
-  claim every folded: Text { result.has(folded) == could_name(template, row, folded) }
-
-  names = template.own_files.flat_map(pattern => fill_every_way(pattern, row))
-  names.map(name => fold_name(unicode.trim(name)))
-}
 
 // The first recipient to name a file, and the first row of anyone else's that names it too.
 data Claimants { recipient: Text, row: Int, rival_row: Int? }
@@ -241,7 +232,7 @@ fn pair_with_listings(template: Template, rows: [Row], listings: [Frozen<Listing
         }
       }
     } by {
-      filling.only_values_matter(pattern, joined, row.joined(listing))
+      spellings.only_values_matter(pattern, joined, row.joined(listing))
     }
 
     pairs.append(more)
@@ -385,10 +376,10 @@ pub proof fn is_never_sent_to_both(
 
   prove every at in 0..others.size {
     every pattern in template.own_files {
-      could_say(pattern, others[at], filling.wording(pattern, others[at..at + 1], others))
+      could_say(pattern, others[at], wording(pattern, others[at..at + 1], others))
     }
   } by {
-    filling.could_say_its_wording(pattern, others[at..at + 1], others)
+    spellings.could_say_its_wording(pattern, others[at..at + 1], others)
   }
 }
 
@@ -411,16 +402,5 @@ spec fn is_rival(
 spec fn could_own(template: Template, grouping: Grouping, row: Row, folded: Text) -> Bool {
   could_name(template, row, folded) or any listing in grouping.listings(key_of(row, grouping)) {
     could_name(template, row.joined(listing), folded)
-  }
-}
-
-// Whether an Attach line could spell this folded name from the row, whatever its conditions.
-spec fn could_name(template: Template, row: Row, folded: Text) -> Bool {
-  opaque
-
-  any pattern in template.own_files {
-    any text: Text {
-      could_say(pattern, row, text) and unicode.name_key(unicode.trim(text)) == folded
-    }
   }
 }
