@@ -1,8 +1,7 @@
 // Which recipients --only chooses. Everyone else is skipped.
-import ./filling { meets }
+import ./conditions { Condition, meets }
 import ./recipients { Grouping, key_of }
 import ./rows { Row, cell_at }
-import ./sections { Condition }
 
 // `rows` are one recipient's. With no conditions, everyone is chosen.
 pub fn is_chosen(rows: [Row], conditions: [Condition], grouping: Grouping) -> Bool {

@@ -2,11 +2,11 @@
 //
 // A value or an {{#if}} looks at `rows`, which are those in scope: all of the recipient's, or just
 // one of them inside {{#each}} or a file's name. An {{#any}} always looks at `all_rows`.
-import ./capitals
 import ./columns { Column }
+import ./conditions { Condition, meets }
 import ./reasons { Reason }
 import ./rows { Row }
-import ./sections { Condition, Node }
+import ./sections { Node }
 
 // All of one recipient's rows. An {{#any}} may be asked once for each of them, so its answer is
 // kept.
@@ -102,7 +102,7 @@ spec fn can_fill_node(node: Node, rows: [Row], all_rows: [Row]) -> Bool {
 
 // A blank cell never chooses a comparison's {{else}} part, unless there's nothing in that.
 spec fn can_choose_else(condition: Condition, otherwise: [Node], compared: [Row]) -> Bool {
-  if has_blank(compared, condition.column) { condition.equals is none or otherwise.size == 0 }
+  if has_blank(compared, condition.column) { condition.folded_value is none or otherwise.size == 0 }
 }
 
 // The text that the nodes stand for, where they can be filled. It has only the template's own words
@@ -183,7 +183,7 @@ fn fill_node(node: Node, rows: [Row], edit all_rows: AllRows, edit reasons: List
 
 // Whether the compared cells are required if the {{else}} part is taken.
 fn else_needs_values(condition: Condition, otherwise: [Node]) -> Bool {
-  condition.equals is not none and not otherwise.is_empty()
+  condition.folded_value is not none and not otherwise.is_empty()
 }
 
 fn missing_values(column: Column, rows: [Row]) -> List<Reason> {
@@ -216,12 +216,6 @@ fn is_met_by_any(rows: [Row], condition: Condition) -> Bool {
   claim result == any row in rows { meets(row, condition) }
 
   rows.any(row => meets(row, condition))
-}
-
-pub fn meets(row: Row, condition: Condition) -> Bool {
-  cell = row.cell(condition.column)
-  wanted = condition.equals else return cell != ""
-  capitals.key(cell) == wanted
 }
 
 fn disagreement(a: Row, b: Row, column: Column) -> Reason {

@@ -9,13 +9,13 @@ import system
 import unicode
 import ./attachments { AttachmentFolder, InputFile }
 import ./columns { Column }
+import ./conditions { Condition }
 import ./drafts
 import ./merge { Job }
 import ./mime { Message }
 import ./reasons { InputRole }
 import ./recipients { Grouping }
 import ./report { Report }
-import ./sections { Condition }
 import ./tables { Tables }
 import ./template { Template }
 

@@ -2,6 +2,7 @@
 // unless they're skipped.
 import ./attachments { AttachmentFolder, is_copy, was_read, was_unavailable }
 import ./choosing { is_wanted }
+import ./conditions { Condition }
 import ./customers { has_one_address, is_known }
 import ./drafts { Draft }
 import ./letters { are_files_of, has_every_value, has_flaw, has_wording, is_attached }
@@ -11,7 +12,6 @@ import ./reasons { Held }
 import ./recipients { Grouping, Recipient, key_of }
 import ./report { Entry, Report }
 import ./rows { cell_at }
-import ./sections { Condition }
 import ./sheet { Sheet }
 import ./template { Template }
 

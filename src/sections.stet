@@ -1,12 +1,8 @@
 // The tags of a template, parsed into a tree: {{column}}, {{#if}}, {{#any}}, {{#each}} and
 // {{else}}.
 import unicode
-import ./capitals
 import ./columns { Column }
-
-// Without `equals`, a condition tests that the cell isn't blank. With it, that the cell has this
-// `capitals.key`.
-pub data Condition { column: Column, equals: Text? }
+import ./conditions { Condition }
 
 pub type Node =
   | text(Text)
@@ -176,53 +172,6 @@ fn Parser.skip(edit self, kind: TokenKind, text: Str) -> Bool {
 
 fn Parser.condition(self, test: Str, token: Token) -> Condition {
   Condition.parse(test, @columns) catch e { fail token.error(e.message) }
-}
-
-pub data BadCondition { message: Text }
-
-// Parses what's written after #if, #any or --only.
-pub fn Condition.parse(test: Str, columns: [Column]) -> Condition {
-  // A second comparison is never dropped, or taken for part of the first one's text.
-  claim if succeeds { test.count("=") <= 1 }
-
-  // A tag can't hold any of these, but a command line can.
-  if unicode.trim(test) == "" or test.has('\n') or test.has('\r') or test.contains(`}}`) {
-    fail BadCondition {
-      message: "write a condition on one line and with no tags, as in status = late",
-    }
-  }
-
-  if test.count("=") > 1 {
-    fail BadCondition {
-      message: "a condition makes just one comparison, so it can have only one =",
-    }
-  }
-
-  (name, value) = test.cut('=')
-  column = Column.named(unicode.trim(name), columns) catch e {
-    fail BadCondition { message: e.message }
-  }
-
-  wanted = value else return Condition { column, equals: none }
-
-  // Other template languages have these, and here they'd silently match no cell.
-  equals = unicode.trim(wanted)
-  if starts_with_quote(equals) or equals.contains(`{{`) {
-    fail BadCondition {
-      message: "write a comparison with one = and no quotes or tags, as in #if status = late",
-    }
-  }
-
-  Condition { column, equals: capitals.key(equals) }
-}
-
-// The first and last code point of each range.
-const quote_ranges: List<Int> =
-  unicode.property_ranges("Quotation_Mark") else panic("Unicode has it")
-
-fn starts_with_quote(text: Str) -> Bool {
-  (first, _) = text.decode_char(0) else return false
-  quote_ranges.chunks(2).any(range => range[0] <= Int(first) <= range[1])
 }
 
 fn Parser.column(self, name: Str, token: Token) -> Column {

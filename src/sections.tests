@@ -1,4 +1,5 @@
 import ./columns { columns_of }
+import ./conditions { BadCondition }
 
 const known = columns_of(["name", "order no", "twice", "twice"])
 const name = Column { name: "name", index: 0 }
@@ -17,8 +18,10 @@ test "four braces stand for two" {
 test "sections nest" {
   text = `{{#each}}{{#if order no = 7}}a{{else}}b{{/if}}{{/each}}{{#any name}}c{{/any}}`
   expect parse_header(text, 1, known) == [
-    :each_row([:if_all(Condition { column: order, equals: "7" }, [:text("a")], [:text("b")])]),
-    :if_any(Condition { column: name, equals: none }, [:text("c")], []),
+    :each_row([
+      :if_all(Condition { column: order, folded_value: "7" }, [:text("a")], [:text("b")]),
+    ]),
+    :if_any(Condition { column: name, folded_value: none }, [:text("c")], []),
   ]
 }
 
@@ -98,8 +101,4 @@ test "a condition by itself is read, or refused, just as it is after #if" {
   }
 
   expect nodes == [:if_all(Condition.parse(test, with_unnamed), [], [])]
-}
-
-test "a condition can't have what would end its tag or its line" {
-  expect Condition.parse(each(`name = Ann}}`, "name = Ann\r"), known) fails BadCondition { .. }
 }
