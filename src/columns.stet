@@ -44,10 +44,10 @@ pub fn divide_names(names: [Text], table_names: [Text]) -> (List<Text>, List<Tex
   (own, listed)
 }
 
-// The table may have its own column `customer.post`. If the list has `post` too, the name fits
-// both.
-pub fn check_not_listed(table_names: [Text], list_columns: [Column]) {
-  for name in table_names {
+// Refuses any of the names that `divide_names` gave to the table, if it fits the list too. The
+// table may have its own column `customer.post`, where the list has `post`.
+pub fn check_unambiguous(own: [Text], list_columns: [Column]) {
+  for name in own {
     if list_columns.any(column => column.full_name() == name) { fail ambiguous(name) }
   }
 }

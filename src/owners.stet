@@ -27,7 +27,7 @@ pub type Owners {
     has_real_claimants(found, folded, @template, @grouping, @rows)
   }
 
-// Whether it has each file that the row could name, by itself or with one of its rows in the list.
+// Whether each file is recorded that the row could name, by itself or with any of its list rows.
 spec fn is_recorded_with_list(
   by_file: Map<Text, Claimants>,
   template: Template,
@@ -41,7 +41,7 @@ spec fn is_recorded_with_list(
   }
 }
 
-// Whether it has each file that the row could name as it is, with no look at the list.
+// Whether each file is recorded that the row could name as it is, without looking in the list.
 spec fn is_recorded_by_itself(
   by_file: Map<Text, Claimants>,
   template: Template,

@@ -1,6 +1,6 @@
 // Parses the table and any customer list, and finds the columns that the options name.
 import ./attachments { InputFile }
-import ./columns { Column, check_not_listed, columns_of, divide_names }
+import ./columns { Column, check_unambiguous, columns_of, divide_names }
 import ./customers { CustomerList }
 import ./sheet { Sheet }
 
@@ -37,7 +37,7 @@ pub fn Tables.parse(
   listed = parse_sheet(file, in_list, key)
   list = CustomerList(listed.rows, find_key(file, key_name, listed.columns()))
   list_columns = columns_of(listed.column_names, is_listed: true)
-  check_not_listed(in_table, list_columns) catch e {
+  check_unambiguous(in_table, list_columns) catch e {
     fail mistake_in(file, "--multiline: {e.message}")
   }
 
