@@ -60,5 +60,4 @@ In a `--multiline` column, rules 1 and 5 rest on the check for joined rows. The 
 - With `--key`, each row whose address is blank, bad, or different from the customer's first valid one is named in a reason.
 - If a blank cell would choose an `{{else}}` part, the values which that part lacks are reported too. If some of a recipient's rows pass an `#if` and the others are blank, the reason given is that the rows disagree.
 - In rows.csv and held-back.csv, a customer number that could run as a formula gets an apostrophe before it. A spreadsheet may show the number 007 there as 7.
-- A subject has no limit, though one of a megabyte takes half a minute to write and reread.
 - A run that's killed leaves a hidden folder, .partial-tree-of-OUT, which the next run to the same place removes.

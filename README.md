@@ -1,41 +1,20 @@
 # Checked Mail Merge
 
-Builds one unsent email draft for each recipient in a table, covering only that recipient's rows and files. Python's email package writes each message and parses it again, and the draft is released only if nothing differs. Nothing is ever sent.
+This command is for someone in an office who has to send each customer a note about just that customer's orders. From a table and a template, it builds one email draft for each recipient, with only that recipient's rows and files. If something is missing or in doubt, it holds that recipient back and says why. Python's email package writes each message and parses it again, and the draft is released only if nothing differs. Nothing is ever sent.
 
-Build it with `stet build`, which needs Python 3.11 or later and a C compiler. Keep the folder main.foreign beside the program. Then:
+## Making drafts
+Build the program with `stet build`, which needs Python 3.11 or later and a C compiler. That writes tmp/main and the folder tmp/main.foreign, which have to stay side by side.
 
-    $ tmp/main example/orders.csv example/note.txt tmp/january --attachments example/files
-    2 drafts (3 rows), 2 recipients held back (2 rows)
+The table is a UTF-8 CSV file whose first row names the columns. This is example/orders.csv:
 
-The table is a UTF-8 CSV file whose first row names the columns. The output folder has to be new or empty, and gets:
+    email,name,order,item,status,note
+    ann@example.com,Ann Müller,1001,Fountain pen,shipped,engraved
+    bob@example.com,Bob Stone,1002,Blue ink,shipped,
+    ann@example.com,Ann Müller,1003,Notebook,late,
+    cy@example.com,,1004,Stapler,shipped,
+    dee@example.com,Dee Park,1005,Desk lamp,shipped,
 
-- **drafts/**, with an .eml file for each recipient.
-- **held-back.csv**, with each recipient who was held back, their rows and the reasons.
-- **rows.csv**, with a line for each row of the table, saying which draft covers it or that it was held back or skipped.
-
-The exit code is 0 if nobody was held back, and 1 if someone was. With 2 (a mistake in the command, the table, the customer list or the template) nothing is saved, and 3 means that saving failed. 101 is a crash. If only the summary is lost, to a full disk or a closed pipe, the folder is saved but the code may be 101 or 141.
-
-Only `--multiline` and `--only` can be repeated. A second `--key`, `--customers` or `--attachments` gives exit code 2, even if the values are the same.
-
-### Stray quotes
-Two stray quotes on different lines are valid CSV, and join the rows between them into one cell. So a line break (CR or LF) anywhere in a cell refuses the table, even at the cell's end, or in a column that the template doesn't use. The error gives the column, and the line where the row starts.
-
-For postal addresses and notes, `--multiline COLUMN` allows line breaks in that column. Spell its name as in a template, and repeat the option for more columns. A column's name can never have a line break.
-
-In those columns, the table is still refused if a cell of several lines has an @ in it, and either of these is true:
-
-- One of its lines would be several cells, and one of those is just an address, as in `bob@example.com,Nails`.
-- Its first line has enough separators to finish its row, and its last line has enough to start one.
-
-That's a guess, and it can be wrong either way. Rows that are joined in a `--multiline` column go unnoticed if there's no @ between the quotes, or if they're short of cells and none has a bare address beside another cell. Then one row's text can end up in another's draft. A cell that was really meant can be refused too. Reword it, or save the table with another separator.
-
-### Two exports in one file
-Every row is read by the first row's column names. So the table is refused if a later row has those names in another order, ignoring capitals and a byte-order mark, even if `--only` would skip that row. The error gives its line. A row that repeats the names in the same order is a row like any other.
-
-**A second export with other names, or with none, isn't noticed.**
-
-## Templates
-This is example/note.txt:
+The template has header lines, a blank line and the text. This is example/note.txt:
 
     From: Acme Orders <orders@example.com>
     To: {{email}}
@@ -57,34 +36,53 @@ This is example/note.txt:
     Everything is on its way.
     {{/any}}
 
-| Write | For |
-|-|-|
-| `{{name}}` | A cell. If it's blank, the message is held back. |
-| `{{#each}}…{{/each}}` | A section that's repeated for each of the recipient's rows. |
-| `{{#if note}}…{{else}}…{{/if}}` | A test that a cell isn't blank, so even "no" and 0 pass. `{{else}}` is optional. |
-| `{{#if status = late}}…{{/if}}` | A comparison, which ignores capitals. |
-| `{{#any status = late}}…{{/any}}` | Either kind of test, passed by at least one of the recipient's rows, even inside `#each` or a file's name. |
-| `{{{{` | Two opening braces. |
+From the top of the project, give the command the table, the template, a new or empty folder for the output, and the folder that has the attachments:
 
-A condition makes just one comparison, so one with a second `=` gives exit code 2. **`status = late or overdue` isn't refused, and is compared with that whole text,** as `team = Research and Development` has to be. For either of two values, put a second `#if` in the `{{else}}` part, or repeat `--only`.
+    $ tmp/main example/orders.csv example/note.txt tmp/january --attachments example/files
+    2 drafts (3 rows), 2 recipients held back (2 rows)
+
+Ann and Bob get drafts. Cy is held back because the name is blank, and Dee because invoice-1005.txt isn't in example/files. The output folder has three things in it:
+
+- **drafts/** has an .eml file for each recipient who gets a draft.
+- **held-back.csv** lists each recipient who was held back, with their rows and the reasons.
+- **rows.csv** has a line for each row of the table, which says what draft covers it, or that it was held back or skipped.
+
+The exit code is 0 if nobody was held back, and 1 if someone was. It's 2 for a mistake in the command, the table, the customer list or the template, and then nothing is saved. It's 3 if saving failed, and 101 after a crash. If only the summary is lost, to a full disk or a closed pipe, the folder is saved but the code may be 101 or 141.
+
+The sections below give the other options. Only `--multiline` and `--only` can be repeated. A second `--key`, `--customers` or `--attachments` gives exit code 2, even if the values are the same.
+
+Read [Limits](#limits) before you rely on the drafts, since some mistakes in a table go unnoticed.
+
+## Templates
+`To:` names the column with the address, by which rows are grouped unless there's a `--key`. The subject, the text and the names of files can have these tags:
+
+| Tag | What it does |
+|-|-|
+| `{{name}}` | It puts in a cell. If that's blank, the message is held back. |
+| `{{#each}}…{{/each}}` | It repeats a section for each of the recipient's rows. |
+| `{{#if note}}…{{else}}…{{/if}}` | It tests that a cell isn't blank, so even "no" and 0 pass. `{{else}}` is optional. |
+| `{{#if status = late}}…{{/if}}` | It compares a cell with some text, ignoring capitals. |
+| `{{#any status = late}}…{{/any}}` | It makes either kind of test, and passes if at least one of the recipient's rows does, even inside `#each` or a file's name. |
+| `{{{{` | It puts in two opening braces. |
 
 Outside `#each`, a value or an `#if` has to come out the same for all of the recipient's rows, or the message is held back.
 
 When a comparison would take its `{{else}}` part, each cell that it compared is required, and a blank one holds the message back. That goes for the subject, the text and both kinds of attachment line, wherever the comparison is reached. An `#any` that some row passes needs nothing of the other rows. With no `{{else}}` part, or an empty one, a blank just doesn't match, so `{{#if gift = yes}}…{{/if}}` suits an optional column.
 
+A condition makes just one comparison, so one with a second `=` gives exit code 2. To test for either of two values, put a second `#if` in the `{{else}}` part.
+
 In a comparison, I, İ, i and ı are all one letter, whatever the language. So `İptal` matches `iptal` and `KAPALI` matches `kapalı`, but `kır` also matches `kir`.
 
-A mistyped value, or one with an invisible character beside it, still takes the `{{else}}` part. With the template above, a customer whose status is "ltae" is told that everything is on its way.
+## Attachments
+`Attach:` gives the exact name of a file that belongs to a row's recipient, or nothing. `Attach-Shared:` names a file that anyone may get, and can have conditions but no values. Both are filled in once for each row, and both can be repeated.
 
-`To:` names the column with the address, by which rows are grouped unless there's a `--key`. `Attach:` is filled in once for each row, and gives the exact name of a file that belongs to that row's recipient, or nothing. `Attach-Shared:` names a file that anyone may get, and can have conditions but no values. Both can be repeated. A message is held back if one of its files is missing, or is also named by another recipient's row.
+A message is held back if one of its files is missing, or is also named by another recipient's row. A row names every file that its `Attach:` lines could spell from its cells, whichever way their conditions go. So the invoice of an order that hasn't shipped is still its customer's, and isn't sent to anyone else.
 
-A row names every file that its `Attach:` lines could spell from its cells, whichever way their conditions go. So the invoice of an order that hasn't shipped is still its customer's, and isn't sent to anyone else. One line's conditions can go at most 256 ways, which is eight of them side by side.
-
-The table is what says whose a file is. If Ann's row has the order number of someone who isn't in the table, she gets that invoice.
-
-The table itself is never attached, even if it was piped in, or is saved again during the run. A message is held back if one of its files has exactly the bytes that were read as the table, or is by then the file at the table's path. **An edited or converted copy isn't noticed.** That includes the original, if you convert it on its way through a pipe.
+The table itself is never attached, even if it was piped in, or is saved again during the run. A message is held back if one of its files has exactly the bytes that were read as the table, or is by then the file at the table's path.
 
 ## Customer numbers and a customer list
+Rows can be grouped by customer number, and the addresses can come from a second CSV file:
+
     $ tmp/main example/numbered-orders.csv example/delivery.txt tmp/deliveries \
         --key no --customers example/customers.csv --multiline customer.post
     2 drafts (3 rows), 1 recipient held back (1 row)
@@ -116,12 +114,9 @@ Here the table has the columns `no`, `order` and `item`, and the list has `no`, 
 - A row of the list with a blank number, or with no orders, gets no draft, owns no file and is in neither report.
 - The list can never be attached, just as the table can't.
 
-There are two limits to what this catches:
-
-- **A wrong address is believed if it's the only one given for a customer,** whether it's in the list or in the table.
-- **The check for joined rows in a `--multiline` column sees nothing in a table without addresses,** since it looks for an @. There, two stray quotes in that column can put one customer's order in another's draft.
-
 ## Writing to only some recipients
+This writes only to those who have a late order:
+
     $ tmp/main example/orders.csv example/note.txt tmp/reminders --attachments example/files \
         --only status=late
     1 draft (2 rows), 0 recipients held back (0 rows), 3 recipients skipped (3 rows)
@@ -131,15 +126,62 @@ Only Ann has a late order. Her draft covers both of her rows, also the one that 
 **`--only CONDITION`** chooses each recipient who has at least one row that meets the condition. Repeat it for more conditions, and meeting any one is enough.
 
 - A condition is written and judged as after `#if`, as in `--only note` or `--only "customer.tier = gold"`. A blank status just isn't late, and nor is a mistyped one. A condition that a template would refuse gives exit code 2.
+- `--only note=` compares the cell with nothing, so it chooses each recipient who has a row with a blank note.
 - A customer who isn't in the list exactly once, or has a blank number, meets every condition on the list's columns, and so is held back.
 - Everyone who isn't chosen is skipped. They get no draft and aren't checked, so Cy's blank name and Dee's missing invoice don't matter here. They aren't in held-back.csv, and their rows have the status `skipped` in rows.csv.
 - Skipping never makes the exit code 1. If nobody is chosen, the folder is saved with no drafts.
 - A skipped recipient's files are still theirs. If a chosen recipient's message would have one of them, it's held back.
 
+## Tables that are refused
+### Stray quotes
+Two stray quotes on different lines are valid CSV, and join the rows between them into one cell. So a line break (CR or LF) anywhere in a cell refuses the table, even at the cell's end, or in a column that the template doesn't use. The error gives the column, and the line where the row starts.
+
+For postal addresses and notes, `--multiline COLUMN` allows line breaks in that column. Spell its name as in a template, and repeat the option for more columns. A column's name can never have a line break.
+
+In those columns, the table is still refused if a cell of several lines has an @ in it, and either of these is true:
+
+- One of its lines would be several cells, and one of those is just an address, as in `bob@example.com,Nails`.
+- Its first line has enough separators to finish its row, and its last line has enough to start one.
+
+### Two exports in one file
+Every row is read by the first row's column names. So the table is refused if a later row has those names in another order, ignoring capitals and a byte-order mark, even if `--only` would skip that row. The error gives its line. A row that repeats the names in the same order is a row like any other.
+
+## Limits
+### Reading the table
+- **The check for joined rows in a `--multiline` column is a guess,** and it can be wrong either way. Joined rows go unnoticed if there's no @ between the quotes, or if they're short of cells and none has a bare address beside another cell. So it sees nothing in a table without addresses. Two stray quotes can then put one customer's order in another's draft. A cell that was really meant can be refused too. Reword it, or save the table with another separator.
+- A second export with other column names, or with none, isn't noticed.
+- A wrong address is believed if it's the only one given for a customer, whether it's in the list or in the table.
+- An invisible character in a customer number makes another number. Without a list, that customer can get two drafts, each with some of their rows.
+- A spreadsheet's error, such as `#N/A`, is a value like any other, and goes into the draft.
+
+### Conditions
+- **`status = late or overdue` isn't refused, and is compared with that whole text,** as `team = Research and Development` has to be.
+- A mistyped value, or one with an invisible character beside it, takes the `{{else}}` part. With example/note.txt, a customer whose status is "ltae" is told that everything is on its way.
+- Amounts are compared as text, so `due = 0` doesn't match `0.00`.
+
+### Files
+- **The table is what says whose a file is.** If Ann's row has the order number of someone who isn't in the table, she gets that invoice.
+- A row owns no file if a part of that file's name is blank. With `Attach: {{year}}-{{order}}.pdf`, Bob's row doesn't protect his invoice if its year is blank, and another row that names it gets it.
+- `Attach-Shared:` is filled in for each row. With `{{#if country = DE}}agb.txt{{else}}terms.txt{{/if}}`, a recipient whose rows disagree gets both files, and isn't held back.
+- An edited or converted copy of the table or the list isn't noticed, and can be attached. That includes the original, if you convert it on its way through a pipe.
+- A draft with an empty attachment is released.
+- A text attachment is given no character set, so a mail program may show its accented letters wrongly.
+- A draft's size has no limit, so one can be too large to mail.
+- The conditions on one `Attach:` line can go at most 256 ways, which is eight of them side by side.
+
+### Time and memory
+A table of 402,000 rows and 20,000 recipients, each with an attachment, takes two or three minutes and 270 MB. With `--only` choosing 100 of those recipients, a run takes about three seconds. A list of 100,000 customers usually adds a second or two. These things cost more:
+
+- On 400,000 rows, thousands of `--only` conditions take minutes.
+- The files' names are spelled out for every row, even a skipped one, to find whose they are. That work doubles with each condition that's side by side on an `Attach:` line. On 400,000 rows, four such conditions take 1 GB, and the eight that are allowed take half a minute or more, and up to 13 GB.
+- A list adds more time if there are many `Attach:` lines. With twelve lines and 400,000 rows, it adds half a minute.
+- A number that has many rows in both files, such as 0 for guests, costs more if one `Attach:` line has a column from each, and both vary. Each pair of rows then owns another name, so 1,000 rows in each file take 240 MB, and 2,000 take nearly 1 GB. Such a customer is held back or skipped anyway, and costs the same either way.
+- A subject has no limit, but one of a megabyte takes half a minute to write and reread.
+
 ## What's proved
 The proofs start from the template and the options as the program understood them, and don't show that a run finishes without a crash. Several of the rules depend on whether a cell is blank, and on whether a row meets a condition. Both of those are only tested.
 
-- **Reading.** If a table or a customer list is accepted, each CSV record after the first becomes one row, in order, with its own cells. There's no line break in a column's name, or in a cell outside the `--multiline` columns. Inside those, noticing rows that stray quotes have joined is only tested, and has the limits above. No row is the column names in another order, though which spellings count as one name is only tested. Choosing the separator and trimming the cells are only tested too.
+- **Reading.** If a table or a customer list is accepted, each CSV record after the first becomes one row, in order, with its own cells. There's no line break in a column's name, or in a cell outside the `--multiline` columns. Inside those, noticing rows that stray quotes have joined is only tested, and has the limits that are given above. No row is the column names in another order, though which spellings count as one name is only tested. Choosing the separator and trimming the cells are only tested too.
 - **Rows.** A message is addressed to its recipient. Its subject and text are the template's, word for word, filled from all of that recipient's rows and no others.
 - **Customers.** With `--key`, the recipient in all of these rules is a customer: the rows that have exactly the same number. A message is only written if that number isn't blank, and all of the rows have the same address, ignoring capitals. With a list, the customer also has to have exactly one row there, and the message uses no other row of the list. If `To:` is from the list, the message goes to just the address in that row.
 - **Attachments.** A message has each file that the template attaches for its rows, once, and no other. Each has the bytes that were read under its name.
@@ -167,10 +209,13 @@ Nothing is proved about the Python. Each draft's bytes are parsed again, and com
 It's also checked on every run that the rows' numbers rise, so that each one names a single row.
 
 ## What's only tested
-Besides the limits above: parsing the template, its sender's name and the conditions after `--only`, that sound tables and templates are accepted, that a repeated option is refused, which column of which file a name means, and that the command uses the files, the folder, the `--key` and `--multiline` columns and the `--only` conditions that it was given. Whole merges and their two lists are compared with models on generated tables, by address and by customer number, with and without a list, and with and without `--only`. Stray quotes and separators are tried in many combinations on small tables, and so are awkward senders and addresses. Simulated kills, power cuts, disk failures and simultaneous runs test that the output folder appears whole or not at all. Two scripts audit large runs without the email package, one of them with a list of 100,000 customers. A third compares a large run with `--only` to one on a table of just the chosen rows.
+Besides the jobs that are named above, these are only tested:
 
-A table of 402,000 rows and 20,000 recipients, each with an attachment, takes two or three minutes and 270 MB. A list of 100,000 customers adds a second or two.
+- The template, its sender's name and the conditions after `--only` are parsed correctly, and a name means the right column of the right file.
+- Sound tables and templates are accepted, and a repeated option is refused.
+- The command uses the files, the folder, the `--key` and `--multiline` columns and the `--only` conditions that it was given.
+- The output folder appears whole or not at all. That's tried with simulated kills, power cuts, disk failures and simultaneous runs.
 
-With `--only` choosing 100 of those recipients, a run takes about three seconds. A skipped row is only read, tested and listed, and its files' names are spelled out to find whose they are. That last part doubles with each condition that's side by side on an `Attach:` line, so the most that are allowed take half a minute on such a table.
+Whole merges and their two lists are compared with models on generated tables, by address and by customer number, with and without a list, and with and without `--only`. Stray quotes and separators are tried in many combinations on small tables, and so are awkward senders and addresses. Two scripts audit large runs without the email package, one of them with a list of 100,000 customers. A third compares a large run with `--only` to one on a table of just the chosen rows.
 
-A number that has many rows in both files, such as 0 for guests, costs more if one `Attach:` line has a column from each, and both vary. Each pair of rows then owns another name, so 1,000 rows in each file take 240 MB, and 2,000 take nearly 1 GB. Such a customer is held back or skipped anyway, and costs the same either way.
+To check all of this, run `stet prove --thorough` and then `stet test --thorough --scripts`. Each module's tests are beside it in src/, the tests of the whole command are in src/main.tests and src/end_to_end/, and the scripts are in test/.
